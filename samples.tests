@@ -1,0 +1,49 @@
+// The events and the behavior that the tests share. Each type has few values, so that generated
+// tables often use the same one.
+
+import ./vocabulary { Behavior, Message, Numbered, Read, Refusal, Send }
+
+pub type Signal = a | b | c
+pub type Name = ann | bo | cy
+pub type State = s0 | s1 | s2 | s3 | s4 | s5
+pub data Event { kind: Signal, id: Int = 0 }
+
+pub Signal is Numbered {
+  fn number(self) -> Size { Int(self) }
+}
+
+pub Name is Numbered {
+  fn number(self) -> Size { Int(self) }
+}
+
+pub Event is Message {
+  Name = Name
+  fn signal(self) -> Signal { @kind }
+  fn get(self, _field: ()) -> Int { @id }
+}
+
+pub type Guard = yes | no | has_even_id | has_acted_evenly
+pub type Action = mark(u8)
+
+// Remembers each action, with the id of the event that it was for.
+pub data Recorder { marks: List<(u8, Int?)> = [] }
+
+pub Recorder is Behavior {
+  Event = Event
+  State = State
+
+  fn allows(self, guard: Guard, event: Read<Event>) -> Bool {
+    match guard {
+      :yes => true
+      :no => false
+      :has_even_id => event(()) is some(id) and id % 2 == 0
+      :has_acted_evenly => @marks.size % 2 == 0
+    }
+  }
+
+  fn perform(edit self, action: Action, event: Read<Event>, _send: Send<Event>) fails Refusal {
+    match action {
+      :mark(mark) => @marks.push((mark, event(())))
+    }
+  }
+}
