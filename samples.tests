@@ -23,10 +23,10 @@ pub Event is Message {
 }
 
 pub type Guard = yes | no | has_even_id | has_acted_evenly
-pub type Action = mark(u8)
+pub type Action = mark(Int)
 
 // Remembers each action, with the id of the event that it was for.
-pub data Recorder { marks: List<(u8, Int?)> = [] }
+pub data Recorder { marks: List<(Int, Int?)> = [] }
 
 pub Recorder is Behavior {
   Event = Event

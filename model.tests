@@ -1,0 +1,110 @@
+// A slow and plain state machine, which the real one is compared with. It searches its tables each
+// time, and shares no code with the package.
+
+import ./chart { Chart, Row, StateRow }
+import ./samples { Event, Guard, Recorder, Signal, State }
+
+// Any Plan makes valid tables. A state's parent is chosen from those before it.
+pub data Plan { start: State, parents: [u8; 6], initials: [State; 6], rules: List<Rule> }
+pub data Rule { from: State, signal: Signal, guard: Guard, to: State? }
+
+fn Plan.parent(self, state: State) -> State? {
+  pick = Int(@parents[Int(state)]) % (Int(state) + 1)
+  if pick == Int(state) { none } else { State.all[Int(state) - 1 - pick] }
+}
+
+// Returns the states around this one, innermost first.
+fn Plan.around(self, state: State) -> List<State> {
+  var found = List<State>(), at = state
+  while @parent(at) is some(outer) {
+    found.push(outer)
+    at = outer
+  }
+
+  found
+}
+
+fn Plan.initial(self, state: State) -> State? {
+  inner = @initials[Int(state)]
+  if @around(inner).has(state) { inner } else { none }
+}
+
+// An entry action leaves the mark 10 + its state, an exit 20 + its state, and a row 100 + its
+// place.
+pub fn Plan.chart(self) -> Chart<Recorder> {
+  states = State.all.map(state => StateRow<Recorder> {
+    state,
+    parent: @parent(state),
+    initial: @initial(state),
+    entry: :mark(10 + Int(state)),
+    exit: :mark(20 + Int(state)),
+  })
+
+  var rows = List<Row<Recorder>>()
+  for at, rule in @rules {
+    // A row can only go without its guard if it's the last of its kind.
+    is_last = not @rules[at + 1..].any(later => later.from == rule.from)
+    guard: Guard? = if rule.guard is :yes and is_last { none } else { rule.guard }
+    rows.push(Row<Recorder>.on(rule.from, rule.signal, guard, :mark(100 + at), rule.to))
+  }
+
+  Chart<Recorder>.new(@start, states, rows)
+}
+
+pub data Model { plan: Plan, active: List<State> = [], marks: List<(Int, Int?)> = [] }
+
+pub fn Model.start(plan: Plan) -> Model {
+  var model = Model { plan }
+  model.go_to(plan.start, none)
+  model
+}
+
+pub fn Model.offer(edit self, event: Event) {
+  if @rule_for(event) is some(at) { @apply(at, event.id) }
+}
+
+fn Model.rule_for(self, event: Event) -> Int? {
+  for state in reverse @active {
+    for at, rule in @plan.rules {
+      if rule.from == state and rule.signal == event.kind and @allows(rule.guard, event.id) {
+        return at
+      }
+    }
+  }
+
+  none
+}
+
+fn Model.allows(self, guard: Guard, id: Int?) -> Bool {
+  match guard {
+    :yes => true
+    :no => false
+    :has_even_id => id is some(n) and n % 2 == 0
+    :has_acted_evenly => @marks.size % 2 == 0
+  }
+}
+
+fn Model.apply(edit self, at: Int, id: Int?) {
+  rule = @plan.rules[at]
+  if rule.to is some(target) {
+    while @active.last() is some(state)
+        and not (@plan.around(rule.from).has(state) and @plan.around(target).has(state)) {
+      @marks.push((20 + Int(state), id))
+      _ = @active.pop()
+    }
+  }
+
+  @marks.push((100 + at, id))
+  if rule.to is some(target) { @go_to(target, id) }
+}
+
+fn Model.go_to(edit self, target: State, id: Int?) {
+  for state in @plan.around(target).reversed() + [target] {
+    if not @active.has(state) {
+      @active.push(state)
+      @marks.push((10 + Int(state), id))
+    }
+  }
+
+  if @plan.initial(target) is some(inner) { @go_to(inner, id) }
+}
