@@ -12,10 +12,12 @@ pub data StateRow<B: Behavior> {
   exit: B.Action? = none,
 }
 
+internal type Trigger<B: Behavior> = signal(SignalOf<B.Event>) | delay(Duration)
+
 // A line of the table of transitions.
 pub type Row<B: Behavior> {
   internal from: B.State,
-  internal signal: SignalOf<B.Event>,
+  internal trigger: Trigger<B>,
   internal guard: B.Guard?,
   internal action: B.Action?,
   to: B.State?,
@@ -29,7 +31,23 @@ pub fn Row.on(
   action: B.Action? = none,
   to: B.State? = none,
 ) -> Row<B> {
-  Row { from, signal, guard, action, to }
+  Row { from, trigger: :signal(signal), guard, action, to }
+}
+
+// A transition on a timer, which starts each time that `from` is entered and ends when it's left.
+// It fires once, and if the guard says no then nothing happens.
+pub fn Row.after(
+  from: B.State,
+  delay: Duration,
+  guard: B.Guard? = none,
+  action: B.Action? = none,
+  to: B.State? = none,
+) -> Row<B> {
+  Row { from, trigger: :delay(delay), guard, action, to }
+}
+
+fn Row.signal(self) -> SignalOf<B.Event>? {
+  if @trigger is :signal(signal) { signal } else { none }
 }
 
 pub type ChartError =
@@ -38,6 +56,7 @@ pub type ChartError =
   | inside_itself(Text)
   | initial_outside(Text)
   | unreachable_row(Text, Text)
+  | negative_delay(Text)
 
 ChartError is Shown {
   fn text(self) -> Text {
@@ -47,14 +66,18 @@ ChartError is Shown {
       :inside_itself(state) => "the parents of {state} go round in a circle"
       :initial_outside(state) => "the initial state of {state} isn't inside it"
       :unreachable_row(state, signal) => "a row for {signal} in {state} follows one with no guard"
+      :negative_delay(state) => "a timer of {state} has a negative delay"
     }
   }
 }
 
 internal data Node<B: Behavior> {
   row: StateRow<B>,
-  path: List<Size>,  // The states that it's inside, outermost first, and then itself.
+  path: List<Size>,          // The states that it's inside, outermost first, and then itself.
+  timers: List<Timer> = [],  // In the order that they fire.
 }
+
+internal data Timer { delay: Duration, transition: Size }
 
 // Where a transition goes. It keeps the outermost `kept` states, and ends up in `leaf`.
 internal data Route { kept: Size, leaf: Size }
@@ -80,7 +103,7 @@ pub type Chart<B: Behavior> {
 pub fn Chart.new(initial: B.State, states: [StateRow<B>], rows: [Row<B>]) -> Chart<B>
     fails ChartError {
   tree = Tree<B>.new(states)
-  signal_count = rows.map(row => row.signal.number() + 1).max() else 0
+  signal_count = rows.filter_map(row => (try row.signal()).number() + 1).max() else 0
   var chart = Chart<B> {
     nodes: tree.nodes,
     transitions: rows.map(row => tree.transition(row)),
@@ -91,6 +114,7 @@ pub fn Chart.new(initial: B.State, states: [StateRow<B>], rows: [Row<B>]) -> Cha
 
   chart.link_own_rows()
   chart.link_inherited_rows()
+  chart.list_timers()
   chart
 }
 
@@ -120,10 +144,9 @@ fn Chart.link_own_rows(edit self) fails ChartError {
   for at in reverse 0..@transitions.size {
     edit transition = @transitions[at]
     row = transition.row
-    edit first = @first_choices[transition.source * @signal_count + row.signal.number()]
-    if first is not none and row.guard is none {
-      fail :unreachable_row("{row.from}", "{row.signal}")
-    }
+    signal = row.signal() else continue
+    edit first = @first_choices[transition.source * @signal_count + signal.number()]
+    if first is not none and row.guard is none { fail :unreachable_row("{row.from}", "{signal}") }
 
     transition.fallback = first
     first = at
@@ -147,6 +170,16 @@ fn Chart.link_inherited_rows(edit self) {
       }
     }
   }
+}
+
+fn Chart.list_timers(edit self) fails ChartError {
+  for at, transition in @transitions {
+    :delay(delay) = transition.row.trigger else continue
+    if delay < 0s { fail :negative_delay("{transition.row.from}") }
+    @nodes[transition.source].timers.push(Timer { delay, transition: at })
+  }
+
+  for edit node in @nodes { node.timers.sort_by(timer => timer.delay) }
 }
 
 // The table of states, once it's known to be a tree.

@@ -46,6 +46,7 @@ test "a mistake in the table of transitions is named" {
   expect problem(nested, [R.on(:s0, :a, to: :s5)]) == "the state s5 isn't in the table of states"
   expect problem(nested, [R.on(:s1, :b), R.on(:s1, :b, :yes)])
     == "a row for b in s1 follows one with no guard"
+  expect problem(nested, [R.after(:s1, -1ms)]) == "a timer of s1 has a negative delay"
 }
 
 test "any tables make a chart or an error" (states: List<S>) { expect problem(states).size > 0 }

@@ -6,7 +6,16 @@ import ./vocabulary { Behavior, SignalOf }
 
 internal type Step<B: Behavior> = exit(B.State) | enter(B.State) | act(B.Action)
 
-type Level { state: Size = 0 }
+type Now = fn() -> MonotonicTime
+
+// An active state. Its timers are kept here, and not in a queue, so they go when it's left.
+type Level {
+  state: Size = 0,
+  entered_at: MonotonicTime = MonotonicTime.distant_past(),  // Only set if it has timers.
+  timers_spent: Size = 0,
+}
+
+internal data Alarm { due: MonotonicTime, level: Size }
 
 // The first `depth` levels are the active states, outermost first.
 internal type Machine<B: Behavior> { chart: read Chart<B>, levels: List<Level>, depth: Size = 0 }
@@ -26,19 +35,42 @@ internal fn Machine.select(self, signal: SignalOf<B.Event>, allows: fn(B.Guard) 
   @chart.select(@leaf(), signal, allows)
 }
 
-internal fn Machine.start<B: Behavior, F>(edit self, run: fn(Step<B>) fails F) fails F {
+// Returns the timer that's due first. In a tie, that's the innermost state's.
+internal fn Machine.next_alarm(self) -> Alarm? {
+  var first: Alarm? = none
+  for at, level in @levels[..@depth] {
+    timer = @chart.nodes[level.state].timers.get(level.timers_spent) else continue
+    due = level.entered_at + timer.delay
+    if first is some(other) and other.due < due { continue }
+    first = Alarm { due, level: at }
+  }
+
+  first
+}
+
+// Uses up the timer that's due first, and returns its transition if that's enabled.
+internal fn Machine.spend_alarm(edit self, allows: fn(B.Guard) -> Bool) -> Size? {
+  alarm = @next_alarm() else panic("only a machine that has a timer is woken for one")
+  edit level = @levels[alarm.level]
+  at = @chart.nodes[level.state].timers[level.timers_spent].transition
+  level.timers_spent += 1
+  if @chart.transitions[at].row.guard is some(guard) and not allows(guard) { none } else { at }
+}
+
+internal fn Machine.start<B: Behavior, F>(edit self, now: Now, run: fn(Step<B>) fails F) fails F {
   require @depth == 0
 
-  @enter(@chart.start, run)
+  @enter(@chart.start, now, run)
 }
 
 // Takes a transition of an active state: first the exits, then its action, and then the entries.
-internal fn Machine.follow<B: Behavior, F>(edit self, at: Size, run: fn(Step<B>) fails F) fails F {
+internal fn Machine.follow<B: Behavior, F>(edit self, at: Size, now: Now, run: fn(Step<B>) fails F)
+    fails F {
   chart = @chart
   transition = chart.transitions[at]
   if transition.route is some(route) { @leave(route, run) }
   if transition.row.action is some(action) { run(:act(action)) }
-  if transition.route is some(route) { @enter(route, run) }
+  if transition.route is some(route) { @enter(route, now, run) }
 }
 
 fn Machine.leave<B: Behavior, F>(edit self, route: Route, run: fn(Step<B>) fails F) fails F {
@@ -50,13 +82,17 @@ fn Machine.leave<B: Behavior, F>(edit self, route: Route, run: fn(Step<B>) fails
   }
 }
 
-fn Machine.enter<B: Behavior, F>(edit self, route: Route, run: fn(Step<B>) fails F) fails F {
+fn Machine.enter<B: Behavior, F>(edit self, route: Route, now: Now, run: fn(Step<B>) fails F)
+    fails F {
   chart = @chart
   for state in chart.nodes[route.leaf].path[@depth..] {
     row = chart.nodes[state].row
     run(:enter(row.state))
     if row.entry is some(action) { run(:act(action)) }
+
+    // The clock is read after the entry action, so that a slow action doesn't shorten a delay.
     @levels[@depth] = Level { state }
+    if not chart.nodes[state].timers.is_empty() { @levels[@depth].entered_at = now() }
     @depth += 1
   }
 }

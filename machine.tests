@@ -5,6 +5,8 @@ import ./samples { Event, Recorder, Signal, State }
 type S = StateRow<Recorder>
 type R = Row<Recorder>
 
+const dawn = MonotonicTime.distant_past()
+
 const family = [
   S { state: :s0, initial: :s1 },
   S { state: :s1, parent: :s0, initial: :s2 },
@@ -17,12 +19,16 @@ const family = [
 fn steps(from: State, to: State?) -> Text {
   chart = Chart<Recorder>.new(:s0, family, [R.on(from, :a, action: :mark(0), to: to)])
   var machine = Machine(chart), seen = List<Text>()
-  machine.start(_ => {})
-  machine.follow(0, step => seen.push(match step {
-    :exit(state) => "-{state}"
-    :act(_) => "act"
-    :enter(state) => "+{state}"
-  }))
+  machine.start(() => dawn, _ => {})
+  machine.follow(
+    0,
+    () => dawn,
+    step => seen.push(match step {
+      :exit(state) => "-{state}"
+      :act(_) => "act"
+      :enter(state) => "+{state}"
+    }),
+  )
 
   seen.join(" ")
 }
@@ -38,20 +44,47 @@ test steps {
   :s0, :s3  => "-s2 -s1 -s0 act +s0 +s3"
 }
 
+test "a state's timer ends when it's left, and starts afresh when it's entered" {
+  rows = [R.on(:s2, :a, to: :s3), R.on(:s3, :a, to: :s2), R.after(:s2, 5s), R.after(:s0, 60s)]
+  chart = Chart<Recorder>.new(:s0, family, rows)
+  var machine = Machine(chart)
+  machine.start(() => dawn, _ => {})
+  expect machine.next_alarm()?.due == dawn + 5s
+
+  machine.follow(0, () => dawn + 1s, _ => {})
+  expect machine.next_alarm()?.due == dawn + 60s
+
+  machine.follow(1, () => dawn + 2s, _ => {})
+  expect machine.next_alarm()?.due == dawn + 7s
+  expect machine.spend_alarm(_ => true) == 2
+  expect machine.spend_alarm(_ => true) == 3
+  expect machine.next_alarm() is none
+}
+
 fn Recorder.record(edit self, step: Step<Recorder>, id: Int?) {
   if step is :act(:mark(mark)) { @marks.push((mark, id)) }
 }
 
-test "a machine agrees with the model" (plan: Plan, signals: List<Signal>) {
+// Each move is an event's signal, or none to let a second pass.
+test "a machine agrees with the model" (plan: Plan, moves: List<Signal?>) {
   chart = plan.chart()
-  var machine = Machine(chart), recorder = Recorder {}, model = Model.start(plan)
-  machine.start(step => recorder.record(step, none))
-  for id, kind in signals + Signal.all.list() {
-    if machine.select(kind, guard => recorder.allows(guard, _ => id)) is some(at) {
-      machine.follow(at, step => recorder.record(step, id))
+  var machine = Machine(chart), recorder = Recorder {}, model = Model.start(plan), now = dawn
+  machine.start(() => now, step => recorder.record(step, none))
+  for id, move in moves + [:a, none, :b, none, :c, none] {
+    if move is some(kind) {
+      model.offer(Event { kind, id })
+      if machine.select(kind, guard => recorder.allows(guard, _ => id)) is some(at) {
+        machine.follow(at, () => now, step => recorder.record(step, id))
+      }
+    } else {
+      model.pass_a_second()
+      now += 1s
+      while machine.next_alarm() is some(alarm) and alarm.due <= now {
+        at = machine.spend_alarm(guard => recorder.allows(guard, _ => none)) else continue
+        machine.follow(at, () => now, step => recorder.record(step, none))
+      }
     }
 
-    model.offer(Event { kind, id })
     expect recorder.marks == model.marks
     expect machine.state() == model.active.last()
   }

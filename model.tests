@@ -6,7 +6,9 @@ import ./samples { Event, Guard, Recorder, Signal, State }
 
 // Any Plan makes valid tables. A state's parent is chosen from those before it.
 pub data Plan { start: State, parents: [u8; 6], initials: [State; 6], rules: List<Rule> }
-pub data Rule { from: State, signal: Signal, guard: Guard, to: State? }
+pub data Rule { from: State, cause: Cause, guard: Guard, to: State? }
+pub type Cause = on(Signal) | after(Seconds)
+pub type Seconds = Int where 1 <= it <= 3
 
 fn Plan.parent(self, state: State) -> State? {
   pick = Int(@parents[Int(state)]) % (Int(state) + 1)
@@ -45,13 +47,23 @@ pub fn Plan.chart(self) -> Chart<Recorder> {
     // A row can only go without its guard if it's the last of its kind.
     is_last = not @rules[at + 1..].any(later => later.from == rule.from)
     guard: Guard? = if rule.guard is :yes and is_last { none } else { rule.guard }
-    rows.push(Row<Recorder>.on(rule.from, rule.signal, guard, :mark(100 + at), rule.to))
+    rows.push(match rule.cause {
+      :on(signal) => Row<Recorder>.on(rule.from, signal, guard, :mark(100 + at), rule.to)
+      :after(n) => Row<Recorder>.after(rule.from, 1s * n, guard, :mark(100 + at), rule.to)
+    })
   }
 
   Chart<Recorder>.new(@start, states, rows)
 }
 
-pub data Model { plan: Plan, active: List<State> = [], marks: List<(Int, Int?)> = [] }
+data Countdown { rule: Int, seconds_left: Int }
+
+pub type Model {
+  plan: Plan,
+  countdowns: List<Countdown> = [],
+  pub active: List<State> = [],
+  pub marks: List<(Int, Int?)> = [],
+}
 
 pub fn Model.start(plan: Plan) -> Model {
   var model = Model { plan }
@@ -63,10 +75,30 @@ pub fn Model.offer(edit self, event: Event) {
   if @rule_for(event) is some(at) { @apply(at, event.id) }
 }
 
+pub fn Model.pass_a_second(edit self) {
+  for edit countdown in @countdowns { countdown.seconds_left -= 1 }
+  while @due_rule() is some(at) {
+    @countdowns.retain(countdown => countdown.rule != at)
+    if @allows(@plan.rules[at].guard, none) { @apply(at, none) }
+  }
+}
+
+fn Model.due_rule(self) -> Int? {
+  for state in reverse @active {
+    for at, rule in @plan.rules {
+      if rule.from == state and @countdowns.has(Countdown { rule: at, seconds_left: 0 }) {
+        return at
+      }
+    }
+  }
+
+  none
+}
+
 fn Model.rule_for(self, event: Event) -> Int? {
   for state in reverse @active {
     for at, rule in @plan.rules {
-      if rule.from == state and rule.signal == event.kind and @allows(rule.guard, event.id) {
+      if rule.from == state and rule.cause == :on(event.kind) and @allows(rule.guard, event.id) {
         return at
       }
     }
@@ -90,6 +122,7 @@ fn Model.apply(edit self, at: Int, id: Int?) {
     while @active.last() is some(state)
         and not (@plan.around(rule.from).has(state) and @plan.around(target).has(state)) {
       @marks.push((20 + Int(state), id))
+      @countdowns.retain(countdown => @plan.rules[countdown.rule].from != state)
       _ = @active.pop()
     }
   }
@@ -103,6 +136,11 @@ fn Model.go_to(edit self, target: State, id: Int?) {
     if not @active.has(state) {
       @active.push(state)
       @marks.push((10 + Int(state), id))
+      for at, rule in @plan.rules {
+        if rule.from == state and rule.cause is :after(seconds) {
+          @countdowns.push(Countdown { rule: at, seconds_left: seconds })
+        }
+      }
     }
   }
 
