@@ -52,12 +52,12 @@ internal fn Pool.store(edit self, event: T, holders: Size) -> Size? {
   slot
 }
 
-// Lends the event itself, and not a copy.
-internal fn Pool.event(self, slot: Size) -> read T? {
+// Lends `reader` the event itself, and not a copy.
+internal fn Pool.read<T: Plain, R: Plain>(self, slot: Size, reader: fn(T) -> R) -> R {
   require slot < @size() and @holders[slot] > 0
-  claim result is some(event) and identical(some(event), @events[slot])
 
-  try @events[slot]
+  some(event) = @events[slot] else panic("a slot that's held has an event")
+  reader(event)
 }
 
 // Lets go of an event for one of its holders.

@@ -5,11 +5,11 @@ test "a slot comes back when its last holder lets go, and not before" {
   expect pool.store(9, holders: 1) is none
 
   pool.release(shared_slot)
-  expect pool.free_count == 0 and pool.event(shared_slot) == 7
+  expect pool.free_count == 0 and pool.read(shared_slot, n => n) == 7
 
   pool.release(shared_slot)
   expect pool.store(9, holders: 1) == shared_slot
-  expect pool.event(shared_slot) == 9 and pool.event(other) == 8
+  expect pool.read(shared_slot, n => n) == 9 and pool.read(other, n => n) == 8
 }
 
 expect Pool<Int>.new(0).free_count == 0

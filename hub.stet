@@ -1,0 +1,217 @@
+// What the threads share: the pools, each machine's queue, and who is working or asleep.
+//
+// It's all behind one lock. That makes a broadcast a single step, which every subscriber sees in
+// the same order, and lets the hub tell when there's nothing left to do. No guard or action runs
+// under the lock. Nor does the hub read the clock or wake a thread, which its callers do outside
+// it.
+
+import tasks { Notify }
+import ./pool { Pool }
+import ./ring { Ring }
+import ./routes { EventPool, Member, Routes, SetupError }
+import ./vocabulary { Address, Message, Refusal, SignalOf }
+
+// Says where an event is kept.
+internal data Place { pool: Size = 0, slot: Size = 0 }
+
+// One machine's hold on an event. The compiler doesn't let a lease be copied or dropped, so each
+// one has to be given back to the hub, exactly once.
+internal unique type Lease<E: Message> {
+  internal readonly place: Place,
+  internal readonly signal: SignalOf<E>,
+} must finish
+
+data Delivery { place: Place = Place {}, sent_at: MonotonicTime = MonotonicTime.distant_past() }
+
+// What a machine is to do next. It waits until it's woken, or until the time that's given.
+internal type Job<E: Message> = start | event(Lease<E>) | timer | wait(MonotonicTime?) | end
+
+type Stage = absent | joined | started
+type Phase = running | finished | stopped
+
+type Mailbox<E: Message> {
+  name: E.Name,
+  queue: Ring<Delivery>,
+  key: Notify,
+  stage: Stage = :absent,
+  alarm: MonotonicTime? = none,  // When the machine's first timer is due.
+  is_busy: Bool = true,
+  is_asleep: Bool = false,
+  is_owed_a_wake: Bool = false,
+}
+
+pub port type Hub<E: Message> {
+  routes: Routes<E>,
+  pools: List<Pool<E>>,
+  mailboxes: List<Mailbox<E>>,
+  to_wake: Ring<Size>,
+  absent_count: Size,
+  busy_count: Size,  // The machines that are at work or yet to ask for any, and the feed.
+  phase: Phase = :running,
+}
+
+// Allocates all of the queues and pools.
+pub fn Hub.new(members: [Member<E>], pools: [EventPool<E>]) -> Hub<E> fails SetupError uses tasks {
+  Hub {
+    routes: Routes<E>.new(members, pools),
+    pools: pools.map(pool => Pool<E>.new(pool.size)),
+    mailboxes: members.map(member => Mailbox<E> {
+      name: member.name,
+      queue: Ring(member.queue_size, Delivery {}),
+      key: Notify.new(),
+    }),
+    to_wake: Ring<Size>.new(members.size, 0),
+    absent_count: members.size,
+    busy_count: members.size + 1,
+  }
+}
+
+// Returns how many events are out of their pools.
+pub fn Hub.events_in_use(self) -> Size { @pools.sum(pool => pool.size() - pool.free_count) }
+
+// Queues one event for all of its receivers, or for none. Returns whether there's a thread to wake.
+internal fn Hub.post(edit self, to: Address<E>, event: E, now: MonotonicTime) -> Bool
+    fails Refusal {
+  if @phase is not :running { fail :stopped }
+  pool = @routes.pool(event.signal()) else fail :no_pool
+  receivers = @routes.receivers(to, event.signal())
+  if receivers.is_empty() { return false }
+  if receivers.any(at => @mailboxes[at].queue.is_full()) { fail :queue_full }
+
+  slot = @pools[pool].store(event, holders: receivers.size) else fail :pool_empty
+  for at in receivers {
+    @mailboxes[at].queue.push(Delivery { place: Place { pool, slot }, sent_at: now })
+    rouse(edit @mailboxes, edit @to_wake, at)
+  }
+
+  @to_wake.size > 0
+}
+
+internal fn Hub.read(self, place: Place, field: E.Field) -> E.Value {
+  @pools[place.pool].read(place.slot, event => event.get(field))
+}
+
+internal fn Hub.release(edit self, take lease: Lease<E>) {
+  Lease { place, .. } = take lease
+  @pools[place.pool].release(place.slot)
+}
+
+// Says that a machine has made all that it needs, and returns its position and the key that wakes
+// it. No machine starts until all have joined, so none allocates while another is running.
+internal fn Hub.join(edit self, name: E.Name) -> (Size, Notify) {
+  at = @routes.machine(name) else panic("only a machine in the hub's table can be served")
+  if @mailboxes[at].stage is not :absent { panic("a machine can only be served once") }
+  @mailboxes[at].stage = :joined
+  @absent_count -= 1
+  if @absent_count == 0 { @rouse_all() }
+  (at, @mailboxes[at].key)
+}
+
+// Takes back the event that a machine has finished with, and gives it its next job. `now` may be
+// an old reading, which at worst makes the machine wait for a time that has passed, and ask again.
+internal fn Hub.next(
+  edit self,
+  at: Size,
+  take finished: Lease<E>?,
+  alarm: MonotonicTime?,
+  now: MonotonicTime,
+) -> Job<E> {
+  if take finished is some(lease) { @release(lease) }
+  @mailboxes[at].alarm = alarm
+  @mailboxes[at].is_asleep = false
+  if @phase is :running and @absent_count == 0 and @mailboxes[at].has_job(now) {
+    @set_busy(at, true)
+    return @take_job(at)
+  }
+
+  @set_busy(at, false)
+  @finish_if_quiet()
+  if @phase is not :running { return :end }
+  @mailboxes[at].is_asleep = true
+  :wait(alarm)
+}
+
+fn Mailbox.has_job(self, now: MonotonicTime) -> Bool {
+  @stage is :joined or @queue.size > 0 or (@alarm is some(due) and due <= now)
+}
+
+// Timers and events go in the order of their times, so neither can starve the other, and an event
+// that came in time still gets to cancel a timer.
+fn Mailbox.is_timer_first(self) -> Bool {
+  @alarm is some(due) and (@queue.size == 0 or due <= @queue.get(0).sent_at)
+}
+
+fn Hub.take_job(edit self, at: Size) -> Job<E> {
+  edit mailbox = @mailboxes[at]
+  if mailbox.stage is :joined {
+    mailbox.stage = :started
+    return :start
+  }
+
+  if mailbox.is_timer_first() { return :timer }
+  place = mailbox.queue.remove(0).place
+  :event(Lease { place, signal: @pools[place.pool].read(place.slot, event => event.signal()) })
+}
+
+fn Hub.set_busy(edit self, at: Size, is_busy: Bool) {
+  @busy_count += Int(is_busy) - Int(@mailboxes[at].is_busy)
+  @mailboxes[at].is_busy = is_busy
+}
+
+// Says that no more events will come from outside the machines.
+internal fn Hub.end_feed(edit self) {
+  @busy_count -= 1
+  @finish_if_quiet()
+}
+
+fn Hub.finish_if_quiet(edit self) {
+  if @busy_count > 0 { return }
+  if @mailboxes.any(mailbox => mailbox.has_job(MonotonicTime.distant_future())) { return }
+  @end(:finished)
+}
+
+internal fn Hub.stop(edit self) { @end(:stopped) }
+
+fn Hub.end(edit self, phase: Phase) {
+  if @phase is not :running { return }
+  @phase = phase
+  @rouse_all()
+}
+
+internal fn Hub.was_stopped(self) -> Bool { @phase is :stopped }
+
+// Returns the queued events to their pools, and says how many there were.
+internal fn Hub.discard_queued(edit self) -> Int {
+  var count = 0
+  for edit mailbox in @mailboxes {
+    while mailbox.queue.size > 0 {
+      place = mailbox.queue.remove(0).place
+      @pools[place.pool].release(place.slot)
+      count += 1
+    }
+  }
+
+  count
+}
+
+// Returns the key of a machine that the caller has to wake.
+internal fn Hub.next_to_wake(edit self) -> Notify? {
+  if @to_wake.size == 0 { return none }
+  edit mailbox = @mailboxes[@to_wake.remove(0)]
+  mailbox.is_owed_a_wake = false
+  mailbox.key
+}
+
+fn Hub.rouse_all(edit self) {
+  for at in 0..@mailboxes.size { rouse(edit @mailboxes, edit @to_wake, at) }
+}
+
+fn rouse<E: Message>(edit mailboxes: [Mailbox<E>], edit to_wake: Ring<Size>, at: Size) {
+  edit mailbox = mailboxes[at]
+  if mailbox.is_asleep and not mailbox.is_owed_a_wake {
+    to_wake.push(at)
+    mailbox.is_owed_a_wake = true
+  }
+
+  mailbox.is_asleep = false
+}

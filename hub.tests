@@ -1,0 +1,119 @@
+import ./samples { Event, Name, Signal }
+
+const dawn = MonotonicTime.distant_past()
+
+// ann and bo subscribe to b. Signals a and b share a pool of three, and c has no pool.
+fn started_hub() -> Hub<Event> {
+  var hub = Hub<Event>.new(
+    [
+      Member { name: :ann, queue_size: 2, subscribes: [:b] },
+      Member { name: :bo, queue_size: 3, subscribes: [:b] },
+    ],
+    [EventPool { size: 3, signals: [:a, :b] }],
+  )
+
+  for name in [Name.ann, :bo] { _ = hub.join(name) }
+  for at in 0..2 { expect do_next(edit hub, at) == "start" }
+  hub
+}
+
+// Takes a machine's next job, finishes it, and says what it was.
+fn do_next(
+  edit hub: Hub<Event>,
+  at: Size,
+  alarm: MonotonicTime? = none,
+  now: MonotonicTime = dawn,
+) -> Text {
+  match hub.next(at, none, alarm, now) {
+    :start => "start"
+    :timer => "timer"
+    :wait(_) => "wait"
+    :end => "end"
+    :event(lease) => {
+      text = "{lease.signal}{hub.read(lease.place, ())}"
+      hub.release(lease)
+      text
+    }
+  }
+}
+
+test "a broadcast takes one slot, until its last subscriber has finished" {
+  var hub = started_hub()
+  _ = hub.post(:subscribers, Event { kind: :b, id: 7 }, dawn)
+  expect hub.events_in_use() == 1
+  expect do_next(edit hub, 1) == "b7" and hub.events_in_use() == 1
+  expect do_next(edit hub, 0) == "b7" and hub.events_in_use() == 0
+}
+
+test "an event that came before a timer was due goes before it, and a later one after it" {
+  var hub = started_hub()
+  _ = hub.post(:to(:ann), Event { kind: :a, id: 1 }, dawn + 4s)
+  _ = hub.post(:to(:ann), Event { kind: :a, id: 2 }, dawn + 5s)
+  expect do_next(edit hub, 0, dawn + 5s, now: dawn + 9s) == "a1"
+  expect do_next(edit hub, 0, dawn + 5s, now: dawn + 9s) == "timer"
+  expect do_next(edit hub, 0, dawn + 10s, now: dawn + 9s) == "a2"
+  expect do_next(edit hub, 0, dawn + 10s, now: dawn + 9s) == "wait"
+}
+
+test "a sleeper is woken once" {
+  var hub = started_hub()
+  expect do_next(edit hub, 0) == "wait"
+  expect hub.post(:to(:ann), Event { kind: :a }, dawn)
+  expect hub.next_to_wake() is not none and hub.next_to_wake() is none
+  expect not hub.post(:to(:ann), Event { kind: :a }, dawn)
+}
+
+test "the run ends when the feed is over, and no event or timer is left" {
+  var hub = started_hub()
+  expect do_next(edit hub, 0) == "wait" and do_next(edit hub, 1, dawn + 1s) == "wait"
+  hub.end_feed()
+  expect do_next(edit hub, 1, dawn + 1s, now: dawn + 1s) == "timer"
+  expect do_next(edit hub, 0) == "wait"
+    and do_next(edit hub, 1) == "end"
+    and do_next(edit hub, 0) == "end"
+  expect not hub.was_stopped()
+  expect hub.post(:to(:ann), Event { kind: :a }, dawn) fails :stopped
+}
+
+type Move = send(Name, Signal) | broadcast(Signal) | handle(Bool)
+
+test "a hub agrees with plain lists" (moves: List<Move>) {
+  var hub = started_hub(), queues: [List<Event>; 2] = [[], []]
+  for id, move in moves {
+    match move {
+      :send(name, kind) => try_post(edit hub, edit queues, :to(name), Event { kind, id })
+      :broadcast(kind) => try_post(edit hub, edit queues, :subscribers, Event { kind, id })
+      :handle(is_bo) => {
+        edit queue = queues[Int(is_bo)]
+        expect do_next(edit hub, Int(is_bo))
+          == if queue.first() is some(event) { "{event.kind}{event.id}" } else { "wait" }
+
+        if not queue.is_empty() { _ = queue.remove(0) }
+      }
+    }
+
+    expect hub.events_in_use() == Set.of(queues[0] + queues[1]).size
+  }
+
+  expect hub.discard_queued() == queues[0].size + queues[1].size and hub.events_in_use() == 0
+}
+
+fn try_post(edit hub: Hub<Event>, edit queues: [List<Event>], to: Address<Event>, event: Event) {
+  receivers: List<Int> = match to {
+    :to(name) => [Int(name)]
+    :subscribers => if event.kind is :b { [0, 1] } else { [] }
+  }
+
+  if event.kind is :c {
+    expect hub.post(to, event, dawn) fails :no_pool
+  } else if to is :to(:cy) {
+    expect hub.post(to, event, dawn) fails :no_such_machine
+  } else if receivers.any(at => queues[at].size == [2, 3][at]) {
+    expect hub.post(to, event, dawn) fails :queue_full
+  } else if receivers.size > 0 and Set.of(queues[0] + queues[1]).size == 3 {
+    expect hub.post(to, event, dawn) fails :pool_empty
+  } else {
+    _ = hub.post(to, event, dawn)
+    for at in receivers { queues[at].push(event) }
+  }
+}
