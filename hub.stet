@@ -5,6 +5,8 @@
 // under the lock. Nor does the hub read the clock or wake a thread, which its callers do outside
 // it.
 
+pub module  // A port type has to be in one. Programs have it as `statecharts.Hub`.
+
 import tasks { Notify }
 import ./pool { Pool }
 import ./ring { Ring }
@@ -48,10 +50,17 @@ pub port type Hub<E: Message> {
   absent_count: Size,
   busy_count: Size,  // The machines that are at work or yet to ask for any, and the feed.
   phase: Phase = :running,
+  discarded: Int = 0,
 }
 
-// Allocates all of the queues and pools.
-pub fn Hub.new(members: [Member<E>], pools: [EventPool<E>]) -> Hub<E> fails SetupError uses tasks {
+// How a run ended.
+pub data Report {
+  was_stopped: Bool,  // Otherwise the machines ran out of things to do.
+  discarded: Int,     // The events that were still queued or deferred, counted for each machine.
+}
+
+internal fn Hub.new(members: [Member<E>], pools: [EventPool<E>]) -> Hub<E> fails SetupError
+    uses tasks {
   Hub {
     routes: Routes<E>.new(members, pools),
     pools: pools.map(pool => Pool<E>.new(pool.size)),
@@ -178,20 +187,28 @@ fn Hub.end(edit self, phase: Phase) {
   @rouse_all()
 }
 
-internal fn Hub.was_stopped(self) -> Bool { @phase is :stopped }
+internal fn Hub.has_ended(self) -> Bool { @phase is not :running }
 
-// Returns the queued events to their pools, and says how many there were.
-internal fn Hub.discard_queued(edit self) -> Int {
-  var count = 0
+internal fn Hub.names(self) -> List<E.Name> { @mailboxes.map(mailbox => mailbox.name) }
+
+// Takes back an event that its machine never got to finish with.
+internal fn Hub.discard(edit self, take lease: Lease<E>) {
+  @release(lease)
+  @discarded += 1
+}
+
+// Returns the queued events to their pools, once the threads have ended.
+internal fn Hub.close(edit self) -> Report {
+  @stop()
   for edit mailbox in @mailboxes {
     while mailbox.queue.size > 0 {
       place = mailbox.queue.remove(0).place
       @pools[place.pool].release(place.slot)
-      count += 1
+      @discarded += 1
     }
   }
 
-  count
+  Report { was_stopped: @phase is :stopped, discarded: @discarded }
 }
 
 // Returns the key of a machine that the caller has to wake.

@@ -71,7 +71,7 @@ test "the run ends when the feed is over, and no event or timer is left" {
   expect do_next(edit hub, 0) == "wait"
     and do_next(edit hub, 1) == "end"
     and do_next(edit hub, 0) == "end"
-  expect not hub.was_stopped()
+  expect not hub.close().was_stopped
   expect hub.post(:to(:ann), Event { kind: :a }, dawn) fails :stopped
 }
 
@@ -95,7 +95,7 @@ test "a hub agrees with plain lists" (moves: List<Move>) {
     expect hub.events_in_use() == Set.of(queues[0] + queues[1]).size
   }
 
-  expect hub.discard_queued() == queues[0].size + queues[1].size and hub.events_in_use() == 0
+  expect hub.close().discarded == queues[0].size + queues[1].size and hub.events_in_use() == 0
 }
 
 fn try_post(edit hub: Hub<Event>, edit queues: [List<Event>], to: Address<Event>, event: Event) {

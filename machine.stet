@@ -1,7 +1,7 @@
 // Keeps track of which of a chart's states are active. It knows nothing of threads or queues, and
 // passes each thing that has to happen to its caller.
 
-import ./chart { Chart, Route }
+import ./chart { Chart, Route, Row, Timer }
 import ./vocabulary { Behavior, SignalOf }
 
 internal type Step<B: Behavior> = exit(B.State) | enter(B.State) | act(B.Action)
@@ -26,8 +26,12 @@ internal fn Machine.new(chart: Chart<B>) -> Machine<B> {
   Machine { chart, levels: List.filled(deepest, Level {}) }
 }
 
-// Returns the innermost active state.
-internal fn Machine.state(self) -> B.State { @chart.nodes[@leaf()].row.state }
+// Returns the innermost active state, or none before the machine has started.
+internal fn Machine.state(self) -> B.State? {
+  if @depth == 0 { none } else { @chart.nodes[@leaf()].row.state }
+}
+
+internal fn Machine.row(self, transition: Size) -> Row<B> { @chart.transitions[transition].row }
 
 fn Machine.leaf(self) -> Size { @levels[@depth - 1].state }
 
@@ -48,13 +52,13 @@ internal fn Machine.next_alarm(self) -> Alarm? {
   first
 }
 
-// Uses up the timer that's due first, and returns its transition if that's enabled.
-internal fn Machine.spend_alarm(edit self, allows: fn(B.Guard) -> Bool) -> Size? {
+// Uses up the timer that's due first, and returns it if its transition is enabled.
+internal fn Machine.spend_alarm(edit self, allows: fn(B.Guard) -> Bool) -> Timer? {
   alarm = @next_alarm() else panic("only a machine that has a timer is woken for one")
   edit level = @levels[alarm.level]
-  at = @chart.nodes[level.state].timers[level.timers_spent].transition
+  timer = @chart.nodes[level.state].timers[level.timers_spent]
   level.timers_spent += 1
-  if @chart.transitions[at].row.guard is some(guard) and not allows(guard) { none } else { at }
+  if @row(timer.transition).guard is some(guard) and not allows(guard) { none } else { timer }
 }
 
 internal fn Machine.start<B: Behavior, F>(edit self, now: Now, run: fn(Step<B>) fails F) fails F {

@@ -56,8 +56,8 @@ test "a state's timer ends when it's left, and starts afresh when it's entered" 
 
   machine.follow(1, () => dawn + 2s, _ => {})
   expect machine.next_alarm()?.due == dawn + 7s
-  expect machine.spend_alarm(_ => true) == 2
-  expect machine.spend_alarm(_ => true) == 3
+  expect machine.spend_alarm(_ => true)?.transition == 2
+  expect machine.spend_alarm(_ => true)?.transition == 3
   expect machine.next_alarm() is none
 }
 
@@ -80,8 +80,8 @@ test "a machine agrees with the model" (plan: Plan, moves: List<Signal?>) {
       model.pass_a_second()
       now += 1s
       while machine.next_alarm() is some(alarm) and alarm.due <= now {
-        at = machine.spend_alarm(guard => recorder.allows(guard, _ => none)) else continue
-        machine.follow(at, () => now, step => recorder.record(step, none))
+        timer = machine.spend_alarm(guard => recorder.allows(guard, _ => none)) else continue
+        machine.follow(timer.transition, () => now, step => recorder.record(step, none))
       }
     }
 

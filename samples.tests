@@ -1,7 +1,8 @@
 // The events and the behavior that the tests share. Each type has few values, so that generated
 // tables often use the same one.
 
-import ./vocabulary { Behavior, Message, Numbered, Read, Refusal, Send }
+import tasks
+import ./vocabulary { Address, Behavior, Message, Numbered, Read, Refusal, Send }
 
 pub type Signal = a | b | c
 pub type Name = ann | bo | cy
@@ -23,7 +24,9 @@ pub Event is Message {
 }
 
 pub type Guard = yes | no | has_even_id | has_acted_evenly
-pub type Action = mark(Int)
+pub type Action = mark(Int) | pass_on(Address<Event>, Signal) | take_time(Duration) | give_up
+
+pub data GaveUp {}
 
 // Remembers each action, with the id of the event that it was for.
 pub data Recorder { marks: List<(Int, Int?)> = [] }
@@ -41,9 +44,13 @@ pub Recorder is Behavior {
     }
   }
 
-  fn perform(edit self, action: Action, event: Read<Event>, _send: Send<Event>) fails Refusal {
+  fn perform(edit self, action: Action, event: Read<Event>, send: Send<Event>)
+      fails Refusal | GaveUp {
     match action {
       :mark(mark) => @marks.push((mark, event(())))
+      :pass_on(to, kind) => send(to, Event { kind, id: event(()) else -1 })
+      :take_time(time) => _ = tasks.sleep(time)
+      :give_up => fail GaveUp {}
     }
   }
 }

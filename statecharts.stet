@@ -2,7 +2,14 @@
 
 pub module
 
+import cores
+import tasks
 import ./chart
+import ./hub as hubs
+import ./platform { Threads }
+import ./routes
+import ./trace
+import ./worker { Worker }
 import ./vocabulary
 
 pub trait Numbered = vocabulary.Numbered
@@ -18,3 +25,74 @@ pub type StateRow<B: Behavior> = chart.StateRow<B>
 pub type Row<B: Behavior> = chart.Row<B>
 pub type Chart<B: Behavior> = chart.Chart<B>
 pub type ChartError = chart.ChartError
+
+pub type Member<E: Message> = routes.Member<E>
+pub type EventPool<E: Message> = routes.EventPool<E>
+pub type SetupError = routes.SetupError
+pub type Hub<E: Message> = hubs.Hub<E>
+pub type Report = hubs.Report
+pub type Note<B: Behavior> = trace.Note<B>
+
+// Allocates all of the queues and pools. Provide the result to a `locked port`, around `run`.
+pub fn new_hub<E: Message>(members: [Member<E>], pools: [EventPool<E>]) -> Hub<E> fails SetupError
+    uses tasks {
+  hubs.Hub<E>.new(members, pools)
+}
+
+// Gives each of the hub's machines a thread, on which it calls `machine`, which has to call
+// `serve`. `feed` gets a thread too, to send events from outside. Call this from main's own task.
+//
+// The run ends when `feed` has returned and no queued event or timer is left. It ends early at a
+// `stop`, a cancel or a failure. However it ends, every event is then back in its pool.
+pub fn run<E: Message, F: Copy>(
+  hub: port Hub<E>,
+  feed: concurrent fn() fails F,
+  machine: concurrent fn(E.Name) fails F,
+) -> Report fails F uses tasks, Clock {
+  if hub.has_ended() { return hub.close() }
+  names = hub.names()
+  ended = tasks.Notify.new()
+
+  // A failure cancels the other threads, and each machine takes a cancel as a stop.
+  cores.each(names.size + 1, thread => {
+    if names.get(thread) is some(name) {
+      machine(name)
+      stop(hub)  // This only matters if `machine` didn't serve, and the others are waiting for it.
+      ended.wake_all()
+    } else {
+      if not hub.has_ended() { tasks.cancel_on_wake(ended, feed) }
+      if tasks.is_canceled() { hub.stop() }  // The feed may have been cut short.
+      hub.end_feed()
+      worker.wake_sleepers(hub, Threads {})
+    }
+  }) catch e {
+    _ = hub.close()
+    fail e
+  }
+
+  hub.close()
+}
+
+// Runs one machine on this thread, and tells `watch` all that it does. Returns the innermost state
+// that it was in when the run ended, or none if it never started.
+pub fn serve<B: Behavior + Owned>(
+  hub: port Hub<B.Event>,
+  name: vocabulary.NameOf<B.Event>,
+  tables: Chart<B>,
+  edit behavior: B,
+  watch: fn(Note<B>),
+) -> B.State? fails B.Failure uses tasks, Clock {
+  Worker(tables, Threads {}).serve(hub, name, edit behavior, watch)
+}
+
+// Sends an event from outside the machines, on any thread. It never waits for room.
+pub fn send<E: Message>(hub: port Hub<E>, to: Address<E>, event: E) fails Refusal
+    uses tasks, Clock {
+  worker.send(hub, Threads {}, to, event)
+}
+
+// Ends the run. Each machine first finishes the transition that it's in, and stays in its state.
+pub fn stop<E: Message>(hub: port Hub<E>) uses tasks, Clock {
+  hub.stop()
+  worker.wake_sleepers(hub, Threads {})
+}

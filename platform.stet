@@ -1,0 +1,28 @@
+// All that the framework needs of the system: a clock, and a way to put a thread to sleep and wake
+// it. These are kept apart so that the compiler can check that nothing else allocates.
+
+import tasks { Notify }
+
+internal trait Platform: Plain {
+  now(self) -> MonotonicTime
+  wake(self, key: Notify)
+  sleep(self, key: Notify, until: MonotonicTime?)
+  is_canceled(self) -> Bool
+}
+
+internal data Threads {}
+
+pub Threads is Platform {
+  fn now(self) -> MonotonicTime { Clock.monotonic() }
+
+  fn wake(self, key: Notify) { key.wake_all() }
+
+  // However this ends, the caller asks `is_canceled` and then asks the hub again.
+  fn sleep(self, key: Notify, until: MonotonicTime?) {
+    timeout = if until is some(due) { due - Clock.monotonic() } else { forever }
+    if timeout > 0s { _ = key.wait(timeout) }
+  }
+
+  // A machine that's never idle wouldn't hear of a cancel unless it yielded.
+  fn is_canceled(self) -> Bool { not tasks.yield_now() }
+}

@@ -1,0 +1,205 @@
+import sim
+import ./samples { Event, GaveUp, Name, Recorder, Signal }
+
+type S = StateRow<Recorder>
+type R = Row<Recorder>
+type Marks = List<(Int, Int?)>
+
+locked port Bus = Hub<Event>
+
+// Keeps each machine's marks when its thread ends.
+type Outcomes { marks: [Marks; 3] = [[], [], []] }
+
+fn Outcomes.save(edit self, name: Name, take marks: Marks) { @marks[Int(name)] = marks }
+fn Outcomes.of(self, name: Name) -> Marks { @marks[Int(name)] }
+
+locked port Done = Outcomes { save, of }
+
+// ann, bo and cy, of whom the last two subscribe to b.
+fn sample_hub(queue_size: Size = 16, pool_size: Size = 16) -> Hub<Event> {
+  new_hub<Event>(
+    Name.all.map(name => Member<Event> {
+      name,
+      queue_size,
+      subscribes: if name is :ann { [] } else { [:b] },
+    }),
+    [EventPool { size: pool_size, signals: Signal.all.list() }],
+  )
+}
+
+// s1 and s2 are inside s0, and a machine starts in s1.
+fn chart_of(rows: [R]) -> Chart<Recorder> {
+  states = [S { state: :s0 }, S { state: :s1, parent: :s0 }, S { state: :s2, parent: :s0 }]
+  Chart<Recorder>.new(:s1, states, rows)
+}
+
+fn run_charts<F: Copy>(
+  ann: Chart<Recorder>,
+  others: Chart<Recorder>,
+  feed: concurrent fn() fails F,
+) -> Report {
+  run(Bus, feed, name => {
+    var recorder = Recorder {}
+    _ = serve(Bus, name, if name is :ann { ann } else { others }, edit recorder, _ => {})
+    Done.save(name, recorder.marks)
+  })
+}
+
+fn tell_ann(kind: Signal, id: Int = 0) { send(Bus, :to(:ann), Event { kind, id }) }
+
+const finished = Report { was_stopped: false, discarded: 0 }
+
+test "events pass from the feed through one machine to its subscribers" {
+  with Bus = sample_hub(), Done = Outcomes {} {
+    ann = chart_of([R.on(:s0, :a, action: :pass_on(:subscribers, :b))])
+    others = chart_of([R.on(:s0, :b, action: :mark(1))])
+    report = simulate(only: [], () => run_charts(ann, others, () => {
+      for id in 0..3 { tell_ann(:a, id) }
+      tell_ann(:c)
+    }))
+
+    expect report == finished and Bus.events_in_use() == 0
+    expect Done.of(each(:bo, :cy)) == [(1, 0), (1, 1), (1, 2)]
+  }
+}
+
+test "subscribers see the broadcasts of several senders in one order" {
+  with Bus = sample_hub(), Done = Outcomes {} {
+    ann = chart_of([R.on(:s0, :a, action: :pass_on(:subscribers, :b))])
+    others =
+      chart_of([R.on(:s0, :b, action: :mark(1)), R.on(:s0, :a, action: :pass_on(:subscribers, :b))])
+
+    report = simulate(only: [], () => run_charts(ann, others, () => {
+      for id in 0..6 { send(Bus, :to(Name.all[id % 3]), Event { kind: :a, id }) }
+      send(Bus, :subscribers, Event { kind: :b, id: 6 })
+    }))
+
+    expect report == finished and Bus.events_in_use() == 0
+    expect Done.of(:bo) == Done.of(:cy)
+    expect Done.of(:bo).filter_map(mark => mark.1).sorted() == [0, 1, 2, 3, 4, 5, 6]
+  }
+}
+
+test "an event that a machine sends itself waits until the transition has finished" {
+  states = [S { state: :s0, exit: :pass_on(:to(:ann), :b) }, S { state: :s1, entry: :mark(2) }]
+  rows = [R.on(:s0, :a, action: :mark(1), to: :s1), R.on(:s1, :b, action: :mark(3))]
+  with Bus = sample_hub(), Done = Outcomes {} {
+    ann = Chart<Recorder>.new(:s0, states, rows)
+    expect simulate(only: [], () => run_charts(ann, chart_of([]), () => tell_ann(:a, 7)))
+      == finished
+    expect Done.of(:ann) == [(1, 7), (2, 7), (3, 7)]
+  }
+}
+
+test "a timer doesn't fire once its state is left, even if it came due while the machine was busy" {
+  sim.set_max_delay(0ms)
+  ann = chart_of([
+    R.on(:s1, :a, action: :take_time(10s)),
+    R.on(:s1, :b, action: :mark(1), to: :s2),
+    R.after(:s1, 5s, action: :mark(2)),
+    R.after(:s0, 6s, action: :mark(3)),
+  ])
+
+  with Bus = sample_hub(), Done = Outcomes {} {
+    is_in_time = each(true, false)
+    report = run_charts(ann, chart_of([]), () => {
+      tell_ann(:a)
+      _ = tasks.sleep(if is_in_time { 4s } else { 5.5s })
+      tell_ann(:b)
+    })
+
+    expect report == finished
+    expect Done.of(:ann).map(mark => mark.0) == if is_in_time { [1, 3].list() } else { [2, 1, 3] }
+  }
+}
+
+test "a timer counts from the end of its state's entry action" {
+  sim.set_max_delay(0ms)
+  states = [S { state: :s0, entry: :take_time(10s) }]
+  ann = Chart<Recorder>.new(:s0, states, [R.after(:s0, 5s, action: :mark(1))])
+  with Bus = sample_hub(), Done = Outcomes {} {
+    began = Clock.monotonic()
+    expect run_charts(ann, chart_of([]), () => {}) == finished
+    expect 15s <= Clock.monotonic() - began < 15.1s and Done.of(:ann) == [(1, none)]
+  }
+}
+
+test "a failure ends the run, wakes the feed and returns every event" {
+  ann = chart_of([R.on(:s0, :a, action: :take_time(1s)), R.on(:s0, :c, action: :give_up)])
+  others = chart_of([R.after(:s1, 1s, to: :s1)])
+  with Bus = sample_hub(), Done = Outcomes {} {
+    expect simulate(only: [], () => run_charts(ann, others, () => {
+      for kind in [Signal.a, :c, :a, :a] { tell_ann(kind) }
+      _ = tasks.sleep(forever)
+    })) fails GaveUp {}
+
+    expect Bus.events_in_use() == 0
+  }
+}
+
+test "an action that's refused fails the run with the reason" {
+  ann = chart_of([R.on(:s0, :a, action: :pass_on(:to(:bo), :a))])
+  with Bus = sample_hub(pool_size: 1), Done = Outcomes {} {
+    expect run_charts(ann, chart_of([]), () => tell_ann(:a)) fails :pool_empty
+    expect Bus.events_in_use() == 0
+  }
+}
+
+test "a stop lets a transition finish, and discards what's queued" {
+  sim.set_max_delay(0ms)
+  states = [S { state: :s0, exit: :take_time(5s) }, S { state: :s1, entry: :mark(1) }]
+  rows = [R.on(:s0, :a, action: :pass_on(:to(:bo), :a), to: :s1)]
+  with Bus = sample_hub(), Done = Outcomes {} {
+    report = run_charts(Chart<Recorder>.new(:s0, states, rows), chart_of([]), () => {
+      for id in 0..3 { tell_ann(:a, id) }
+      _ = tasks.sleep(1s)
+      stop(Bus)
+      expect tell_ann(:a) fails :stopped
+      _ = tasks.sleep(forever)
+    })
+
+    expect report == Report { was_stopped: true, discarded: 2 }
+    expect Done.of(:ann) == [(1, 0)] and Bus.events_in_use() == 0
+  }
+}
+
+test "a deadline around the run stops machines that would go on forever" {
+  ticking = chart_of([R.after(:s1, 1s, action: :pass_on(:subscribers, :b), to: :s1)])
+  with Bus = sample_hub(), Done = Outcomes {} {
+    report = simulate(only: [], () => tasks.limit_waits(3s, () => {
+      run_charts(ticking, ticking, () => {})
+    }))
+
+    expect report.was_stopped and Bus.events_in_use() == 0
+  }
+}
+
+test "a run whose feed is canceled doesn't count as finished" {
+  with Bus = sample_hub(), Done = Outcomes {} {
+    report = simulate(only: [], () => tasks.limit_waits(3s, () => {
+      run_charts(chart_of([]), chart_of([]), () => _ = tasks.sleep(forever))
+    }))
+
+    expect report.was_stopped
+  }
+}
+
+test "a thread that doesn't serve its machine stops the run" {
+  with Bus = sample_hub() {
+    report = simulate(
+      only: [],
+      () => run(
+        Bus,
+        () => {},
+        name => {
+          var recorder = Recorder {}
+          if name is not :bo {
+            expect serve(Bus, name, chart_of([]), edit recorder, _ => {}) is none
+          }
+        },
+      ),
+    )
+
+    expect report.was_stopped
+  }
+}

@@ -1,0 +1,154 @@
+// A machine's thread. It takes one job at a time from the hub, and runs it to completion.
+
+import tasks { Notify }
+import ./chart { Chart }
+import ./held { Held }
+import ./hub { Hub, Lease, Place }
+import ./machine { Machine, Step }
+import ./platform { Platform }
+import ./trace { Note }
+import ./vocabulary { Address, Behavior, Message, NameOf, Refusal, SignalOf }
+
+internal type Worker<B: Behavior, P: Platform> {
+  machine: Machine<B>,
+  held: Held<B.Event>,
+  platform: P,
+}
+
+// Allocates all that the machine will need.
+internal fn Worker.new(chart: Chart<B>, platform: P) -> Worker<B, P> {
+  Worker { machine: Machine(chart), held: Held(), platform }
+}
+
+// Runs the machine until the run ends, and returns the state that it ended in, or none if it never
+// started. The events that it holds go back to their pools even if an action fails.
+internal fn Worker.serve(
+  take self,
+  hub: port Hub<B.Event>,
+  name: NameOf<B.Event>,
+  edit behavior: B,
+  watch: fn(Note<B>),
+) -> B.State? fails B.Failure {
+  var worker = take self
+  (at, key) = hub.join(name)
+  wake_sleepers(hub, worker.platform)
+  worker.work(hub, at, key, edit behavior, watch) catch e {
+    _ = worker.finish(hub)
+    fail e
+  }
+
+  worker.finish(hub)
+}
+
+fn Worker.finish(take self, hub: port Hub<B.Event>) -> B.State? {
+  Worker { machine, held, .. } = take self
+  held.finish((take lease) => hub.discard(lease))
+  machine.state()
+}
+
+fn Worker.work(
+  edit self,
+  hub: port Hub<B.Event>,
+  at: Size,
+  key: Notify,
+  edit behavior: B,
+  watch: fn(Note<B>),
+) fails B.Failure {
+  // This is only read after a sleep. While there are events, their own times order the timers.
+  var last_reading = MonotonicTime.distant_past()
+  loop {
+    if @platform.is_canceled() { hub.stop() }
+    match hub.next(at, @held.end(), @machine.next_alarm()?.due, last_reading) {
+      :start => @machine.start(
+        () => @platform.now(),
+        step => run_step(hub, @platform, edit behavior, step, none, watch),
+      )
+      :event(lease) => @offer(hub, lease, edit behavior, watch)
+      :timer => @fire_timer(hub, edit behavior, watch)
+      :wait(until) => {
+        @platform.sleep(key, until)
+        if until is not none { last_reading = @platform.now() }
+      }
+      :end => {
+        wake_sleepers(hub, @platform)
+        return
+      }
+    }
+  }
+}
+
+fn Worker.offer(
+  edit self,
+  hub: port Hub<B.Event>,
+  take lease: Lease<B.Event>,
+  edit behavior: B,
+  watch: fn(Note<B>),
+) fails B.Failure {
+  (place, signal) = (lease.place, lease.signal)
+  @held.begin(lease)
+  choice = @machine.select(signal, guard => behavior.allows(guard, field => hub.read(place, field)))
+  at = choice else return watch(:ignored(signal))
+
+  from = @machine.row(at).from
+  watch(if @machine.state() == from { :handled(signal, from) } else { :inherited(signal, from) })
+  @follow(hub, at, place, edit behavior, watch)
+}
+
+fn Worker.fire_timer(edit self, hub: port Hub<B.Event>, edit behavior: B, watch: fn(Note<B>))
+    fails B.Failure {
+  timer = @machine.spend_alarm(guard => behavior.allows(guard, _ => none)) else return
+  watch(:timed_out(@machine.row(timer.transition).from, timer.delay))
+  @follow(hub, timer.transition, none, edit behavior, watch)
+}
+
+fn Worker.follow(
+  edit self,
+  hub: port Hub<B.Event>,
+  at: Size,
+  event: Place?,
+  edit behavior: B,
+  watch: fn(Note<B>),
+) fails B.Failure {
+  @machine.follow(
+    at,
+    () => @platform.now(),
+    step => run_step(hub, @platform, edit behavior, step, event, watch),
+  )
+}
+
+fn run_step<B: Behavior, P: Platform>(
+  hub: port Hub<B.Event>,
+  platform: P,
+  edit behavior: B,
+  step: Step<B>,
+  event: Place?,
+  watch: fn(Note<B>),
+) fails B.Failure {
+  match step {
+    :exit(state) => watch(:exited(state))
+    :enter(state) => watch(:entered(state))
+    :act(action) => behavior.perform(
+      action,
+      field => hub.read(try event, field),
+      (to, sent) => {
+        // The note comes first, or a trace could show the receiver acting before it was asked to.
+        watch(:sending(to, sent))
+        send(hub, platform, to, sent) catch refusal {
+          watch(:refused(refusal))
+
+          // A stop that comes in the middle of a transition mustn't cut it short.
+          if refusal is not :stopped { fail refusal }
+        }
+      },
+    )
+  }
+}
+
+internal fn send<E: Message, P: Platform>(hub: port Hub<E>, platform: P, to: Address<E>, event: E)
+    fails Refusal {
+  if hub.post(to, event, platform.now()) { wake_sleepers(hub, platform) }
+}
+
+internal fn wake_sleepers<E: Message, P: Platform>(hub: port Hub<E>, platform: P) {
+  while hub.next_to_wake() is some(key) { platform.wake(key) }
+}
