@@ -21,6 +21,7 @@ pub type Row<B: Behavior> {
   internal guard: B.Guard?,
   internal action: B.Action?,
   to: B.State?,
+  internal is_deferral: Bool = false,
 }
 
 // A transition on a signal. Without `to` it only runs its action, and no state is left or entered.
@@ -44,6 +45,13 @@ pub fn Row.after(
   to: B.State? = none,
 ) -> Row<B> {
   Row { from, trigger: :delay(delay), guard, action, to }
+}
+
+// Sets an event aside. It's offered again after each later transition, ahead of any newer event,
+// until a state doesn't defer it. Inner states' transitions come before this, and outer ones'
+// after.
+pub fn Row.defer(from: B.State, signal: SignalOf<B.Event>, guard: B.Guard? = none) -> Row<B> {
+  Row { from, trigger: :signal(signal), guard, action: none, to: none, is_deferral: true }
 }
 
 fn Row.signal(self) -> SignalOf<B.Event>? {
@@ -93,7 +101,7 @@ pub type Chart<B: Behavior> {
   internal nodes: List<Node<B>>,
   internal transitions: List<Transition<B>>,
   internal start: Route,
-  signal_count: Size,
+  internal signal_count: Size,
 
   // For each state and signal, the first transition to try, which may be an inherited one.
   first_choices: List<Size?>,
@@ -133,6 +141,16 @@ internal fn Chart.select(
   }
 
   none
+}
+
+// Says whether a state defers every event that has the signal of this number, with no guard to ask.
+internal fn Chart.always_defers(self, leaf: Size, signal: Size) -> Bool {
+  row = @transitions[@first_choice(leaf, signal) else return false].row
+  row.is_deferral and row.guard is none
+}
+
+internal fn Chart.has_deferrals(self) -> Bool {
+  @transitions.any(transition => transition.row.is_deferral)
 }
 
 fn Chart.first_choice(self, state: Size, signal: Size) -> Size? {

@@ -39,6 +39,10 @@ internal fn Machine.select(self, signal: SignalOf<B.Event>, allows: fn(B.Guard) 
   @chart.select(@leaf(), signal, allows)
 }
 
+internal fn Machine.always_defers(self, signal: Size) -> Bool {
+  @chart.always_defers(@leaf(), signal)
+}
+
 // Returns the timer that's due first. In a tie, that's the innermost state's.
 internal fn Machine.next_alarm(self) -> Alarm? {
   var first: Alarm? = none

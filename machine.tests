@@ -1,6 +1,5 @@
 import ./chart { Row, StateRow }
-import ./model { Model, Plan }
-import ./samples { Event, Recorder, Signal, State }
+import ./samples { Recorder, State }
 
 type S = StateRow<Recorder>
 type R = Row<Recorder>
@@ -59,33 +58,4 @@ test "a state's timer ends when it's left, and starts afresh when it's entered" 
   expect machine.spend_alarm(_ => true)?.transition == 2
   expect machine.spend_alarm(_ => true)?.transition == 3
   expect machine.next_alarm() is none
-}
-
-fn Recorder.record(edit self, step: Step<Recorder>, id: Int?) {
-  if step is :act(:mark(mark)) { @marks.push((mark, id)) }
-}
-
-// Each move is an event's signal, or none to let a second pass.
-test "a machine agrees with the model" (plan: Plan, moves: List<Signal?>) {
-  chart = plan.chart()
-  var machine = Machine(chart), recorder = Recorder {}, model = Model.start(plan), now = dawn
-  machine.start(() => now, step => recorder.record(step, none))
-  for id, move in moves + [:a, none, :b, none, :c, none] {
-    if move is some(kind) {
-      model.offer(Event { kind, id })
-      if machine.select(kind, guard => recorder.allows(guard, _ => id)) is some(at) {
-        machine.follow(at, () => now, step => recorder.record(step, id))
-      }
-    } else {
-      model.pass_a_second()
-      now += 1s
-      while machine.next_alarm() is some(alarm) and alarm.due <= now {
-        timer = machine.spend_alarm(guard => recorder.allows(guard, _ => none)) else continue
-        machine.follow(timer.transition, () => now, step => recorder.record(step, none))
-      }
-    }
-
-    expect recorder.marks == model.marks
-    expect machine.state() == model.active.last()
-  }
 }

@@ -7,7 +7,7 @@ import ./samples { Event, Guard, Recorder, Signal, State }
 // Any Plan makes valid tables. A state's parent is chosen from those before it.
 pub data Plan { start: State, parents: [u8; 6], initials: [State; 6], rules: List<Rule> }
 pub data Rule { from: State, cause: Cause, guard: Guard, to: State? }
-pub type Cause = on(Signal) | after(Seconds)
+pub type Cause = on(Signal) | defer(Signal) | after(Seconds)
 pub type Seconds = Int where 1 <= it <= 3
 
 fn Plan.parent(self, state: State) -> State? {
@@ -49,6 +49,7 @@ pub fn Plan.chart(self) -> Chart<Recorder> {
     guard: Guard? = if rule.guard is :yes and is_last { none } else { rule.guard }
     rows.push(match rule.cause {
       :on(signal) => Row<Recorder>.on(rule.from, signal, guard, :mark(100 + at), rule.to)
+      :defer(signal) => Row<Recorder>.defer(rule.from, signal, guard)
       :after(n) => Row<Recorder>.after(rule.from, 1s * n, guard, :mark(100 + at), rule.to)
     })
   }
@@ -61,6 +62,7 @@ data Countdown { rule: Int, seconds_left: Int }
 pub type Model {
   plan: Plan,
   countdowns: List<Countdown> = [],
+  pub deferred: List<Event> = [],
   pub active: List<State> = [],
   pub marks: List<(Int, Int?)> = [],
 }
@@ -72,7 +74,20 @@ pub fn Model.start(plan: Plan) -> Model {
 }
 
 pub fn Model.offer(edit self, event: Event) {
-  if @rule_for(event) is some(at) { @apply(at, event.id) }
+  @deferred.push(event)
+  @settle()
+}
+
+// Deals with the oldest waiting event that isn't deferred, for as long as there is one.
+fn Model.settle(edit self) {
+  while @deferred.find_where(event => not @defers(event)) is some(oldest) {
+    event = @deferred.remove(oldest)
+    if @rule_for(event) is some(at) { @apply(at, event.id) }
+  }
+}
+
+fn Model.defers(self, event: Event) -> Bool {
+  @rule_for(event) is some(at) and @plan.rules[at].cause is :defer(_)
 }
 
 pub fn Model.pass_a_second(edit self) {
@@ -80,6 +95,7 @@ pub fn Model.pass_a_second(edit self) {
   while @due_rule() is some(at) {
     @countdowns.retain(countdown => countdown.rule != at)
     if @allows(@plan.rules[at].guard, none) { @apply(at, none) }
+    @settle()
   }
 }
 
@@ -98,9 +114,8 @@ fn Model.due_rule(self) -> Int? {
 fn Model.rule_for(self, event: Event) -> Int? {
   for state in reverse @active {
     for at, rule in @plan.rules {
-      if rule.from == state and rule.cause == :on(event.kind) and @allows(rule.guard, event.id) {
-        return at
-      }
+      is_for_event = rule.cause == :on(event.kind) or rule.cause == :defer(event.kind)
+      if rule.from == state and is_for_event and @allows(rule.guard, event.id) { return at }
     }
   }
 

@@ -82,7 +82,7 @@ pub fn serve<B: Behavior + Owned>(
   edit behavior: B,
   watch: fn(Note<B>),
 ) -> B.State? fails B.Failure uses tasks, Clock {
-  Worker(tables, Threads {}).serve(hub, name, edit behavior, watch)
+  Worker(tables, hub.pool_sizes(), Threads {}).serve(hub, name, edit behavior, watch)
 }
 
 // Sends an event from outside the machines, on any thread. It never waits for room.

@@ -1,5 +1,6 @@
 import sim
-import ./samples { Event, GaveUp, Name, Recorder, Signal }
+import ./model { Model, Plan }
+import ./samples { Action, Event, GaveUp, Name, Recorder, Signal, State }
 
 type S = StateRow<Recorder>
 type R = Row<Recorder>
@@ -7,13 +8,18 @@ type Marks = List<(Int, Int?)>
 
 locked port Bus = Hub<Event>
 
-// Keeps each machine's marks when its thread ends.
-type Outcomes { marks: [Marks; 3] = [[], [], []] }
+// Keeps each machine's marks and state when its thread ends.
+type Outcomes { marks: [Marks; 3] = [[], [], []], states: [State?; 3] = [none, none, none] }
 
-fn Outcomes.save(edit self, name: Name, take marks: Marks) { @marks[Int(name)] = marks }
+fn Outcomes.save(edit self, name: Name, take marks: Marks, state: State?) {
+  @marks[Int(name)] = marks
+  @states[Int(name)] = state
+}
+
+fn Outcomes.state_of(self, name: Name) -> State? { @states[Int(name)] }
 fn Outcomes.of(self, name: Name) -> Marks { @marks[Int(name)] }
 
-locked port Done = Outcomes { save, of }
+locked port Done = Outcomes { save, of, state_of }
 
 // ann, bo and cy, of whom the last two subscribe to b.
 fn sample_hub(queue_size: Size = 16, pool_size: Size = 16) -> Hub<Event> {
@@ -40,8 +46,8 @@ fn run_charts<F: Copy>(
 ) -> Report {
   run(Bus, feed, name => {
     var recorder = Recorder {}
-    _ = serve(Bus, name, if name is :ann { ann } else { others }, edit recorder, _ => {})
-    Done.save(name, recorder.marks)
+    state = serve(Bus, name, if name is :ann { ann } else { others }, edit recorder, _ => {})
+    Done.save(name, recorder.marks, state)
   })
 }
 
@@ -201,5 +207,104 @@ test "a thread that doesn't serve its machine stops the run" {
     )
 
     expect report.was_stopped
+  }
+}
+
+// Sends ann an event of each kind, numbered from 0, and returns the numbers in the order that her
+// actions saw them.
+fn handled_ids(rows: [R], kinds: [Signal], discarded: Int = 0) -> List<Int> {
+  with Bus = sample_hub(), Done = Outcomes {} {
+    report = run_charts(chart_of(rows), chart_of([]), () => {
+      for id, kind in kinds { tell_ann(kind, id) }
+    })
+
+    expect report == Report { was_stopped: false, discarded } and Bus.events_in_use() == 0
+    Done.of(:ann).filter_map(mark => mark.1)
+  }
+}
+
+const seen = Action.mark(0)
+
+test "deferred events return in their order, ahead of newer ones" {
+  rows = [R.defer(:s1, :a), R.defer(:s1, :b), R.on(:s1, :c, to: :s2)].list()
+    + [R.on(:s2, :a, action: seen), R.on(:s2, :b, action: seen)]
+
+  expect handled_ids(rows, [:b, :a, :b, :c, :a]) == [0, 1, 2, 4]
+}
+
+test "an event that's deferred again keeps its place" {
+  rows = [R.defer(:s1, :a), R.on(:s1, :c, to: :s2), R.on(:s2, :a, action: seen, to: :s1)]
+  expect handled_ids(rows, [:a, :a, :c, :a, :a, :c, :c], discarded: 1) == [0, 1, 3]
+}
+
+test "a deferred event doesn't hold up a later one that the machine is ready for" {
+  rows = [R.defer(:s1, :a, :has_even_id), R.on(:s1, :c, to: :s2), R.on(:s0, :a, action: seen)]
+
+  expect handled_ids(rows, [:a, :a, :a, :a, :c]) == [1, 3, 0, 2]
+}
+
+test "an inner transition overrides an outer deferral" {
+  expect handled_ids([R.defer(:s0, :a), R.on(:s1, :a, action: seen)], [:a]) == [0]
+}
+
+test "a transition that stays in its state can release a guarded deferral" {
+  rows = [
+    R.defer(:s1, :a, :has_acted_evenly),
+    R.on(:s1, :a, action: seen),
+    R.on(:s1, :b, action: seen),
+  ]
+
+  expect handled_ids(rows, [:a, :a, :b, :b]) == [2, 0, 3, 1]
+}
+
+test "a machine can defer every event of a pool, whatever the size of its queue" {
+  rows = [R.defer(:s1, :a), R.after(:s1, 1m, to: :s2), R.on(:s2, :a, action: seen)]
+  with Bus = sample_hub(queue_size: 1, pool_size: 5), Done = Outcomes {} {
+    report = run_charts(chart_of(rows), chart_of([]), () => {
+      for id in 0..5 {
+        tell_ann(:a, id)
+        _ = tasks.sleep(1s)
+      }
+
+      expect tell_ann(:a) fails :pool_empty
+    })
+
+    expect report == finished and Done.of(:ann).filter_map(mark => mark.1) == [0, 1, 2, 3, 4]
+  }
+}
+
+test "a failure returns the deferred events too" {
+  rows = [R.defer(:s1, :a), R.on(:s1, :c, to: :s2), R.on(:s2, :a, action: :give_up)]
+  with Bus = sample_hub(), Done = Outcomes {} {
+    expect simulate(only: [], () => run_charts(chart_of(rows), chart_of([]), () => {
+      for kind in [Signal.a, :a, :a, :c] { tell_ann(kind) }
+    })) fails GaveUp {}
+
+    expect Bus.events_in_use() == 0
+  }
+}
+
+// Each move is an event's signal, or none to let a second pass.
+test "a machine on its thread agrees with the model" (plan: Plan, drawn: List<Signal?>) {
+  sim.set_max_delay(0ms)
+  moves = drawn + [:a, :b, none, :c, :a, none, :b, :c, none]
+  var model = Model.start(plan)
+  for id, move in moves {
+    if move is some(kind) { model.offer(Event { kind, id }) } else { model.pass_a_second() }
+  }
+
+  with Bus = sample_hub(queue_size: moves.size, pool_size: moves.size), Done = Outcomes {} {
+    report = run_charts(plan.chart(), chart_of([]), () => {
+      for id, move in moves {
+        if move is some(kind) { tell_ann(kind, id) } else { _ = tasks.sleep(1s) }
+      }
+
+      _ = tasks.sleep(1ms)
+      expect Bus.events_in_use() == model.deferred.size
+      stop(Bus)
+    })
+
+    expect Done.of(:ann) == model.marks and Done.state_of(:ann) == model.active.last()
+    expect report.discarded == model.deferred.size and Bus.events_in_use() == 0
   }
 }

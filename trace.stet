@@ -7,6 +7,8 @@ pub type Note<B: Behavior> =
   | exited(B.State)
   | handled(SignalOf<B.Event>, B.State)
   | inherited(SignalOf<B.Event>, B.State)  // An outer state handled it.
+  | deferred(SignalOf<B.Event>, B.State)
+  | recalled(SignalOf<B.Event>)  // What became of it follows.
   | ignored(SignalOf<B.Event>)
   | timed_out(B.State, Duration)
   | sending(Address<B.Event>, read B.Event)

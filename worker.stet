@@ -16,8 +16,9 @@ internal type Worker<B: Behavior, P: Platform> {
 }
 
 // Allocates all that the machine will need.
-internal fn Worker.new(chart: Chart<B>, platform: P) -> Worker<B, P> {
-  Worker { machine: Machine(chart), held: Held(), platform }
+internal fn Worker.new(chart: Chart<B>, pool_sizes: [Size], platform: P) -> Worker<B, P> {
+  deferrable = if chart.has_deferrals() { pool_sizes } else { pool_sizes[..0] }
+  Worker { machine: Machine(chart), held: Held(deferrable, chart.signal_count), platform }
 }
 
 // Runs the machine until the run ends, and returns the state that it ended in, or none if it never
@@ -86,9 +87,62 @@ fn Worker.offer(
 ) fails B.Failure {
   (place, signal) = (lease.place, lease.signal)
   @held.begin(lease)
-  choice = @machine.select(signal, guard => behavior.allows(guard, field => hub.read(place, field)))
-  at = choice else return watch(:ignored(signal))
+  at = @select(hub, place, signal, behavior) else return watch(:ignored(signal))
+  if @machine.row(at).is_deferral {
+    @held.defer()
+    watch(:deferred(signal, @machine.row(at).from))
+  } else {
+    @handle(hub, at, place, signal, edit behavior, watch)
+    @recall(hub, edit behavior, watch)
+  }
+}
 
+// Offers the deferred events again, oldest first, until all that are left are still deferred.
+fn Worker.recall(edit self, hub: port Hub<B.Event>, edit behavior: B, watch: fn(Note<B>))
+    fails B.Failure {
+  var passed = 0
+  while passed < @held.deferred_count() {
+    // Without this, a busy state would look through a long backlog each time that it's entered.
+    if passed == 0 and not @held.any_signal(signal => not @machine.always_defers(signal)) { return }
+
+    (place, signal) = @held.peek(passed)
+    choice = @select(hub, place, signal, behavior)
+    if choice is some(at) and @machine.row(at).is_deferral {
+      passed += 1
+      continue
+    }
+
+    if @held.end() is some(finished) { hub.release(finished) }
+    @held.recall(passed)
+    watch(:recalled(signal))
+    if choice is some(at) {
+      @handle(hub, at, place, signal, edit behavior, watch)
+      passed = 0  // The machine may now be ready for an older event.
+    } else {
+      watch(:ignored(signal))
+    }
+  }
+}
+
+fn Worker.select(
+  self,
+  hub: port Hub<B.Event>,
+  place: Place,
+  signal: SignalOf<B.Event>,
+  behavior: B,
+) -> Size? {
+  @machine.select(signal, guard => behavior.allows(guard, field => hub.read(place, field)))
+}
+
+fn Worker.handle(
+  edit self,
+  hub: port Hub<B.Event>,
+  at: Size,
+  place: Place,
+  signal: SignalOf<B.Event>,
+  edit behavior: B,
+  watch: fn(Note<B>),
+) fails B.Failure {
   from = @machine.row(at).from
   watch(if @machine.state() == from { :handled(signal, from) } else { :inherited(signal, from) })
   @follow(hub, at, place, edit behavior, watch)
@@ -99,6 +153,7 @@ fn Worker.fire_timer(edit self, hub: port Hub<B.Event>, edit behavior: B, watch:
   timer = @machine.spend_alarm(guard => behavior.allows(guard, _ => none)) else return
   watch(:timed_out(@machine.row(timer.transition).from, timer.delay))
   @follow(hub, timer.transition, none, edit behavior, watch)
+  @recall(hub, edit behavior, watch)
 }
 
 fn Worker.follow(
