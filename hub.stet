@@ -23,7 +23,16 @@ internal unique type Lease<E: Message> {
   internal readonly signal: SignalOf<E>,
 } must finish
 
-data Delivery { place: Place = Place {}, sent_at: MonotonicTime = MonotonicTime.distant_past() }
+data Delivery {
+  place: Place = Place {},
+  sent_at: MonotonicTime = MonotonicTime.distant_past(),
+  serial: Int = 0,  // Orders the events that are sent at one simulated time.
+}
+
+// In a simulation the machines take turns, in an order that's the same in every run, once the feed
+// has returned. Their work takes no time, and when they're all idle the clock jumps to the next
+// timer.
+pub type Pace = real_time | simulated
 
 // What a machine is to do next. It waits until it's woken, or until the time that's given.
 internal type Job<E: Message> = start | event(Lease<E>) | timer | wait(MonotonicTime?) | end
@@ -49,7 +58,10 @@ pub port type Hub<E: Message> {
   to_wake: Ring<Size>,
   absent_count: Size,
   busy_count: Size,  // The machines that are at work or yet to ask for any, and the feed.
+  origin: MonotonicTime,
+  simulated_now: MonotonicTime?,
   phase: Phase = :running,
+  sent_count: Int = 0,
   discarded: Int = 0,
 }
 
@@ -59,8 +71,12 @@ pub data Report {
   discarded: Int,     // The events that were still queued or deferred, counted for each machine.
 }
 
-internal fn Hub.new(members: [Member<E>], pools: [EventPool<E>]) -> Hub<E> fails SetupError
-    uses tasks {
+internal fn Hub.new(
+  members: [Member<E>],
+  pools: [EventPool<E>],
+  pace: Pace,
+  now: MonotonicTime,
+) -> Hub<E> fails SetupError uses tasks {
   Hub {
     routes: Routes<E>.new(members, pools),
     pools: pools.map(pool => Pool<E>.new(pool.size)),
@@ -72,11 +88,19 @@ internal fn Hub.new(members: [Member<E>], pools: [EventPool<E>]) -> Hub<E> fails
     to_wake: Ring<Size>.new(members.size, 0),
     absent_count: members.size,
     busy_count: members.size + 1,
+    origin: now,
+    simulated_now: if pace is :simulated { now } else { none },
   }
 }
 
 // Returns how many events are out of their pools.
 pub fn Hub.events_in_use(self) -> Size { @pools.sum(pool => pool.size() - pool.free_count) }
+
+internal fn Hub.simulated_time(self) -> MonotonicTime? { @simulated_now }
+
+internal fn Hub.elapsed(self, now: MonotonicTime) -> Duration {
+  (@simulated_now else now) - @origin
+}
 
 // Queues one event for all of its receivers, or for none. Returns whether there's a thread to wake.
 internal fn Hub.post(edit self, to: Address<E>, event: E, now: MonotonicTime) -> Bool
@@ -88,9 +112,16 @@ internal fn Hub.post(edit self, to: Address<E>, event: E, now: MonotonicTime) ->
   if receivers.any(at => @mailboxes[at].queue.is_full()) { fail :queue_full }
 
   slot = @pools[pool].store(event, holders: receivers.size) else fail :pool_empty
+  delivery = Delivery {
+    place: Place { pool, slot },
+    sent_at: @simulated_now else now,
+    serial: @sent_count,
+  }
+
+  @sent_count += 1
   for at in receivers {
-    @mailboxes[at].queue.push(Delivery { place: Place { pool, slot }, sent_at: now })
-    rouse(edit @mailboxes, edit @to_wake, at)
+    @mailboxes[at].queue.push(delivery)
+    if @simulated_now is none { rouse(edit @mailboxes, edit @to_wake, at) }
   }
 
   @to_wake.size > 0
@@ -128,16 +159,53 @@ internal fn Hub.next(
   if take finished is some(lease) { @release(lease) }
   @mailboxes[at].alarm = alarm
   @mailboxes[at].is_asleep = false
-  if @phase is :running and @absent_count == 0 and @mailboxes[at].has_job(now) {
+  @set_busy(at, false)
+  if @may_work(at, now) {
     @set_busy(at, true)
     return @take_job(at)
   }
 
-  @set_busy(at, false)
   @finish_if_quiet()
   if @phase is not :running { return :end }
   @mailboxes[at].is_asleep = true
-  :wait(alarm)
+  :wait(if @simulated_now is none { alarm } else { none })
+}
+
+fn Hub.may_work(edit self, at: Size, now: MonotonicTime) -> Bool {
+  if @phase is not :running or @absent_count > 0 { return false }
+  if @simulated_now is none { @mailboxes[at].has_job(now) } else { @pass_turn() == at }
+}
+
+// In a simulation where nobody's at work, chooses the machine that goes next, and wakes it. Asking
+// again gives the same answer until that machine has taken its job.
+fn Hub.pass_turn(edit self) -> Size? {
+  now = try @simulated_now
+  if @busy_count > 0 { return none }
+
+  var first: Turn? = none
+  for at, mailbox in @mailboxes {
+    turn = mailbox.turn(at) else continue
+    if first is some(other) and other <= turn { continue }
+    first = turn
+  }
+
+  turn = try first
+  @simulated_now = max(now, turn.time)
+  rouse(edit @mailboxes, edit @to_wake, turn.machine)
+  turn.machine
+}
+
+// Turns go by time. At one time, timers come first and then events, as they were sent.
+data Turn { time: MonotonicTime, serial: Int = -1, machine: Size }
+
+Turn is Ordered
+
+fn Mailbox.turn(self, machine: Size) -> Turn? {
+  if @stage is :joined { return Turn { time: MonotonicTime.distant_past(), machine } }
+  if @is_timer_first() { return Turn { time: try @alarm, machine } }
+  if @queue.size == 0 { return none }
+  oldest = @queue.get(0)
+  Turn { time: oldest.sent_at, serial: oldest.serial, machine }
 }
 
 fn Mailbox.has_job(self, now: MonotonicTime) -> Bool {
@@ -170,6 +238,7 @@ fn Hub.set_busy(edit self, at: Size, is_busy: Bool) {
 // Says that no more events will come from outside the machines.
 internal fn Hub.end_feed(edit self) {
   @busy_count -= 1
+  _ = @pass_turn()
   @finish_if_quiet()
 }
 
@@ -212,6 +281,8 @@ internal fn Hub.close(edit self) -> Report {
 
   Report { was_stopped: @phase is :stopped, discarded: @discarded }
 }
+
+internal fn Hub.is_roused(self, at: Size) -> Bool { not @mailboxes[at].is_asleep }
 
 // Returns the key of a machine that the caller has to wake.
 internal fn Hub.next_to_wake(edit self) -> Notify? {

@@ -10,6 +10,8 @@ fn started_hub() -> Hub<Event> {
       Member { name: :bo, queue_size: 3, subscribes: [:b] },
     ],
     [EventPool { size: 3, signals: [:a, :b] }],
+    :real_time,
+    dawn,
   )
 
   for name in [Name.ann, :bo] { _ = hub.join(name) }

@@ -6,7 +6,7 @@ import tasks { Notify }
 internal trait Platform: Plain {
   now(self) -> MonotonicTime
   wake(self, key: Notify)
-  sleep(self, key: Notify, until: MonotonicTime?)
+  sleep(self, key: Notify, until: MonotonicTime?, is_roused: nonblocking fn() -> Bool)
   is_canceled(self) -> Bool
 }
 
@@ -17,10 +17,11 @@ pub Threads is Platform {
 
   fn wake(self, key: Notify) { key.wake_all() }
 
-  // However this ends, the caller asks `is_canceled` and then asks the hub again.
-  fn sleep(self, key: Notify, until: MonotonicTime?) {
+  // `is_roused` catches a wake that came before the wait began. However this ends, the caller asks
+  // `is_canceled` and then asks the hub again.
+  fn sleep(self, key: Notify, until: MonotonicTime?, is_roused: nonblocking fn() -> Bool) {
     timeout = if until is some(due) { due - Clock.monotonic() } else { forever }
-    if timeout > 0s { _ = key.wait(timeout) }
+    if timeout > 0s { _ = key.wait_until(timeout, is_roused) }
   }
 
   // A machine that's never idle wouldn't hear of a cancel unless it yielded.

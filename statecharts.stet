@@ -30,13 +30,17 @@ pub type Member<E: Message> = routes.Member<E>
 pub type EventPool<E: Message> = routes.EventPool<E>
 pub type SetupError = routes.SetupError
 pub type Hub<E: Message> = hubs.Hub<E>
+pub type Pace = hubs.Pace
 pub type Report = hubs.Report
 pub type Note<B: Behavior> = trace.Note<B>
 
 // Allocates all of the queues and pools. Provide the result to a `locked port`, around `run`.
-pub fn new_hub<E: Message>(members: [Member<E>], pools: [EventPool<E>]) -> Hub<E> fails SetupError
-    uses tasks {
-  hubs.Hub<E>.new(members, pools)
+pub fn new_hub<E: Message>(
+  members: [Member<E>],
+  pools: [EventPool<E>],
+  pace: Pace = :real_time,
+) -> Hub<E> fails SetupError uses tasks, Clock {
+  hubs.Hub<E>.new(members, pools, pace, Clock.monotonic())
 }
 
 // Gives each of the hub's machines a thread, on which it calls `machine`, which has to call
@@ -95,4 +99,9 @@ pub fn send<E: Message>(hub: port Hub<E>, to: Address<E>, event: E) fails Refusa
 pub fn stop<E: Message>(hub: port Hub<E>) uses tasks, Clock {
   hub.stop()
   worker.wake_sleepers(hub, Threads {})
+}
+
+// Returns the time since the hub was made, by the clock that its timers use.
+pub fn elapsed<E: Message>(hub: port Hub<E>) -> Duration uses Clock {
+  hub.elapsed(Clock.monotonic())
 }

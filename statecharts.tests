@@ -22,7 +22,7 @@ fn Outcomes.of(self, name: Name) -> Marks { @marks[Int(name)] }
 locked port Done = Outcomes { save, of, state_of }
 
 // ann, bo and cy, of whom the last two subscribe to b.
-fn sample_hub(queue_size: Size = 16, pool_size: Size = 16) -> Hub<Event> {
+fn sample_hub(queue_size: Size = 16, pool_size: Size = 16, pace: Pace = :real_time) -> Hub<Event> {
   new_hub<Event>(
     Name.all.map(name => Member<Event> {
       name,
@@ -30,6 +30,7 @@ fn sample_hub(queue_size: Size = 16, pool_size: Size = 16) -> Hub<Event> {
       subscribes: if name is :ann { [] } else { [:b] },
     }),
     [EventPool { size: pool_size, signals: Signal.all.list() }],
+    pace,
   )
 }
 
@@ -306,5 +307,47 @@ test "a machine on its thread agrees with the model" (plan: Plan, drawn: List<Si
 
     expect Done.of(:ann) == model.marks and Done.state_of(:ann) == model.active.last()
     expect report.discarded == model.deferred.size and Bus.events_in_use() == 0
+  }
+}
+
+type Diary { lines: List<Text> = [] }
+
+fn Diary.write(edit self, take line: Text) { @lines.push(line) }
+fn Diary.text(self) -> Text { @lines.join(", ") }
+
+locked port Seen = Diary { write, text }
+
+test "a simulation takes no real time, and has one order however the threads run" {
+  ann = chart_of([
+    R.on(:s0, :a, action: :pass_on(:to(:cy), :a)),
+    R.after(:s0, 1h, action: :pass_on(:subscribers, :b)),
+  ])
+
+  others = chart_of([R.on(:s0, :a), R.on(:s0, :b, to: :s2), R.after(:s1, 1h), R.after(:s2, 2h)])
+  with Bus = sample_hub(pace: :simulated), Seen = Diary {} {
+    began = Clock.monotonic()
+    report = simulate(
+      only: [],
+      () => run(
+        Bus,
+        () => {
+          send(Bus, :to(:bo), Event { kind: :a })
+          tell_ann(:a)
+        },
+        name => {
+          var recorder = Recorder {}
+          _ = serve(Bus, name, if name is :ann { ann } else { others }, edit recorder, note => {
+            hour = elapsed(Bus) / 1h
+            if note is :inherited(signal, _) { Seen.write("{hour} {name} {signal}") }
+            if note is :timed_out(_, _) { Seen.write("{hour} {name} timer") }
+          })
+        },
+      ),
+    )
+
+    expect report == finished and elapsed(Bus) == 3h and Clock.monotonic() - began < 1m
+    expect Seen.text()
+      == "0 bo a, 0 ann a, 0 cy a, 1 ann timer, 1 bo timer, 1 cy timer, "
+        + "1 bo b, 1 cy b, 3 bo timer, 3 cy timer"
   }
 }

@@ -61,13 +61,14 @@ fn Worker.work(
     if @platform.is_canceled() { hub.stop() }
     match hub.next(at, @held.end(), @machine.next_alarm()?.due, last_reading) {
       :start => @machine.start(
-        () => @platform.now(),
+        () => time_of(hub, @platform),
         step => run_step(hub, @platform, edit behavior, step, none, watch),
       )
       :event(lease) => @offer(hub, lease, edit behavior, watch)
       :timer => @fire_timer(hub, edit behavior, watch)
       :wait(until) => {
-        @platform.sleep(key, until)
+        wake_sleepers(hub, @platform)
+        @platform.sleep(key, until, () => hub.is_roused(at))
         if until is not none { last_reading = @platform.now() }
       }
       :end => {
@@ -166,7 +167,7 @@ fn Worker.follow(
 ) fails B.Failure {
   @machine.follow(
     at,
-    () => @platform.now(),
+    () => time_of(hub, @platform),
     step => run_step(hub, @platform, edit behavior, step, event, watch),
   )
 }
@@ -197,6 +198,10 @@ fn run_step<B: Behavior, P: Platform>(
       },
     )
   }
+}
+
+fn time_of<E: Message, P: Platform>(hub: port Hub<E>, platform: P) -> MonotonicTime {
+  hub.simulated_time() else platform.now()
 }
 
 internal fn send<E: Message, P: Platform>(hub: port Hub<E>, platform: P, to: Address<E>, event: E)
