@@ -89,6 +89,21 @@ pub fn serve<B: Behavior + Owned>(
   Worker(tables, hub.pool_sizes(), Threads {}).serve(hub, name, edit behavior, watch)
 }
 
+// Does what `serve` does, and passes `print` a line for each note, with the time and the machine's
+// name. The lines share one buffer, which only has to grow for one of over `line_size` bytes.
+pub fn serve_traced<B: Behavior + Owned>(
+  hub: port Hub<B.Event>,
+  name: vocabulary.NameOf<B.Event>,
+  tables: Chart<B>,
+  edit behavior: B,
+  print: fn(Str),
+  line_size: Size = 256,
+) -> B.State? fails B.Failure uses tasks, Clock {
+  width = hub.names().map(other => "{other}".size).max() else panic("a hub has a machine")
+  var tracer = trace.Tracer("{name}".pad_end(width), line_size)
+  serve(hub, name, tables, edit behavior, note => tracer.show(elapsed(hub), note, print))
+}
+
 // Sends an event from outside the machines, on any thread. It never waits for room.
 pub fn send<E: Message>(hub: port Hub<E>, to: Address<E>, event: E) fails Refusal
     uses tasks, Clock {

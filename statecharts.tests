@@ -351,3 +351,55 @@ test "a simulation takes no real time, and has one order however the threads run
         + "1 bo b, 1 cy b, 3 bo timer, 3 cy timer"
   }
 }
+
+test "a trace has a line for each thing that a machine does" {
+  ann = chart_of([
+    R.defer(:s1, :a),
+    R.defer(:s1, :b),
+    R.after(:s1, 12.05s, action: :pass_on(:subscribers, :c), to: :s2),
+    R.on(:s0, :b, action: :pass_on(:to(:bo), :c)),
+    R.on(:s1, :c),
+  ])
+
+  with Bus = sample_hub(pool_size: 3, pace: :simulated), Seen = Diary {} {
+    _ = run(
+      Bus,
+      () => {
+        for kind in [Signal.a, :b, :c] { tell_ann(kind) }
+      },
+      name => {
+        var recorder = Recorder {}
+        _ = serve_traced(
+          Bus,
+          name,
+          if name is :ann { ann } else { chart_of([]) },
+          edit recorder,
+          line => Seen.write(line),
+        )
+      },
+    )
+
+    expect Seen.text()
+      == [
+        "   0.000  ann  enters s0",
+        "   0.000  ann  enters s1",
+        "   0.000  bo   enters s0",
+        "   0.000  bo   enters s1",
+        "   0.000  cy   enters s0",
+        "   0.000  cy   enters s1",
+        "   0.000  ann  defers a in s1",
+        "   0.000  ann  defers b in s1",
+        "   0.000  ann  handles c in s1",
+        "  12.050  ann  times out after 12.05s in s1",
+        "  12.050  ann  exits s1",
+        "  12.050  ann  broadcasts {Event { kind: :c, id: -1 }}",
+        "  12.050  ann  enters s2",
+        "  12.050  ann  recalls a",
+        "  12.050  ann  ignores a",
+        "  12.050  ann  recalls b",
+        "  12.050  ann  handles b, inherited from s0",
+        "  12.050  ann  sends {Event { kind: :c, id: 0 }} to bo",
+        "  12.050  bo   ignores c",
+      ].join(", ")
+  }
+}

@@ -8,7 +8,7 @@
 pub trait Numbered: Plain + Equal + Shown { number(self) -> Size uses nothing }
 
 // A program's one type of event. It's plain data, so that it fits in a pool's slot.
-pub trait Message: Plain {
+pub trait Message: Plain + Shown {
   // The kinds of event, which tables, pools and subscriptions go by.
   type Signal: Numbered
 
