@@ -1,0 +1,67 @@
+import ./events { Floor }
+
+const morning_trace: Str = embed "morning.txt"
+
+type Printed { lines: List<Text> = [] }
+
+fn Printed.add(edit self, line: Str) { @lines.push(line) }
+fn Printed.all(self) -> List<Text> { @lines }
+
+locked port Output = Printed { add, all }
+
+fn trace_of(script: Script, pace: Pace) -> List<Text> {
+  with Lift = statecharts.new_hub(members, pools, pace), Output = Printed {} {
+    report = operate(script, line => Output.add(line))
+    expect report == Report { was_stopped: false, discarded: 0 } and Lift.events_in_use() == 0
+    Output.all()
+  }
+}
+
+test "the morning's trace is the one in morning.txt" {
+  expect trace_of(morning, :simulated).join("\n") + "\n" == morning_trace
+}
+
+// Checks the rules that a passenger depends on, from the trace alone.
+fn check_safety(lines: [Text]) {
+  var is_unlocked = false, is_moving = false, waiting = Set<Text>()
+  for line in lines {
+    if line.ends_with(" unlocked") { is_unlocked = line.contains("enters") }
+    if line.ends_with(" moving") { is_moving = line.contains("enters") }
+    expect not (is_unlocked and is_moving)
+
+    if line.cut_text("broadcasts press").1 is some(floor) { waiting.add(floor) }
+    if line.cut_text("broadcasts arrived").1 is some(floor) { _ = waiting.swap_remove(floor) }
+  }
+
+  expect waiting.is_empty()
+}
+
+test "the door is locked while the car moves, however the threads run" {
+  check_safety(simulate(only: [], () => trace_of(morning, :real_time)))
+}
+
+type Deed = press(Floor) | obstruct | halt | resume
+type HalfSeconds = Int where 1 <= it <= 20
+type Deeds = List<(HalfSeconds, Deed)> where it.size <= 20
+
+test "whatever people do, the door is locked while the car moves, and the car comes" (
+  deeds: Deeds,
+) {
+  var script = List<(Duration, Event)>(), time = 0s
+  for (gap, deed) in deeds + [(1, :resume)] {
+    time += 500ms * gap
+    script.push(
+      (
+        time,
+        match deed {
+          :press(floor) => :press(floor)
+          :obstruct => :obstructed
+          :halt => :halt
+          :resume => :resume
+        },
+      )
+    )
+  }
+
+  check_safety(trace_of(script, :simulated))
+}
