@@ -1,8 +1,6 @@
 // A fixed number of slots for events. Each slot counts the machines that still hold its event, and
 // becomes free when the last of them lets go.
 
-must not panic
-
 // The first `free_count` items of `free` are a stack, so the slot that's reused is a warm one.
 internal type Pool<T: Plain> {
   events: List<T?>,
