@@ -1,0 +1,186 @@
+// Loads the framework on real threads, checks that nothing is lost or reordered, and prints the
+// time that each event took. An argument multiplies the loads.
+
+import statecharts { Behavior, Chart, EventPool, Member, Message, Numbered, Refusal, Report }
+import tasks
+
+data Id { n: Size }
+type Signal = token | work
+type State = idle | busy
+
+Id is Numbered {
+  fn number(self) -> Size { @n }
+}
+
+Signal is Numbered {
+  fn number(self) -> Size { Int(self) }
+}
+
+// The body is there to show that a large event costs its readers no more than a small one.
+data Packet<size> { kind: Signal, serial: Int, body: [u8; size] }
+
+Packet<size> is Message {
+  Name = Id
+
+  fn signal(self) -> Signal { @kind }
+  fn get(self, _field: ()) -> Int { @serial }
+}
+
+type Action = pass_to(Id) | expect_next
+data Node<size> { handled: Int = 0 }
+
+Node<size> is Behavior {
+  Event = Packet<size>
+  State = State
+
+  fn allows(self, _guard: (), _event: statecharts.Read<Packet<size>>) -> Bool { true }
+
+  fn perform(
+    edit self,
+    action: Action,
+    event: statecharts.Read<Packet<size>>,
+    send: statecharts.Send<Packet<size>>,
+  ) fails Refusal {
+    serial = event(()) else panic("these actions are for events")
+    match action {
+      :pass_to(next) => if serial > 1 {
+        send(:to(next), Packet { kind: :token, serial: serial - 1, body: [0; size] })
+      }
+      :expect_next => if serial != @handled { panic("event {serial} came in place of {@handled}") }
+    }
+
+    @handled += 1
+  }
+}
+
+locked port Small = statecharts.Hub<Packet<8>>
+locked port Large = statecharts.Hub<Packet<65_536>>
+
+type Tally { total: Int = 0 }
+
+fn Tally.add(edit self, n: Int) { @total += n }
+fn Tally.sum(self) -> Int { @total }
+
+locked port Handled = Tally { add, sum }
+
+fn new_hub<size>(machines: Size, room: Size) -> statecharts.Hub<Packet<size>> {
+  members = List.filled_by(machines, n => Member<Packet<size>> {
+    name: Id { n },
+    queue_size: room,
+    subscribes: [:work],
+  })
+
+  statecharts.new_hub(members, [EventPool { size: room, signals: Signal.all.list() }])
+}
+
+// Runs machines that each have the rows of `rows_of`, and checks that they handled `count` events.
+fn measure<size>(
+  title: Str,
+  hub: port statecharts.Hub<Packet<size>>,
+  count: Int,
+  rows_of: concurrent fn(Id) -> List<statecharts.Row<Node<size>>>,
+  feed: concurrent fn() fails Refusal,
+) {
+  began = Clock.monotonic()
+  with Handled = Tally {} {
+    report = statecharts.run(hub, feed, id => {
+      states = State.all.map(state => statecharts.StateRow<Node<size>> { state })
+      var node = Node<size> {}
+      _ = statecharts.serve(
+        hub,
+        id,
+        Chart<Node<size>>.new(:idle, states, rows_of(id)),
+        edit node,
+        _ => {},
+      )
+      Handled.add(node.handled)
+    })
+
+    if report != Report { was_stopped: false, discarded: 0 } { panic("{title} ended as {report}") }
+    if Handled.sum() != count { panic("{title} handled {Handled.sum()} events of {count}") }
+    if hub.events_in_use() != 0 { panic("{title} left events out of their pool") }
+  }
+
+  Console.print(
+    "{title}: {count} events, {(Clock.monotonic() - began).micros() * 1000 / count} ns each"
+  )
+}
+
+// Broadcasts numbered events, and tries again whenever there's no room.
+fn broadcast<size>(hub: port statecharts.Hub<Packet<size>>, count: Int) fails Refusal {
+  var packet = Packet<size> { kind: :work, serial: 0, body: [0; size] }
+  while packet.serial < count {
+    statecharts.send(hub, :subscribers, packet) catch :pool_empty | :queue_full {
+      _ = tasks.sleep(50us)
+      continue
+    }
+
+    packet.serial += 1
+  }
+}
+
+type R = statecharts.Row<Node<8>>
+
+fn relay(machines: Size, tokens: Size, hops: Int) {
+  with Small = new_hub<8>(machines, tokens + machines) {
+    measure(
+      "{tokens} tokens in a ring of {machines}",
+      Small,
+      tokens * hops,
+      id => [R.on(:idle, :token, action: :pass_to(Id { n: (id.n + 1) % machines }))],
+      () => {
+        for n in 0..tokens {
+          token = Packet<8> { kind: :token, serial: hops, body: [0; 8] }
+          statecharts.send(Small, :to(Id { n: n % machines }), token)
+        }
+      },
+    )
+  }
+}
+
+fn main() {
+  scale = if Env.args() is [word] { word.to_int() else panic("the scale is a number") } else { 1 }
+  count = 100_000 * scale
+  relay(machines: 1, tokens: 1, hops: count)
+  relay(machines: 2, tokens: 1, hops: count / 10)
+  relay(machines: 4, tokens: 100, hops: count / 100)
+  relay(machines: 255, tokens: 100, hops: count / 1000)
+
+  with Small = new_hub<8>(3, 1024) {
+    measure(
+      "8-byte broadcasts to 3",
+      Small,
+      3 * count,
+      _ => [R.on(:idle, :work, action: :expect_next)],
+      () => broadcast(Small, count),
+    )
+  }
+
+  with Large = new_hub<65_536>(3, 16) {
+    rows = [statecharts.Row<Node<65_536>>.on(:idle, :work, action: :expect_next)].list()
+    measure(
+      "64 KB broadcasts to 3",
+      Large,
+      3 * count / 10,
+      _ => rows,
+      () => broadcast(Large, count / 10),
+    )
+  }
+
+  // Each event makes a machine busy, so those that are behind it in the queue are deferred.
+  one_at_a_time = [
+    R.on(:idle, :work, action: :expect_next, to: :busy),
+    R.defer(:busy, :work),
+    R.after(:busy, 0s, to: :idle),
+  ].list()
+
+  with Small = new_hub<8>(3, count) {
+    measure(
+      "a deferred backlog in 3",
+      Small,
+      3 * count,
+      _ => one_at_a_time,
+      () => broadcast(Small, count),
+    )
+  }
+}
