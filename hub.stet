@@ -260,6 +260,8 @@ internal fn Hub.has_ended(self) -> Bool { @phase is not :running }
 
 internal fn Hub.pool_sizes(self) -> List<Size> { @pools.map(pool => pool.size()) }
 
+internal fn Hub.signals(self) -> List<E.Signal> { @routes.signals }
+
 internal fn Hub.names(self) -> List<E.Name> { @mailboxes.map(mailbox => mailbox.name) }
 
 // Takes back an event that its machine never got to finish with.

@@ -32,12 +32,13 @@ SetupError is Shown {
   }
 }
 
-// Machines and pools are known by their positions in their tables. The lists here are indexed by
-// the numbers of names and signals.
+// Machines and pools are known by their positions in their tables. The first three lists are
+// indexed by the numbers of names and signals.
 internal type Routes<E: Message> {
   machine_by_name: List<Size?> = [],
   pool_by_signal: List<Size?> = [],
   subscribers_by_signal: List<List<Size>> = [],
+  internal readonly signals: List<E.Signal> = [],  // All that have a pool.
   machines: List<Size> = [],  // 0, 1, 2 and so on, to lend a single receiver from.
 }
 
@@ -53,6 +54,7 @@ internal fn Routes.new(members: [Member<E>], pools: [EventPool<E>]) -> Routes<E>
       edit owner = routes.pool_by_signal[signal.number()]
       if owner is some(other) and other != at { fail :in_two_pools("{signal}") }
       owner = at
+      routes.signals.push(signal)
     }
   }
 

@@ -21,6 +21,7 @@ pub Event is Message {
   Name = Name
   fn signal(self) -> Signal { @kind }
   fn get(self, _field: ()) -> Int { @id }
+  fn write_details(self, edit line: Text) { line.add("({@id})") }
 }
 
 pub type Guard = yes | no | has_even_id | has_acted_evenly

@@ -99,8 +99,8 @@ pub fn serve_traced<B: Behavior + Owned>(
   print: fn(Str),
   line_size: Size = 256,
 ) -> B.State? fails B.Failure uses tasks, Clock {
-  width = hub.names().map(other => "{other}".size).max() else panic("a hub has a machine")
-  var tracer = trace.Tracer("{name}".pad_end(width), line_size)
+  states = tables.nodes.map(node => node.row.state)
+  var tracer = trace.Tracer<B>.new(name, hub.names(), hub.signals(), states, line_size)
   serve(hub, name, tables, edit behavior, note => tracer.show(elapsed(hub), note, print))
 }
 

@@ -392,13 +392,13 @@ test "a trace has a line for each thing that a machine does" {
         "   0.000  ann  handles c in s1",
         "  12.050  ann  times out after 12.05s in s1",
         "  12.050  ann  exits s1",
-        "  12.050  ann  broadcasts {Event { kind: :c, id: -1 }}",
+        "  12.050  ann  broadcasts c(-1)",
         "  12.050  ann  enters s2",
         "  12.050  ann  recalls a",
         "  12.050  ann  ignores a",
         "  12.050  ann  recalls b",
         "  12.050  ann  handles b, inherited from s0",
-        "  12.050  ann  sends {Event { kind: :c, id: 0 }} to bo",
+        "  12.050  ann  sends c(0) to bo",
         "  12.050  bo   ignores c",
       ].join(", ")
   }

@@ -1,6 +1,6 @@
 // What a machine tells its watcher as it runs.
 
-import ./vocabulary { Address, Behavior, Refusal, SignalOf }
+import ./vocabulary { Address, Behavior, NameOf, Refusal, SignalOf }
 
 pub type Note<B: Behavior> =
   | entered(B.State)
@@ -14,33 +14,27 @@ pub type Note<B: Behavior> =
   | sending(Address<B.Event>, read B.Event)
   | refused(Refusal)  // This follows the `sending` that it's about.
 
-// Appends the note in words. If `line` is cleared and reused, a trace needs no allocation.
-pub fn Note.write(self, edit line: Text) {
-  match self {
-    :entered(state) => line.add("enters {state}")
-    :exited(state) => line.add("exits {state}")
-    :handled(signal, state) => line.add("handles {signal} in {state}")
-    :inherited(signal, state) => line.add("handles {signal}, inherited from {state}")
-    :deferred(signal, state) => line.add("defers {signal} in {state}")
-    :recalled(signal) => line.add("recalls {signal}")
-    :ignored(signal) => line.add("ignores {signal}")
-    :timed_out(state, delay) => line.add("times out after {delay} in {state}")
-    :sending(:to(name), event) => line.add("sends {event} to {name}")
-    :sending(:subscribers, event) => line.add("broadcasts {event}")
-    :refused(refusal) => line.add("is refused: {refusal.reason}")
+// Writes the lines of one machine's trace, such as "  12.500  door   enters open", into one buffer.
+internal type Tracer<B: Behavior> { label: Text, words: Words<B>, line: Text }
+
+internal fn Tracer.new(
+  name: NameOf<B.Event>,
+  names: [NameOf<B.Event>],
+  signals: [SignalOf<B.Event>],
+  states: [B.State],
+  line_size: Size,
+) -> Tracer<B> {
+  width = names.map(other => "{other}".size).max() else panic("a hub has a machine")
+  var line = ""
+  line.reserve(line_size)
+  Tracer {
+    label: "{name}".pad_end(width),
+    words: Words { names: Labels(names), signals: Labels(signals), states: Labels(states) },
+    line,
   }
 }
 
-// Writes the lines of one machine's trace, such as "  12.500  door   enters open", into one buffer.
-internal type Tracer { label: Text, line: Text }
-
-internal fn Tracer.new(take label: Text, line_size: Size) -> Tracer {
-  var line = ""
-  line.reserve(line_size)
-  Tracer { label, line }
-}
-
-internal fn Tracer.show<B: Behavior>(edit self, time: Duration, note: Note<B>, print: fn(Str)) {
+internal fn Tracer.show(edit self, time: Duration, note: Note<B>, print: fn(Str)) {
   (seconds, ms) = (time.ms() / 1000, time.ms() % 1000)
   @line.clear()
   for width in [10, 100, 1000] {
@@ -48,6 +42,70 @@ internal fn Tracer.show<B: Behavior>(edit self, time: Duration, note: Note<B>, p
   }
 
   @line.add("{seconds}.{ms / 100}{ms / 10 % 10}{ms % 10}  {@label}  ")
-  note.write(edit @line)
+  @words.write(note, edit @line)
   print(@line)
+}
+
+type Words<B: Behavior> {
+  names: Labels<NameOf<B.Event>>,
+  signals: Labels<SignalOf<B.Event>>,
+  states: Labels<B.State>,
+}
+
+fn Words.write(self, note: Note<B>, edit line: Text) {
+  match note {
+    :entered(state) => @states.write("enters ", state, edit line)
+    :exited(state) => @states.write("exits ", state, edit line)
+    :handled(signal, state) => {
+      @signals.write("handles ", signal, edit line)
+      @states.write(" in ", state, edit line)
+    }
+    :inherited(signal, state) => {
+      @signals.write("handles ", signal, edit line)
+      @states.write(", inherited from ", state, edit line)
+    }
+    :deferred(signal, state) => {
+      @signals.write("defers ", signal, edit line)
+      @states.write(" in ", state, edit line)
+    }
+    :recalled(signal) => @signals.write("recalls ", signal, edit line)
+    :ignored(signal) => @signals.write("ignores ", signal, edit line)
+    :timed_out(state, delay) => {
+      line.add("times out after ")
+      write_seconds(delay, edit line)
+      @states.write(" in ", state, edit line)
+    }
+    :sending(to, event) => {
+      @signals.write(if to is :to(_) { "sends " } else { "broadcasts " }, event.signal(), edit line)
+      event.write_details(edit line)
+      if to is :to(name) { @names.write(" to ", name, edit line) }
+    }
+    :refused(refusal) => line.add("is refused: {refusal.reason}")
+  }
+}
+
+// Interpolating a Duration would allocate.
+fn write_seconds(delay: Duration, edit line: Text) {
+  line.add_int(delay.micros() / 1_000_000)
+  var rest = delay.micros() % 1_000_000
+  if rest > 0 { line.add(".") }
+  while rest > 0 {
+    line.add_int(rest / 100_000)
+    rest = rest % 100_000 * 10
+  }
+
+  line.add("s")
+}
+
+// Interpolating a type parameter allocates too, so these texts are made at startup.
+type Labels<T: Plain + Key + Shown> { texts: Map<T, Text> }
+
+fn Labels.new(values: [T]) -> Labels<T> {
+  Labels { texts: Map.of(values, value => (value, "{value}")) }
+}
+
+// Only a send that's about to be refused, for a mistake in the tables, has a value with no label.
+fn Labels.write(self, before: Str, value: T, edit line: Text) {
+  line.add(before)
+  if @texts.get(value) is some(text) { line.add(text) } else { line.add("{value}") }
 }

@@ -5,10 +5,10 @@
 //     pub Signal is Numbered { fn number(self) -> Size { Int(self) } }
 //
 // Different values need different numbers, and tables are as long as the largest.
-pub trait Numbered: Plain + Equal + Shown { number(self) -> Size uses nothing }
+pub trait Numbered: Plain + Key + Shown { number(self) -> Size uses nothing }
 
 // A program's one type of event. It's plain data, so that it fits in a pool's slot.
-pub trait Message: Plain + Shown {
+pub trait Message: Plain {
   // The kinds of event, which tables, pools and subscriptions go by.
   type Signal: Numbered
 
@@ -23,6 +23,9 @@ pub trait Message: Plain + Shown {
 
   // Nobody can send while this runs, so keep it short.
   get(self, field: Self.Field) -> Self.Value uses nothing
+
+  // Appends what a trace shows after the signal's name.
+  write_details(self, edit line: Text) uses nothing {}
 }
 
 pub type SignalOf<E: Message> = E.Signal

@@ -54,6 +54,10 @@ pub Event is Message {
       else => panic("only an event that has a floor is asked for one")
     }
   }
+
+  fn write_details(self, edit line: Text) {
+    if self is :press(floor) | :call(floor) | :go(floor) | :arrived(floor) { line.add("({floor})") }
+  }
 }
 
 pub fn floor_of(event: Read) -> Floor { event(:floor) else panic("this row is for an event") }
