@@ -105,6 +105,8 @@ internal fn Hub.elapsed(self, now: MonotonicTime) -> Duration {
 // Queues one event for all of its receivers, or for none. Returns whether there's a thread to wake.
 internal fn Hub.post(edit self, to: Address<E>, event: E, now: MonotonicTime) -> Bool
     fails Refusal {
+  claim if fails { identical(self, old self) }
+
   if @phase is not :running { fail :stopped }
   pool = @routes.pool(event.signal()) else fail :no_pool
   receivers = @routes.receivers(to, event.signal())

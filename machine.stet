@@ -45,8 +45,18 @@ internal fn Machine.always_defers(self, signal: Size) -> Bool {
 
 // Returns the timer that's due first. In a tie, that's the innermost state's.
 internal fn Machine.next_alarm(self) -> Alarm? {
+  claim if result is some(alarm) { alarm.level < @depth and @due_at(alarm.level) == alarm.due }
+  claim every at in 0..@depth {
+    if @due_at(at) is some(due) { result is some(alarm) and alarm.due <= due }
+  }
+
   var first: Alarm? = none
   for at, level in @levels[..@depth] {
+    invariant if first is some(alarm) { alarm.level < at and @due_at(alarm.level) == alarm.due }
+    invariant every outer in 0..at {
+      if @due_at(outer) is some(due) { first is some(alarm) and alarm.due <= due }
+    }
+
     timer = @chart.nodes[level.state].timers.get(level.timers_spent) else continue
     due = level.entered_at + timer.delay
     if first is some(other) and other.due < due { continue }
@@ -103,4 +113,11 @@ fn Machine.enter<B: Behavior, F>(edit self, route: Route, now: Now, run: fn(Step
     if not chart.nodes[state].timers.is_empty() { @levels[@depth].entered_at = now() }
     @depth += 1
   }
+}
+
+// When an active state's next timer is due, counted from the latest time that it was entered.
+spec fn Machine.due_at(self, at: Int) -> MonotonicTime? {
+  level = try @levels.get(at)
+  timer = try (try @chart.nodes.get(level.state)).timers.get(level.timers_spent)
+  level.entered_at + timer.delay
 }

@@ -33,6 +33,7 @@ internal fn Pool.store(edit self, event: T, holders: Size) -> Size? {
   require holders > 0
   claim (result is none) == (old @holders).all(count => count > 0)
   claim @size() == (old self).size()
+  claim if result is none { identical(self, old self) }
   claim if result is some(slot) {
     slot < @size() and @holders[slot] == holders and identical(@events[slot], some(event))
   }
