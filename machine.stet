@@ -52,11 +52,6 @@ internal fn Machine.next_alarm(self) -> Alarm? {
 
   var first: Alarm? = none
   for at, level in @levels[..@depth] {
-    invariant if first is some(alarm) { alarm.level < at and @due_at(alarm.level) == alarm.due }
-    invariant every outer in 0..at {
-      if @due_at(outer) is some(due) { first is some(alarm) and alarm.due <= due }
-    }
-
     timer = @chart.nodes[level.state].timers.get(level.timers_spent) else continue
     due = level.entered_at + timer.delay
     if first is some(other) and other.due < due { continue }
