@@ -11,8 +11,34 @@
 ## Rules that must always hold
 1. The innermost state with an enabled transition handles each event.
 2. A machine finishes one event before it begins the next.
-3. Deferred events come back in the order that they arrived, and none is lost.
+3. Deferred events come back in the order that they arrived, and deferring never drops one.
 4. A timer never fires after its state has been left, or before its time.
 5. Each event returns to its pool exactly once, and not while a machine can still read it.
 6. A broadcast reaches every subscriber or none, and they all read the same one event.
 7. Nothing allocates after startup.
+
+## Other rules
+- A state's rows for one signal are tried in the table's order. An event that no state takes is ignored.
+- A transition with a target always leaves its source and enters its target, even if one is inside the
+  other. Exits come first, then its action, and then entries. One with no target only runs its action.
+- A state that has others inside it and no `initial` is one that the machine can rest in.
+- Exit and entry actions can read the event that caused their transition.
+- Deferred events are offered again after every transition, before any queued event or timer. One that
+  the new state neither handles nor defers is ignored.
+- Nothing but a transition makes a machine look at its deferred events. So a guard that decides a
+  deferral should depend only on the machine's data and the event.
+- A deferred event leaves the queue, but keeps its place in its pool.
+- A timer counts from the end of its state's entry action, and fires once for each entry.
+- An event that was sent before a timer was due is handled first, and may cancel it. In a tie the timer
+  goes first. Timers that are due together go innermost first, and then in the table's order.
+- A broadcast also reaches its sender, if that subscribes. With no subscribers it succeeds, and takes
+  nothing from the pool.
+- No machine starts until every thread has called `serve`. A thread that returns without doing so stops
+  the run.
+- At a stop, a machine finishes its transition and the deferred events that this releases. It runs no
+  exit actions. What it sends meanwhile is dropped, with a note in its trace, and doesn't fail the
+  action. A send from outside fails with `:stopped`.
+- A failure in an action, or in the feed, stops the other machines, and `run` fails with it.
+- Events that are still queued or deferred when a run ends go back to their pools, and its report
+  counts them.
+- A hub is for one run. A second `run` returns the first one's report at once.
