@@ -1,5 +1,5 @@
 import sim
-import ./model { Model, Plan }
+import ./model { Model, Plan, Rule }
 import ./samples { Action, Event, GaveUp, Name, Recorder, Signal, State }
 
 type S = StateRow<Recorder>
@@ -285,8 +285,18 @@ test "a failure returns the deferred events too" {
   }
 }
 
+// The model's work takes no time, but the simulator counts a millisecond for a long backlog, which
+// would rightly delay the next timer. This clock only shows whole seconds.
+data WholeSeconds { origin: MonotonicTime }
+
+WholeSeconds is Clock {
+  forward now, monotonic_micros
+
+  fn monotonic(self) -> MonotonicTime { @origin + (Clock.monotonic() - @origin).round_down(1s) }
+}
+
 // Each move is an event's signal, or none to let a second pass.
-test "a machine on its thread agrees with the model" (plan: Plan, drawn: List<Signal?>) {
+fn compare_with_model(plan: Plan, drawn: [Signal?]) {
   sim.set_max_delay(0ms)
   moves = drawn + [:a, :b, none, :c, :a, none, :b, :c, none]
   var model = Model.start(plan)
@@ -294,13 +304,15 @@ test "a machine on its thread agrees with the model" (plan: Plan, drawn: List<Si
     if move is some(kind) { model.offer(Event { kind, id }) } else { model.pass_a_second() }
   }
 
-  with Bus = sample_hub(queue_size: moves.size, pool_size: moves.size), Done = Outcomes {} {
+  with Clock = WholeSeconds { origin: Clock.monotonic() },
+      Bus = sample_hub(queue_size: moves.size, pool_size: moves.size),
+      Done = Outcomes {} {
     report = run_charts(plan.chart(), chart_of([]), () => {
       for id, move in moves {
         if move is some(kind) { tell_ann(kind, id) } else { _ = tasks.sleep(1s) }
       }
 
-      _ = tasks.sleep(1ms)
+      _ = tasks.sleep(500ms)
       expect Bus.events_in_use() == model.deferred.size
       stop(Bus)
     })
@@ -308,6 +320,23 @@ test "a machine on its thread agrees with the model" (plan: Plan, drawn: List<Si
     expect Done.of(:ann) == model.marks and Done.state_of(:ann) == model.active.last()
     expect report.discarded == model.deferred.size and Bus.events_in_use() == 0
   }
+}
+
+test "a machine on its thread agrees with the model" (plan: Plan, drawn: List<Signal?>) {
+  compare_with_model(plan, drawn)
+}
+
+test "a machine agrees with the model after a long backlog" {
+  rules = [
+    Rule { from: :s0, cause: :after(1), guard: :yes, to: none },
+    Rule { from: :s2, cause: :on(:a), guard: :has_acted_evenly, to: :s3 },
+    Rule { from: :s3, cause: :on(:a), guard: :has_even_id, to: :s2 },
+    Rule { from: :s2, cause: :after(1), guard: :no, to: none },
+    Rule { from: :s3, cause: :after(1), guard: :yes, to: none },
+  ]
+
+  plan = Plan { start: :s3, parents: [0, 1, 1, 1, 0, 0], initials: [:s0; 6], rules: rules.list() }
+  compare_with_model(plan, List<Signal?>.filled(2, none) + List<Signal?>.filled(124, :a))
 }
 
 type Diary { lines: List<Text> = [] }
