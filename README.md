@@ -113,8 +113,8 @@ demo/ has five machines: a door, a drive, a call panel, a controller and the peo
 | `send`, `stop`, `elapsed` | Send from outside the machines, end the run, and read its clock. |
 
 A send never waits. If a queue is full or the pool is empty, it fails with a `Refusal` and reaches
-nobody. An action that doesn't catch that ends the run with it. A queue can't fill if it's as large as
-all the pools that feed it. NOTES.md has the finer rules.
+nobody. An action that doesn't catch that ends the run with it. A queue that's as large as all the
+pools that feed it has room for any event they can supply. NOTES.md has the finer rules.
 
 ## What's proved
 The proofs of generic code are for the event and machine types in this repository.
