@@ -57,6 +57,15 @@ test "an event that came before a timer was due goes before it, and a later one 
   expect do_next(edit hub, 0, dawn + 10s, now: dawn + 9s) == "wait"
 }
 
+test "a timer isn't due even a microsecond before its time" {
+  var hub = started_hub()
+  due = dawn + 5s
+  expect do_next(edit hub, 0, due, now: due - 1us) == "wait"
+  _ = hub.post(:to(:ann), Event { kind: :a }, due - 1us)
+  expect do_next(edit hub, 0, due, now: due - 1us) == "a0"
+  expect do_next(edit hub, 0, due, now: due) == "timer"
+}
+
 test "a sleeper is woken once" {
   var hub = started_hub()
   expect do_next(edit hub, 0) == "wait"

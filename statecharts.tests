@@ -131,6 +131,40 @@ test "a timer counts from the end of its state's entry action" {
   }
 }
 
+// This clock loses half of its time, so every sleep ends before the timer that it was for.
+data HalfSpeed { origin: MonotonicTime }
+
+HalfSpeed is Clock {
+  forward now, monotonic_micros
+
+  fn monotonic(self) -> MonotonicTime { @origin + (Clock.monotonic() - @origin) / 2 }
+}
+
+test "a machine that wakes too soon waits for the rest of its timer" {
+  delay = each(1us, 999us, 1ms, 1001us, 1s)
+  tables = chart_of([R.after(:s1, delay)])
+  with Clock = HalfSpeed { origin: Clock.monotonic() }, Bus = sample_hub() {
+    report = simulate(
+      only: [],
+      () => run(
+        Bus,
+        () => {},
+        name => {
+          var recorder = Recorder {}, entered = 0s, waits = List<Duration>()
+          _ = serve(Bus, name, tables, edit recorder, note => {
+            if note is :entered(:s1) { entered = elapsed(Bus) }
+            if note is :timed_out(_, _) { waits.push(elapsed(Bus) - entered) }
+          })
+
+          expect waits is [waited] and waited >= delay
+        },
+      ),
+    )
+
+    expect report == finished
+  }
+}
+
 test "a failure ends the run, wakes the feed and returns every event" {
   ann = chart_of([R.on(:s0, :a, action: :take_time(1s)), R.on(:s0, :c, action: :give_up)])
   others = chart_of([R.after(:s1, 1s, to: :s1)])
@@ -271,6 +305,33 @@ test "a machine can defer every event of a pool, whatever the size of its queue"
     })
 
     expect report == finished and Done.of(:ann).filter_map(mark => mark.1) == [0, 1, 2, 3, 4]
+  }
+}
+
+test "a machine can defer every event of all the pools at once" {
+  rows = Signal.all.flat_map(kind => [R.defer(:s1, kind), R.on(:s2, kind, action: seen)].list())
+    + [R.after(:s1, 1m, to: :s2)]
+
+  pools = Signal.all.map(kind => EventPool<Event> { size: Int(kind) + 1, signals: [kind] })
+  with Bus = new_hub<Event>([Member { name: :ann, queue_size: 1 }], pools), Done = Outcomes {} {
+    is_stopped = each(false, true)
+    report = run_charts(chart_of(rows), chart_of([]), () => {
+      for id, kind in [Signal.c, :b, :a, :c, :b, :c] {
+        tell_ann(kind, id)
+        _ = tasks.sleep(1s)
+      }
+
+      for kind in Signal.all { expect tell_ann(kind) fails :pool_empty }
+      expect Bus.events_in_use() == 6
+      if is_stopped { stop(Bus) }
+    })
+
+    expect Bus.events_in_use() == 0
+    if is_stopped {
+      expect report == Report { was_stopped: true, discarded: 6 } and Done.of(:ann).is_empty()
+    } else {
+      expect report == finished and Done.of(:ann).filter_map(mark => mark.1) == [0, 1, 2, 3, 4, 5]
+    }
   }
 }
 
