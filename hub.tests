@@ -1,3 +1,4 @@
+import ./ledger as ledgers { Layout, Ledger }
 import ./samples { Event, Name, Signal }
 
 const dawn = MonotonicTime.distant_past()
@@ -129,62 +130,11 @@ fn try_post(edit hub: Hub<Event>, edit queues: [List<Event>], to: Address<Event>
   }
 }
 
-// Any Layout makes valid tables, for three machines and three pools.
-data Layout {
-  queue_sizes: [QueueSize; 3],
-  subscriptions: [List<Signal>; 3],
-  pool_sizes: [PoolSize; 3],
-  pool_by_signal: [PoolNumber; 3],
-}
-
-type QueueSize = Int where 1 <= it <= 3
-type PoolSize = Int where 0 <= it <= 3
-type PoolNumber = Int where 0 <= it <= 2
-
-fn Layout.started_hub(self) -> Hub<Event> {
-  members = Name.all.map(name => Member<Event> {
-    name,
-    queue_size: @queue_sizes[Int(name)],
-    subscribes: @subscriptions[Int(name)],
-  })
-
-  pools = List.filled_by(3, pool => EventPool<Event> {
-    size: @pool_sizes[pool],
-    signals: Signal.all.filter(signal => @pool_by_signal[Int(signal)] == pool),
-  })
-
-  var hub = Hub<Event>.new(members, pools, :real_time, dawn)
+fn started_hub_of(layout: Layout) -> Hub<Event> {
+  var hub = Hub<Event>.new(layout.members(), layout.pools(), :real_time, dawn)
   for name in Name.all { _ = hub.join(name) }
   for at in 0..3 { expect do_next(edit hub, at) == "start" }
   hub
-}
-
-// A plain account of where each event is: in queues, or taken by a machine and not yet given back.
-type Ledger { layout: Layout, queues: [List<Event>; 3] = [[], [], []], taken: List<Event> = [] }
-
-fn Ledger.in_use(self) -> List<Int> {
-  events = Set.of(@queues[0] + @queues[1] + @queues[2] + @taken)
-  List<Int>.filled_by(
-    3,
-    pool => events.count(event => @layout.pool_by_signal[Int(event.kind)] == pool),
-  )
-}
-
-fn Ledger.post(edit self, to: Address<Event>, event: Event) -> Refusal? {
-  receivers = Name.all.filter(name => match to {
-    :to(other) => name == other
-    :subscribers => @layout.subscriptions[Int(name)].has(event.kind)
-  })
-
-  pool = @layout.pool_by_signal[Int(event.kind)]
-  if receivers.is_empty() { return none }
-  if receivers.any(name => @queues[Int(name)].size == @layout.queue_sizes[Int(name)]) {
-    return :queue_full
-  }
-
-  if @in_use()[pool] == @layout.pool_sizes[pool] { return :pool_empty }
-  for name in receivers { @queues[Int(name)].push(event) }
-  none
 }
 
 fn Hub.refusal_of(edit self, to: Address<E>, event: E) -> Refusal? {
@@ -197,7 +147,7 @@ fn Hub.in_use_by_pool(self) -> List<Int> { @pools.map(pool => pool.size() - pool
 type Deal = post(Address<Event>, Signal) | take_next(Name) | give_back(u8)
 
 fn compare_with_ledger(layout: Layout, deals: [Deal]) {
-  var hub = layout.started_hub(), ledger = Ledger { layout }, leases = List<Lease<Event>>()
+  var hub = started_hub_of(layout), ledger = Ledger { layout }, leases = List<Lease<Event>>()
   for id, deal in deals {
     match deal {
       :post(to, kind) => {
@@ -206,7 +156,7 @@ fn compare_with_ledger(layout: Layout, deals: [Deal]) {
       :take_next(name) => match hub.next(Int(name), none, none, dawn) {
         :event(lease) => {
           leases.push(lease)
-          ledger.taken.push(ledger.queues[Int(name)].remove(0))
+          _ = ledger.take_next(name)
         }
         :wait(_) => { expect ledger.queues[Int(name)].is_empty() }
         :start | :timer | :end => panic("a running machine with no timer only gets events")
@@ -225,7 +175,7 @@ fn compare_with_ledger(layout: Layout, deals: [Deal]) {
   }
 
   for lease in take leases { hub.discard(lease) }
-  expect hub.close().discarded == ledger.taken.size + ledger.queues.sum(queue => queue.size)
+  expect hub.close().discarded == ledger.unfinished_count()
   expect hub.in_use_by_pool() == [0, 0, 0]
 }
 

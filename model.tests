@@ -2,11 +2,20 @@
 // time, and shares no code with the package.
 
 import ./chart { Chart, Row, StateRow }
-import ./samples { Event, Guard, Recorder, Signal, State }
+import ./samples { Action, Event, Guard, Recorder, Signal, State }
+import ./vocabulary { Address }
 
 // Any Plan makes valid tables. A state's parent is chosen from those before it.
 pub data Plan { start: State, parents: [u8; 6], initials: [State; 6], rules: List<Rule> }
-pub data Rule { from: State, cause: Cause, guard: Guard, to: State? }
+
+pub data Rule {
+  from: State,
+  cause: Cause,
+  guard: Guard,
+  to: State?,
+  sends: (Address<Event>, Signal)? = none,
+}
+
 pub type Cause = on(Signal) | defer(Signal) | after(Seconds)
 pub type Seconds = Int where 1 <= it <= 3
 
@@ -47,10 +56,16 @@ pub fn Plan.chart(self) -> Chart<Recorder> {
     // A row can only go without its guard if it's the last of its kind.
     is_last = not @rules[at + 1..].any(later => later.from == rule.from)
     guard: Guard? = if rule.guard is :yes and is_last { none } else { rule.guard }
+    action: Action = if rule.sends is some((to, kind)) {
+      :mark_and_send(100 + at, to, kind)
+    } else {
+      :mark(100 + at)
+    }
+
     rows.push(match rule.cause {
-      :on(signal) => Row<Recorder>.on(rule.from, signal, guard, :mark(100 + at), rule.to)
+      :on(signal) => Row<Recorder>.on(rule.from, signal, guard, action, rule.to)
       :defer(signal) => Row<Recorder>.defer(rule.from, signal, guard)
-      :after(n) => Row<Recorder>.after(rule.from, 1s * n, guard, :mark(100 + at), rule.to)
+      :after(n) => Row<Recorder>.after(rule.from, 1s * n, guard, action, rule.to)
     })
   }
 
@@ -59,16 +74,21 @@ pub fn Plan.chart(self) -> Chart<Recorder> {
 
 data Countdown { rule: Int, seconds_left: Int }
 
+// What a machine does that the rest of the run can notice.
+pub type Effect = began_transition | sent(Address<Event>, Event) | finished_with(Event)
+
 pub type Model {
   plan: Plan,
+  first_id: Int,
   countdowns: List<Countdown> = [],
   pub deferred: List<Event> = [],
   pub active: List<State> = [],
   pub marks: List<(Int, Int?)> = [],
+  pub effects: List<Effect> = [],
 }
 
-pub fn Model.start(plan: Plan) -> Model {
-  var model = Model { plan }
+pub fn Model.start(plan: Plan, first_id: Int = 0) -> Model {
+  var model = Model { plan, first_id }
   model.go_to(plan.start, none)
   model
 }
@@ -83,6 +103,7 @@ fn Model.settle(edit self) {
   while @deferred.find_where(event => not @defers(event)) is some(oldest) {
     event = @deferred.remove(oldest)
     if @rule_for(event) is some(at) { @apply(at, event.id) }
+    @effects.push(:finished_with(event))
   }
 }
 
@@ -91,12 +112,23 @@ fn Model.defers(self, event: Event) -> Bool {
 }
 
 pub fn Model.pass_a_second(edit self) {
+  @count_down()
+  while @fire_a_timer() {}
+}
+
+pub fn Model.has_timers(self) -> Bool { not @countdowns.is_empty() }
+
+pub fn Model.count_down(edit self) {
   for edit countdown in @countdowns { countdown.seconds_left -= 1 }
-  while @due_rule() is some(at) {
-    @countdowns.retain(countdown => countdown.rule != at)
-    if @allows(@plan.rules[at].guard, none) { @apply(at, none) }
-    @settle()
-  }
+}
+
+// Returns false if none is due.
+pub fn Model.fire_a_timer(edit self) -> Bool {
+  at = @due_rule() else return false
+  @countdowns.retain(countdown => countdown.rule != at)
+  if @allows(@plan.rules[at].guard, none) { @apply(at, none) }
+  @settle()
+  true
 }
 
 fn Model.due_rule(self) -> Int? {
@@ -133,6 +165,7 @@ fn Model.allows(self, guard: Guard, id: Int?) -> Bool {
 
 fn Model.apply(edit self, at: Int, id: Int?) {
   rule = @plan.rules[at]
+  @effects.push(:began_transition)
   if rule.to is some(target) {
     while @active.last() is some(state)
         and not (@plan.around(rule.from).has(state) and @plan.around(target).has(state)) {
@@ -143,6 +176,10 @@ fn Model.apply(edit self, at: Int, id: Int?) {
   }
 
   @marks.push((100 + at, id))
+  if rule.sends is some((to, kind)) {
+    @effects.push(:sent(to, Event { kind, id: @first_id + @marks.size }))
+  }
+
   if rule.to is some(target) { @go_to(target, id) }
 }
 

@@ -25,12 +25,22 @@ pub Event is Message {
 }
 
 pub type Guard = yes | no | has_even_id | has_acted_evenly
-pub type Action = mark(Int) | pass_on(Address<Event>, Signal) | take_time(Duration) | give_up
+
+pub type Action =
+  | mark(Int)
+  | mark_and_send(Int, Address<Event>, Signal)
+  | pass_on(Address<Event>, Signal)
+  | take_time(Duration)
+  | give_up
 
 pub data GaveUp {}
 
 // Remembers each action, with the id of the event that it was for.
-pub data Recorder { marks: List<(Int, Int?)> = [] }
+pub data Recorder {
+  marks: List<(Int, Int?)> = [],
+  first_id: Int = 0,  // `mark_and_send` numbers its events from here.
+  refusals: List<(Event, Refusal)> = [],
+}
 
 pub Recorder is Behavior {
   Event = Event
@@ -49,6 +59,11 @@ pub Recorder is Behavior {
       fails Refusal | GaveUp {
     match action {
       :mark(mark) => @marks.push((mark, event(())))
+      :mark_and_send(mark, to, kind) => {
+        @marks.push((mark, event(())))
+        sent = Event { kind, id: @first_id + @marks.size }
+        send(to, sent) catch refusal { @refusals.push((sent, refusal)) }
+      }
       :pass_on(to, kind) => send(to, Event { kind, id: event(()) else -1 })
       :take_time(time) => _ = tasks.sleep(time)
       :give_up => fail GaveUp {}

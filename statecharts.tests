@@ -384,7 +384,10 @@ fn compare_with_model(plan: Plan, drawn: [Signal?]) {
 }
 
 test "a machine on its thread agrees with the model" (plan: Plan, drawn: List<Signal?>) {
-  compare_with_model(plan, drawn)
+  // This models one machine alone. runs.tests has those that send.
+  var silent = copy plan
+  for edit rule in silent.rules { rule.sends = none }
+  compare_with_model(silent, drawn)
 }
 
 test "a machine agrees with the model after a long backlog" {

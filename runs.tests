@@ -1,0 +1,188 @@
+// Whole runs of three generated machines, which send to each other through small queues and pools.
+
+import ./ledger as ledgers { Layout, Ledger }
+import ./model as models { Model, Plan, Rule }
+import ./samples { Event, Name, Recorder, Signal, State }
+import ./statecharts { Address, Hub, Note, Refusal, Report }
+
+data Scenario {
+  layout: Layout,
+  plans: [Plan; 3],
+  feed: List<(Address<Event>, Signal)>,
+  limit: Limit,  // A machine stops the run as it begins this many transitions.
+}
+
+type Limit = Int where 1 <= it <= 40
+
+// Drawn machines often do nothing. These rows, which come last, keep events and timers going.
+fn Scenario.livened(self) -> Scenario {
+  var scenario = Scenario { ..self, limit: 41 - @limit }
+  for edit size in scenario.layout.pool_sizes { size = max(size, 2) }
+  for at, edit plan in scenario.plans {
+    (from, kind, next) = (plan.start, Signal.all[at], (at + 1) % 3)
+    plan.rules += [
+      Rule { from, cause: :after(at + 1), guard: :yes, to: from, sends: (:subscribers, kind) },
+      Rule { from, cause: :after(1), guard: :yes, to: none, sends: (:to(Name.all[at]), kind) },
+      Rule { from, cause: :defer(kind), guard: :has_acted_evenly, to: none },
+      Rule {
+        from,
+        cause: :on(kind),
+        guard: :yes,
+        to: none,
+        sends: (:to(Name.all[next]), Signal.all[next]),
+      },
+    ]
+  }
+
+  scenario
+}
+
+// The feed's ids are negative, and no machine leaves 10,000 marks, so every event has its own.
+fn first_id(name: Name) -> Int { 10_000 * Int(name) }
+
+// How a machine ended. The tallies are from its notes, and list a receiver and a signal.
+data Outcome {
+  recorder: Recorder = Recorder {},
+  state: State? = none,
+  delivered: List<(Name, Signal)> = [],
+  finished: List<(Name, Signal)> = [],
+}
+
+type Outcomes {
+  machines: List<Outcome> = List.filled(3, Outcome {}),
+  fed: List<(Name, Signal)> = [],
+}
+
+fn Outcomes.save(edit self, name: Name, take outcome: Outcome) { @machines[Int(name)] = outcome }
+fn Outcomes.note_fed(edit self, name: Name, signal: Signal) { @fed.push((name, signal)) }
+fn Outcomes.all(self) -> Outcomes { self }
+
+locked port Done = Outcomes { save, note_fed, all }
+locked port Bus = Hub<Event>
+
+fn Scenario.run(self) -> Report {
+  statecharts.run(Bus, () => @send_feed(), name => Done.save(name, @serve(name)))
+}
+
+fn Scenario.send_feed(self) {
+  for at, (to, kind) in @feed {
+    statecharts.send(Bus, to, Event { kind, id: -1 - at }) catch _ { continue }
+    for name in @layout.receivers(to, kind) { Done.note_fed(name, kind) }
+  }
+}
+
+fn Scenario.serve(self, name: Name) -> Outcome {
+  var recorder = Recorder { first_id: first_id(name) }, transitions = 0
+  var sends = List<List<(Name, Signal)>>(), finished = List<(Name, Signal)>()
+  state = statecharts.serve(Bus, name, @plans[Int(name)].chart(), edit recorder, note => {
+    if note is :sending(to, event) {
+      sends.push(@layout.receivers(to, event.kind).map(receiver => (receiver, event.kind)))
+    }
+
+    if note is :refused(_) { _ = sends.pop() }
+    if note is :handled(kind, _) | :inherited(kind, _) | :ignored(kind) {
+      finished.push((name, kind))
+    }
+
+    if note is :handled(_, _) | :inherited(_, _) | :timed_out(_, _) {
+      transitions += 1
+      if transitions == @limit { statecharts.stop(Bus) }
+    }
+  })
+
+  Outcome { recorder, state, delivered: sends.flat_map(send => send), finished }
+}
+
+// The plain model of a simulated run.
+type World {
+  ledger: Ledger,
+  machines: List<Model>,
+  limit: Limit,
+  transitions: [Int; 3] = [0, 0, 0],
+  refusals: [List<(Event, Refusal)>; 3] = [[], [], []],
+  seconds: Int = 0,
+}
+
+fn World.after(scenario: Scenario) -> World {
+  var world = World {
+    ledger: Ledger { layout: scenario.layout },
+    machines: Name.all.map(name => Model.start(scenario.plans[Int(name)], first_id(name))),
+    limit: scenario.limit,
+  }
+
+  for at, (to, kind) in scenario.feed { _ = world.ledger.post(to, Event { kind, id: -1 - at }) }
+  while not world.is_stopped() {
+    if world.take_a_turn() is some(name) {
+      world.carry_out_effects(name)
+    } else if world.machines.any(machine => machine.has_timers()) {
+      world.seconds += 1
+      for edit machine in world.machines { machine.count_down() }
+    } else {
+      break
+    }
+  }
+
+  world
+}
+
+fn World.is_stopped(self) -> Bool { @transitions.any(count => count >= @limit) }
+
+// Timers go first, and then events as they were sent. Returns who had something to do.
+fn World.take_a_turn(edit self) -> Name? {
+  for name in Name.all {
+    if @machines[Int(name)].fire_a_timer() { return name }
+  }
+
+  name = try @ledger.next_receiver()
+  @machines[Int(name)].offer(@ledger.take_next(name))
+  name
+}
+
+fn World.carry_out_effects(edit self, name: Name) {
+  for effect in replace(edit @machines[Int(name)].effects, []) {
+    match effect {
+      :began_transition => @transitions[Int(name)] += 1
+      :sent(to, event) => if not @is_stopped() and @ledger.post(to, event) is some(refusal) {
+        @refusals[Int(name)].push((event, refusal))
+      }
+      :finished_with(event) => {
+        _ = @ledger.taken.remove(@ledger.taken.find(event) else panic("the machine took it"))
+      }
+    }
+  }
+}
+
+test "a simulated run agrees with the model" (drawn: Scenario, is_lively: Bool) {
+  scenario = if is_lively { drawn.livened() } else { drawn }
+  world = World.after(scenario)
+  layout = scenario.layout
+  with Bus = statecharts.new_hub(layout.members(), layout.pools(), :simulated), Done = Outcomes {} {
+    report = simulate(only: [], () => scenario.run())
+    for at, outcome in Done.all().machines {
+      expect outcome.recorder.marks == world.machines[at].marks
+      expect outcome.recorder.refusals == world.refusals[at]
+      expect outcome.state == world.machines[at].active.last()
+    }
+
+    expect report
+      == Report { was_stopped: world.is_stopped(), discarded: world.ledger.unfinished_count() }
+    expect statecharts.elapsed(Bus) == 1s * world.seconds and Bus.events_in_use() == 0
+  }
+}
+
+test "however the threads run, each event that's accepted is finished once or reported" (
+  drawn: Scenario,
+) {
+  scenario = drawn.livened()
+  layout = scenario.layout
+  with Bus = statecharts.new_hub(layout.members(), layout.pools()), Done = Outcomes {} {
+    report = simulate(only: [], () => scenario.run())
+    done = Done.all()
+    var unfinished = done.fed + done.machines.flat_map(outcome => outcome.delivered)
+    for delivery in done.machines.flat_map(outcome => outcome.finished) {
+      _ = unfinished.remove(unfinished.find(delivery) else panic("nobody sent {delivery}"))
+    }
+
+    expect unfinished.size == report.discarded and Bus.events_in_use() == 0
+  }
+}
