@@ -64,6 +64,9 @@ pub port type Hub<E: Message> {
   sent_count: Int = 0,
   discarded: Int = 0,
 }
+  claim every method {
+    identical(@routes, old @routes) and @mailboxes.size == old @mailboxes.size
+  }
 
 // How a run ended.
 pub data Report {
@@ -77,6 +80,12 @@ internal fn Hub.new(
   pace: Pace,
   now: MonotonicTime,
 ) -> Hub<E> fails SetupError uses tasks {
+  claim if succeeds {
+    result.routes.has_members(members) and result.routes.has_pools(pools)
+  }
+
+  claim if succeeds { result.mailboxes.size == members.size }
+
   Hub {
     routes: Routes<E>.new(members, pools),
     pools: pools.map(pool => Pool<E>.new(pool.size)),
@@ -106,6 +115,23 @@ internal fn Hub.elapsed(self, now: MonotonicTime) -> Duration {
 internal fn Hub.post(edit self, to: Address<E>, event: E, now: MonotonicTime) -> Bool
     fails Refusal {
   claim if fails { identical(self, old self) }
+  claim if (old self).has_room(to, event.signal()) { succeeds }
+
+  // Each receiver gets the event once, behind those that it had, and no other machine gets it.
+  claim if succeeds {
+    every at, mailbox in @mailboxes {
+      queued = mailbox.queue.contents()
+      before = (old @mailboxes)[at].queue.contents()
+      if @routes.reaches(to, event.signal(), at) {
+        queued.last() is some(last)
+          and queued == before + [last]
+          and @keeps(last.place, event)
+          and last.sent_at == (@simulated_now else now)
+      } else {
+        queued == before
+      }
+    }
+  }
 
   if @phase is not :running { fail :stopped }
   pool = @routes.pool(event.signal()) else fail :no_pool
@@ -121,12 +147,38 @@ internal fn Hub.post(edit self, to: Address<E>, event: E, now: MonotonicTime) ->
   }
 
   @sent_count += 1
-  for at in receivers {
+  for done, at in receivers {
+    invariant @mailboxes.size == old @mailboxes.size
+    invariant every other, mailbox in @mailboxes {
+      before = (old @mailboxes)[other].queue.contents()
+      mailbox.queue.contents()
+        == if receivers[..done].has(other) { before + [delivery] } else { before }
+    }
+
     @mailboxes[at].queue.push(delivery)
     if @simulated_now is none { rouse(edit @mailboxes, edit @to_wake, at) }
   }
 
   @to_wake.size > 0
+}
+
+// Says that there's no reason to refuse such an event.
+spec fn Hub.has_room(self, to: Address<E>, signal: E.Signal) -> Bool {
+  @phase is :running
+    and not (to is :to(name) and @routes.machine(name) is none)
+    and @routes.pool(signal) is some(pool)
+    and pool < @pools.size
+    and @pools[pool].free_count > 0
+    and every at, mailbox in @mailboxes {
+      not (@routes.reaches(to, signal, at) and mailbox.queue.is_full())
+    }
+}
+
+// Says that an event is at this place, which is in the pool for its signal.
+spec fn Hub.keeps(self, place: Place, event: E) -> Bool {
+  @routes.pool(event.signal()) == place.pool
+    and place.pool < @pools.size
+    and @pools[place.pool].keeps(place.slot, event)
 }
 
 internal fn Hub.read(self, place: Place, field: E.Field) -> E.Value {

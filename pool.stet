@@ -74,6 +74,12 @@ internal fn Pool.release(edit self, slot: Size) {
   }
 }
 
+internal spec fn Pool.holder_count(self, slot: Int) -> Int { @holders.get(slot) else 0 }
+
+internal spec fn Pool.keeps(self, slot: Int, event: T) -> Bool {
+  @holder_count(slot) > 0 and identical(@events[slot], some(event))
+}
+
 spec fn Pool.is_unchanged(self, slot: Int, before: Pool<T>) -> Bool {
   @holders[slot] == before.holders[slot] and identical(@events[slot], before.events[slot])
 }

@@ -24,11 +24,22 @@ internal fn Ring.get(self, at: Size) -> T {
   @items[@place(at)]
 }
 
+// The items, oldest first.
+internal spec fn Ring.contents(self) -> [T] {
+  opaque
+
+  claim result.size == @size
+  claim every k in 0..@size { identical(result[k], @get(k)) }
+
+  (@items[@head..] + @items[..@head])[..@size]
+}
+
 internal fn Ring.push(edit self, item: T) {
   require not @is_full()
   claim @size == old @size + 1 and @capacity() == (old self).capacity()
   claim identical(@get(@size - 1), item)
   claim every k in 0..old @size { identical(@get(k), (old self).get(k)) }
+  claim identical(@contents(), (old self).contents() + [item])
 
   @items[@place(@size)] = item
   @size += 1
@@ -43,6 +54,8 @@ internal fn Ring.remove(edit self, at: Size) -> T {
   claim every k in 0..@size {
     identical(@get(k), (old self).get(if k < at { k } else { k + 1 }))
   }
+
+  claim identical(@contents(), (old self).contents().without(at))
 
   item = @get(at)
   for hole in reverse 0..at {

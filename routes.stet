@@ -1,7 +1,7 @@
 // Checks the tables of machines and pools, and says where each event is kept and who gets it.
 
 import cores
-import ./vocabulary { Address, Message, Refusal }
+import ./vocabulary { Address, Message, Numbered, Refusal }
 
 // A line of the table of machines.
 pub data Member<E: Message> {
@@ -41,15 +41,29 @@ internal type Routes<E: Message> {
   internal readonly signals: List<E.Signal> = [],  // All that have a pool.
   machines: List<Size> = [],  // 0, 1, 2 and so on, to lend a single receiver from.
 }
+  claim every at, machine in @machines { machine == at }
+  claim every subscribers in @subscribers_by_signal { has_no_repeats(subscribers) }
 
 internal fn Routes.new(members: [Member<E>], pools: [EventPool<E>]) -> Routes<E> fails SetupError {
+  claim if succeeds { result.has_members(members) and result.has_pools(pools) }
+
   if members.is_empty() { fail :no_machines }
   if members.size > cores.most_threads { fail :too_many_machines }
 
   var routes = Routes<E> {}
-  for member in members { routes.add_machine(member) }
+  for at, member in members {
+    invariant routes.has_members(members[..at])
+
+    routes.add_machine(member)
+  }
+
   for at, pool in pools {
-    for signal in pool.signals {
+    invariant routes.has_pools(pools[..at])
+
+    for done, signal in pool.signals {
+      invariant routes.has_pools(pools[..at])
+      invariant every earlier in pool.signals[..done] { routes.is_pool_of(at, earlier.number()) }
+
       routes.pool_by_signal.grow_to(signal.number() + 1, none)
       edit owner = routes.pool_by_signal[signal.number()]
       if owner is some(other) and other != at { fail :in_two_pools("{signal}") }
@@ -62,6 +76,29 @@ internal fn Routes.new(members: [Member<E>], pools: [EventPool<E>]) -> Routes<E>
 }
 
 fn Routes.add_machine(edit self, member: Member<E>) fails SetupError {
+  spec added = old @machines.size
+
+  claim if succeeds { @machines.size == added + 1 }
+  claim if succeeds {
+    every other: Size {
+      every number: Size {
+        @is_named(other, number)
+          == ((old self).is_named(other, number)
+            or (other == added and member.name.number() == number))
+      }
+    }
+  }
+
+  claim if succeeds {
+    every other: Size {
+      every number: Size {
+        @subscribes(other, number)
+          == ((old self).subscribes(other, number)
+            or (other == added and lists(member.subscribes, number)))
+      }
+    }
+  }
+
   if @machine(member.name) is not none { fail :listed_twice("{member.name}") }
   if member.queue_size == 0 { fail :no_queue("{member.name}") }
 
@@ -69,7 +106,15 @@ fn Routes.add_machine(edit self, member: Member<E>) fails SetupError {
   @machines.push(at)
   @machine_by_name.grow_to(member.name.number() + 1, none)
   @machine_by_name[member.name.number()] = at
-  for signal in member.subscribes {
+  for done, signal in member.subscribes {
+    invariant every other: Size {
+      every number: Size {
+        @subscribes(other, number)
+          == ((old self).subscribes(other, number)
+            or (other == at and lists(member.subscribes[..done], number)))
+      }
+    }
+
     @subscribers_by_signal.grow_to(signal.number() + 1, [])
     @subscribers_by_signal[signal.number()].push_unique(at)
   }
@@ -81,8 +126,12 @@ internal fn Routes.pool(self, signal: E.Signal) -> Size? {
   try @pool_by_signal.get(signal.number())
 }
 
-// No machine is in the result twice.
 internal fn Routes.receivers(self, to: Address<E>, signal: E.Signal) -> [Size] fails Refusal {
+  claim if succeeds { has_no_repeats(result) }
+  claim if succeeds {
+    every at: Size { result.has(at) == @reaches(to, signal, at) }
+  }
+
   match to {
     :to(name) => {
       at = @machine(name) else fail :no_such_machine
@@ -90,4 +139,52 @@ internal fn Routes.receivers(self, to: Address<E>, signal: E.Signal) -> [Size] f
     }
     :subscribers => @subscribers_by_signal.get(signal.number()) else @machines[..0]
   }
+}
+
+spec fn has_no_repeats(machines: [Size]) -> Bool {
+  every i in 0..machines.size {
+    every j in 0..i { machines[i] != machines[j] }
+  }
+}
+
+// Says whether the machine at this position gets such an event.
+internal spec fn Routes.reaches(self, to: Address<E>, signal: E.Signal, at: Int) -> Bool {
+  match to {
+    :to(name) => @is_named(at, name.number())
+    :subscribers => @subscribes(at, signal.number())
+  }
+}
+
+spec fn Routes.is_named(self, at: Int, name: Int) -> Bool {
+  0 <= name < @machine_by_name.size and @machine_by_name[name] is some(named) and named == at
+}
+
+spec fn Routes.subscribes(self, at: Int, signal: Int) -> Bool {
+  0 <= signal < @subscribers_by_signal.size
+    and any other in @subscribers_by_signal[signal] { other == at }
+}
+
+spec fn Routes.is_pool_of(self, pool: Int, signal: Int) -> Bool {
+  0 <= signal < @pool_by_signal.size and @pool_by_signal[signal] is some(owner) and owner == pool
+}
+
+// Each machine has just the name and the subscriptions that the table gives it.
+internal spec fn Routes.has_members(self, members: [Member<E>]) -> Bool {
+  @machines.size == members.size and every at: Size {
+    every number: Size {
+      @is_named(at, number) == (at < members.size and members[at].name.number() == number)
+        and @subscribes(at, number) == (at < members.size and lists(members[at].subscribes, number))
+    }
+  }
+}
+
+// Each signal that a pool lists is kept in that pool.
+internal spec fn Routes.has_pools(self, pools: [EventPool<E>]) -> Bool {
+  every at, pool in pools {
+    every signal in pool.signals { @is_pool_of(at, signal.number()) }
+  }
+}
+
+spec fn lists<T: Numbered>(values: [T], number: Int) -> Bool {
+  any value in values { value.number() == number }
 }
