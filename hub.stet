@@ -63,7 +63,16 @@ pub port type Hub<E: Message> {
   phase: Phase = :running,
   sent_count: Int = 0,
   discarded: Int = 0,
+
+  // The place of each lease that has been handed out, and of each that has been given back.
+  lent: ProofOnly<List<Place>> = proof_only([]),
+  given_back: ProofOnly<List<Place>> = proof_only([]),
 }
+  // A slot's holders are the queues that have its event, and the machines that have a lease on it.
+  claim every place: Place {
+    holder_count(@pools, place)
+      == queued_count(@mailboxes, place) + @lent.count_of(place) - @given_back.count_of(place)
+  }
   claim every method {
     identical(@routes, old @routes) and @mailboxes.size == old @mailboxes.size
   }
@@ -103,7 +112,11 @@ internal fn Hub.new(
 }
 
 // Returns how many events are out of their pools.
-pub fn Hub.events_in_use(self) -> Size { @pools.sum(pool => pool.size() - pool.free_count) }
+pub fn Hub.events_in_use(self) -> Size {
+  claim result == @pools.sum(pool => pool.held_count())
+
+  @pools.sum(pool => pool.size() - pool.free_count)
+}
 
 internal fn Hub.simulated_time(self) -> MonotonicTime? { @simulated_now }
 
@@ -119,9 +132,8 @@ internal fn Hub.post(edit self, to: Address<E>, event: E, now: MonotonicTime) ->
 
   // Each receiver gets the event once, behind those that it had, and no other machine gets it.
   claim if succeeds {
-    every at, mailbox in @mailboxes {
-      queued = mailbox.queue.contents()
-      before = (old @mailboxes)[at].queue.contents()
+    every at in 0..@mailboxes.size {
+      (before, queued) = ((old self).queued(at), @queued(at))
       if @routes.reaches(to, event.signal(), at) {
         queued.last() is some(last)
           and queued == before + [last]
@@ -149,6 +161,11 @@ internal fn Hub.post(edit self, to: Address<E>, event: E, now: MonotonicTime) ->
   @sent_count += 1
   for done, at in receivers {
     invariant @mailboxes.size == old @mailboxes.size
+    invariant every place: Place {
+      queued_count(@mailboxes, place)
+        == queued_count(old @mailboxes, place) + if place == delivery.place { done } else { 0 }
+    }
+
     invariant every other, mailbox in @mailboxes {
       before = (old @mailboxes)[other].queue.contents()
       mailbox.queue.contents()
@@ -162,32 +179,16 @@ internal fn Hub.post(edit self, to: Address<E>, event: E, now: MonotonicTime) ->
   @to_wake.size > 0
 }
 
-// Says that there's no reason to refuse such an event.
-spec fn Hub.has_room(self, to: Address<E>, signal: E.Signal) -> Bool {
-  @phase is :running
-    and not (to is :to(name) and @routes.machine(name) is none)
-    and @routes.pool(signal) is some(pool)
-    and pool < @pools.size
-    and @pools[pool].free_count > 0
-    and every at, mailbox in @mailboxes {
-      not (@routes.reaches(to, signal, at) and mailbox.queue.is_full())
-    }
-}
-
-// Says that an event is at this place, which is in the pool for its signal.
-spec fn Hub.keeps(self, place: Place, event: E) -> Bool {
-  @routes.pool(event.signal()) == place.pool
-    and place.pool < @pools.size
-    and @pools[place.pool].keeps(place.slot, event)
-}
-
 internal fn Hub.read(self, place: Place, field: E.Field) -> E.Value {
   @pools[place.pool].read(place.slot, event => event.get(field))
 }
 
 internal fn Hub.release(edit self, take lease: Lease<E>) {
+  claim @given_back == old @given_back + [lease.place]
+
   Lease { place, .. } = take lease
   @pools[place.pool].release(place.slot)
+  @given_back = proof_only(@given_back + [place])
 }
 
 // Says that a machine has made all that it needs, and returns its position and the key that wakes
@@ -210,6 +211,22 @@ internal fn Hub.next(
   alarm: MonotonicTime?,
   now: MonotonicTime,
 ) -> Job<E> {
+  claim @given_back
+    == if finished is some(lease) { old @given_back + [lease.place] } else { old @given_back }
+
+  // An event only leaves a queue from its front, as a lease for that queue's machine.
+  claim if result is :event(lease) {
+    (old self).queued(at).first()?.place == lease.place
+      and @queued(at) == (old self).queued(at)[1..]
+      and @lent == old @lent + [lease.place]
+  } else {
+    @queued(at) == (old self).queued(at) and @lent == old @lent
+  }
+
+  claim every other in 0..@mailboxes.size {
+    other == at or @queued(other) == (old self).queued(other)
+  }
+
   if take finished is some(lease) { @release(lease) }
   @mailboxes[at].alarm = alarm
   @mailboxes[at].is_asleep = false
@@ -281,6 +298,7 @@ fn Hub.take_job(edit self, at: Size) -> Job<E> {
 
   if mailbox.is_timer_first() { return :timer }
   place = mailbox.queue.remove(0).place
+  @lent = proof_only(@lent + [place])
   :event(Lease { place, signal: @pools[place.pool].read(place.slot, event => event.signal()) })
 }
 
@@ -320,12 +338,19 @@ internal fn Hub.names(self) -> List<E.Name> { @mailboxes.map(mailbox => mailbox.
 
 // Takes back an event that its machine never got to finish with.
 internal fn Hub.discard(edit self, take lease: Lease<E>) {
+  claim @given_back == old @given_back + [lease.place]
+
   @release(lease)
   @discarded += 1
 }
 
 // Returns the queued events to their pools, once the threads have ended.
 internal fn Hub.close(edit self) -> Report {
+  // If the machines have given back their leases, nobody holds any slot of any pool.
+  claim every place: Place {
+    if @lent.count_of(place) == @given_back.count_of(place) { holder_count(@pools, place) == 0 }
+  }
+
   @stop()
   for edit mailbox in @mailboxes {
     while mailbox.queue.size > 0 {
@@ -335,6 +360,8 @@ internal fn Hub.close(edit self) -> Report {
     }
   }
 
+  prove every mailbox in @mailboxes { mailbox.queue.size == 0 }
+  prove every place: Place { queued_count(@mailboxes, place) == 0 }
   Report { was_stopped: @phase is :stopped, discarded: @discarded }
 }
 
@@ -360,4 +387,35 @@ fn rouse<E: Message>(edit mailboxes: [Mailbox<E>], edit to_wake: Ring<Size>, at:
   }
 
   mailbox.is_asleep = false
+}
+
+spec fn holder_count<E: Message>(pools: [Pool<E>], place: Place) -> Int {
+  if place.pool < pools.size { pools[place.pool].holder_count(place.slot) } else { 0 }
+}
+
+spec fn queued_count<E: Message>(mailboxes: [Mailbox<E>], place: Place) -> Int {
+  mailboxes.sum(mailbox => mailbox.queue.contents().count(delivery => delivery.place == place))
+}
+
+// Says that there's no reason to refuse such an event.
+spec fn Hub.has_room(self, to: Address<E>, signal: E.Signal) -> Bool {
+  @phase is :running
+    and not (to is :to(name) and @routes.machine(name) is none)
+    and @routes.pool(signal) is some(pool)
+    and pool < @pools.size
+    and @pools[pool].free_count > 0
+    and every at, mailbox in @mailboxes {
+      not (@routes.reaches(to, signal, at) and mailbox.queue.is_full())
+    }
+}
+
+// Says that an event is at this place, which is in the pool for its signal.
+spec fn Hub.keeps(self, place: Place, event: E) -> Bool {
+  @routes.pool(event.signal()) == place.pool
+    and place.pool < @pools.size
+    and @pools[place.pool].keeps(place.slot, event)
+}
+
+spec fn Hub.queued(self, at: Int) -> [Delivery] {
+  if 0 <= at < @mailboxes.size { @mailboxes[at].queue.contents() } else { [] }
 }

@@ -76,6 +76,8 @@ internal fn Pool.release(edit self, slot: Size) {
 
 internal spec fn Pool.holder_count(self, slot: Int) -> Int { @holders.get(slot) else 0 }
 
+internal spec fn Pool.held_count(self) -> Int { @holders.count(count => count > 0) }
+
 internal spec fn Pool.keeps(self, slot: Int, event: T) -> Bool {
   @holder_count(slot) > 0 and identical(@events[slot], some(event))
 }
