@@ -227,6 +227,28 @@ internal fn Hub.next(
     other == at or @queued(other) == (old self).queued(other)
   }
 
+  // A timer's job is never given out before its time.
+  claim if result is :timer {
+    alarm is some(due)
+      and if @simulated_now is some(time) {
+        due <= time
+      } else {
+        due <= now or ((old self).queued(at).first() is some(oldest) and due <= oldest.sent_at)
+      }
+  }
+
+  // An event that was sent before the timer was due goes first, and any other waits for the timer.
+  claim if result is :timer | :event(_)
+      and alarm is some(due)
+      and (old self).queued(at).first() is some(oldest) {
+    (result is :timer) == (due <= oldest.sent_at)
+  }
+
+  // In real time, a running machine only waits if it has nothing to do, and only until its timer.
+  claim if result is :wait(until) and @simulated_now is none and @absent_count == 0 {
+    @queued(at).is_empty() and until == alarm and not (alarm is some(due) and due <= now)
+  }
+
   if take finished is some(lease) { @release(lease) }
   @mailboxes[at].alarm = alarm
   @mailboxes[at].is_asleep = false
