@@ -1,6 +1,7 @@
 // Checks a machine's tables, and turns them into arrays that need no search at run time. States and
 // rows are known from then on by their positions in those tables.
 
+import ./nesting as nestings { Nesting }
 import ./vocabulary { Behavior, SignalOf }
 
 // A line of the table of states.
@@ -81,7 +82,6 @@ ChartError is Shown {
 
 internal data Node<B: Behavior> {
   row: StateRow<B>,
-  path: List<Size>,          // The states that it's inside, outermost first, and then itself.
   timers: List<Timer> = [],  // In the order that they fire.
 }
 
@@ -98,24 +98,37 @@ internal data Transition<B: Behavior> {
 }
 
 pub type Chart<B: Behavior> {
-  internal nodes: List<Node<B>>,
-  internal transitions: List<Transition<B>>,
-  internal start: Route,
-  internal signal_count: Size,
+  internal readonly nodes: List<Node<B>>,
+  internal readonly nesting: Nesting,
+  internal readonly transitions: List<Transition<B>>,
+  internal readonly start: Route,
+  internal readonly signal_count: Size,
 
   // For each state and signal, the first transition to try, which may be an inherited one.
   first_choices: List<Size?>,
 }
+  claim @nesting.paths.size == @nodes.size and @start.leaf < @nodes.size
+  claim every transition in @transitions {
+    is_route_from(@nesting, transition.source, transition.route)
+  }
 
 // Make a chart in a constant, and a mistake in its tables stops the build.
 pub fn Chart.new(initial: B.State, states: [StateRow<B>], rows: [Row<B>]) -> Chart<B>
     fails ChartError {
+  claim if succeeds { has_states(result.nodes, result.nesting, states) }
+  claim if succeeds {
+    result.transitions.size == rows.size and every at, row in rows {
+      is_for_row(result.transitions[at], row, result.nodes, result.nesting)
+    }
+  }
+
   tree = Tree<B>.new(states)
   signal_count = rows.filter_map(row => (try row.signal()).number() + 1).max() else 0
   var chart = Chart<B> {
     nodes: tree.nodes,
+    nesting: tree.nesting,
     transitions: rows.map(row => tree.transition(row)),
-    start: Route { kept: 0, leaf: tree.leaf_of(tree.position(initial)) },
+    start: Route { kept: 0, leaf: tree.leaf_of(position(tree.positions, initial)) },
     signal_count,
     first_choices: List<Size?>.filled(states.size * signal_count, none),
   }
@@ -173,9 +186,9 @@ fn Chart.link_own_rows(edit self) fails ChartError {
 
 // Ends each state's chains with its parent's, which have to be complete by then.
 fn Chart.link_inherited_rows(edit self) {
-  outermost_first = List.filled_by(@nodes.size, at => at).sorted_by(at => @nodes[at].path.size)
+  outermost_first = List.filled_by(@nodes.size, at => at).sorted_by(at => @nesting.paths[at].size)
   for state in outermost_first {
-    [.., parent, _] = @nodes[state].path else continue
+    [.., parent, _] = @nesting.paths[state] else continue
     for signal in 0..@signal_count {
       inherited = @first_choices[parent * @signal_count + signal]
       edit first = @first_choices[state * @signal_count + signal]
@@ -201,55 +214,115 @@ fn Chart.list_timers(edit self) fails ChartError {
 }
 
 // The table of states, once it's known to be a tree.
-type Tree<B: Behavior> { positions: Map<B.State, Size>, nodes: List<Node<B>> }
+type Tree<B: Behavior> { positions: Map<B.State, Size>, nodes: List<Node<B>>, nesting: Nesting }
+  claim @nesting.paths.size == @nodes.size
+  claim every state, at in @positions { at < @nodes.size and @nodes[at].row.state == state }
+  claim every at, node in @nodes {
+    if node.row.initial is some(name) {
+      @positions.get(name) is some(inner) and @nesting.paths[inner].has(at)
+    }
+  }
 
 fn Tree.new(states: [StateRow<B>]) -> Tree<B> fails ChartError {
-  var tree = Tree<B> { positions: Map(), nodes: [] }
+  claim if succeeds { has_states(result.nodes, result.nesting, states) }
+
+  var positions = Map<B.State, Size>()
   for at, row in states {
-    if tree.positions.has(row.state) { fail :listed_twice("{row.state}") }
-    tree.positions[row.state] = at
+    invariant every state, i in positions { i < at and states[i].state == state }
+
+    if positions.has(row.state) { fail :listed_twice("{row.state}") }
+    positions[row.state] = at
+  }
+
+  parents: List<Size?> = states.map(row => position(positions, try row.parent))
+  nesting = Nesting.new(parents) catch circle {
+    fail :inside_itself("{states[circle.state].state}")
   }
 
   for at, row in states {
-    var path: List<Size> = [at], parent = row.parent
-    while parent is some(name) {
-      outer = tree.position(name)
-      if path.size == states.size { fail :inside_itself("{row.state}") }
-      path.push(outer)
-      parent = states[outer].parent
-    }
-
-    path.reverse()
-    tree.nodes.push(Node { row, path })
+    inner = position(positions, row.initial else continue)
+    if inner == at or not nesting.paths[inner].has(at) { fail :initial_outside("{row.state}") }
   }
 
-  for at, row in states {
-    inner = tree.position(row.initial else continue)
-    if inner == at or not tree.nodes[inner].path.has(at) { fail :initial_outside("{row.state}") }
-  }
-
-  tree
+  Tree { positions, nodes: states.map(row => Node<B> { row }), nesting }
 }
 
-fn Tree.position(self, state: B.State) -> Size fails ChartError {
-  @positions.get(state) else fail :not_listed("{state}")
+fn position<State: Plain + Key + Shown>(positions: Map<State, Size>, state: State) -> Size
+    fails ChartError {
+  positions.get(state) else fail :not_listed("{state}")
 }
 
 // Follows initial states inward as far as they go.
 fn Tree.leaf_of(self, state: Size) -> Size fails ChartError {
+  require state < @nodes.size
+  claim if succeeds {
+    result < @nodes.size and @nesting.paths[state].is_prefix_of(@nesting.paths[result])
+  }
+
+  claim if succeeds { @nodes[result].row.initial is none }
+
   var leaf = state
-  while @nodes[leaf].row.initial is some(inner) { leaf = @position(inner) }
+  while @nodes[leaf].row.initial is some(inner) {
+    invariant leaf < @nodes.size and @nesting.paths[state].is_prefix_of(@nesting.paths[leaf])
+
+    leaf = position(@positions, inner)
+  }
+
   leaf
 }
 
 fn Tree.transition(self, row: Row<B>) -> Transition<B> fails ChartError {
-  source = @position(row.from)
-  target = @position(row.to else return Transition { row, source, route: none })
+  claim if succeeds { is_route_from(@nesting, result.source, result.route) }
+  claim if succeeds { is_for_row(result, row, @nodes, @nesting) }
+
+  source = position(@positions, row.from)
+  target = position(@positions, row.to else return Transition { row, source, route: none })
 
   // The source is always left and the target always entered, so only what's around both is kept.
-  from = @nodes[source].path
-  to = @nodes[target].path
+  from = @nesting.paths[source]
+  to = @nesting.paths[target]
   var kept = 0
   while kept < min(from.size, to.size) - 1 and from[kept] == to[kept] { kept += 1 }
   Transition { row, source, route: Route { kept, leaf: @leaf_of(target) } }
+}
+
+// There's a node for each line of the table, and its path follows the table's parents.
+spec fn has_states<B: Behavior>(nodes: [Node<B>], nesting: Nesting, states: [StateRow<B>]) -> Bool {
+  nodes.size == states.size and nesting.paths.size == states.size and every at, row in states {
+    path = nesting.paths[at]
+    identical(nodes[at].row, row)
+      and if path.size == 1 {
+        row.parent is none
+      } else {
+        row.parent == states[path[path.size - 2]].state
+      }
+  }
+}
+
+// A route leaves its source, and only keeps states that are around both of its ends.
+spec fn is_route_from(nesting: Nesting, source: Size, way: Route?) -> Bool {
+  from = nesting.paths.get(source) else return false
+  route = way else return true
+  to = nesting.paths.get(route.leaf) else return false
+  route.kept < min(from.size, to.size) and from[..route.kept] == to[..route.kept]
+}
+
+// The transition starts at its row's state. If the row has a target, the transition enters that,
+// and ends in a state that has no initial one.
+spec fn is_for_row<B: Behavior>(
+  transition: Transition<B>,
+  row: Row<B>,
+  nodes: [Node<B>],
+  nesting: Nesting,
+) -> Bool {
+  if not identical(transition.row, row) or nodes.get(transition.source)?.row.state != row.from {
+    return false
+  }
+
+  route = transition.route else return row.to is none
+  path = nesting.paths.get(route.leaf) else return false
+  nodes.get(route.leaf) is some(leaf)
+    and leaf.row.initial is none
+    and row.to is some(target)
+    and any level in route.kept..path.size { nodes.get(path[level])?.row.state == target }
 }

@@ -22,7 +22,7 @@ internal type Machine<B: Behavior> { chart: read Chart<B>, levels: List<Level>, 
   where depth <= levels.size
 
 internal fn Machine.new(chart: Chart<B>) -> Machine<B> {
-  deepest = chart.nodes.map(node => node.path.size).max() else panic("a chart has a state")
+  deepest = chart.nesting.paths.map(path => path.size).max() else panic("a chart has a state")
   Machine { chart, levels: List.filled(deepest, Level {}) }
 }
 
@@ -98,7 +98,7 @@ fn Machine.leave<B: Behavior, F>(edit self, route: Route, run: fn(Step<B>) fails
 fn Machine.enter<B: Behavior, F>(edit self, route: Route, now: Now, run: fn(Step<B>) fails F)
     fails F {
   chart = @chart
-  for state in chart.nodes[route.leaf].path[@depth..] {
+  for state in chart.nesting.paths[route.leaf][@depth..] {
     row = chart.nodes[state].row
     run(:enter(row.state))
     if row.entry is some(action) { run(:act(action)) }
