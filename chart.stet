@@ -1,6 +1,8 @@
 // Checks a machine's tables, and turns them into arrays that need no search at run time. States and
 // rows are known from then on by their positions in those tables.
 
+import ./choices as choosing { Choices, Cue }
+import ./facts { holds }
 import ./nesting as nestings { Nesting }
 import ./vocabulary { Behavior, SignalOf }
 
@@ -90,27 +92,30 @@ internal data Timer { delay: Duration, transition: Size }
 // Where a transition goes. It keeps the outermost `kept` states, and ends up in `leaf`.
 internal data Route { kept: Size, leaf: Size }
 
-internal data Transition<B: Behavior> {
-  row: Row<B>,
-  source: Size,
-  route: Route?,
-  fallback: Size? = none,  // The transition to try if this one's guard says no.
-}
+internal data Transition<B: Behavior> { row: Row<B>, source: Size, route: Route? }
 
 pub type Chart<B: Behavior> {
   internal readonly nodes: List<Node<B>>,
   internal readonly nesting: Nesting,
   internal readonly transitions: List<Transition<B>>,
   internal readonly start: Route,
-  internal readonly signal_count: Size,
-
-  // For each state and signal, the first transition to try, which may be an inherited one.
-  first_choices: List<Size?>,
+  internal readonly choices: Choices,
 }
   claim @nesting.paths.size == @nodes.size and @start.leaf < @nodes.size
   claim every transition in @transitions {
     is_route_from(@nesting, transition.source, transition.route)
   }
+  claim every state, node in @nodes {
+    every timer in node.timers {
+      timer.transition < @transitions.size
+        and @transitions[timer.transition].source == state
+        and @transitions[timer.transition].row.trigger is :delay(delay)
+        and delay == timer.delay
+    }
+  }
+  claim identical(@choices.order.nesting, @nesting)
+    and @choices.order.cues.size == @transitions.size
+  claim every at, cue in @choices.order.cues { cue.state == @transitions[at].source }
 
 // Make a chart in a constant, and a mistake in its tables stops the build.
 pub fn Chart.new(initial: B.State, states: [StateRow<B>], rows: [Row<B>]) -> Chart<B>
@@ -122,21 +127,25 @@ pub fn Chart.new(initial: B.State, states: [StateRow<B>], rows: [Row<B>]) -> Cha
     }
   }
 
-  tree = Tree<B>.new(states)
-  signal_count = rows.filter_map(row => (try row.signal()).number() + 1).max() else 0
-  var chart = Chart<B> {
-    nodes: tree.nodes,
-    nesting: tree.nesting,
-    transitions: rows.map(row => tree.transition(row)),
-    start: Route { kept: 0, leaf: tree.leaf_of(position(tree.positions, initial)) },
-    signal_count,
-    first_choices: List<Size?>.filled(states.size * signal_count, none),
+  claim if succeeds {
+    every at, row in rows {
+      result.choices.order.cues.get(at) is some(cue)
+        and cue.signal == if row.trigger is :signal(signal) { some(signal.number()) } else { none }
+    }
   }
 
-  chart.link_own_rows()
-  chart.link_inherited_rows()
+  tree = Tree<B>.new(states)
+  transitions = rows.map(row => tree.transition(row))
+  start = Route { kept: 0, leaf: tree.leaf_of(position(tree.positions, initial)) }
+  choices = Choices.new(tree.nesting, transitions.map(transition => transition.cue()))
+  var chart = Chart<B> { nodes: tree.nodes, nesting: tree.nesting, transitions, start, choices }
+  chart.refuse_unreachable_rows()
   chart.list_timers()
   chart
+}
+
+fn Transition.cue(self) -> Cue {
+  Cue { state: @source, signal: @row.signal().map(signal => signal.number()) }
 }
 
 // Returns the first enabled transition of the innermost state that has one.
@@ -146,19 +155,47 @@ internal fn Chart.select(
   signal: SignalOf<B.Event>,
   allows: fn(B.Guard) -> Bool,
 ) -> Size? {
-  var choice = @first_choice(leaf, signal.number())
-  while choice is some(at) {
-    guard = @transitions[at].row.guard else return at
-    if allows(guard) { return at }
-    choice = @transitions[at].fallback
+  spec order = @choices.order
+
+  claim if result is some(at) { order.applies(at, leaf, signal.number()) }
+
+  spec var answers = SpecMap<Size, Bool>()
+  var choice = @choices.first(leaf, signal.number())
+  while choice is some(at) and @transitions[at].row.guard is some(guard) {
+    invariant if choice is some(row) { order.applies(row, leaf, signal.number()) }
+    invariant order.all_ahead_said_no(choice, leaf, signal.number(), answers)
+
+    is_allowed = allows(guard)
+    spec answers = answers.with_entry(at, is_allowed)
+    if is_allowed { break }
+    choice = @choices.fallback(at)
   }
 
-  none
+  // The row that's chosen is enabled, and none that comes before it is.
+  holds(
+    proof_only(
+      if choice is some(at) {
+        @transitions[at].row.guard is none or answers.get(at) == true
+      } else {
+        true
+      }
+    )
+  )
+  holds(proof_only(order.all_ahead_said_no(choice, leaf, signal.number(), answers)))
+  choice
 }
 
 // Says whether a state defers every event that has the signal of this number, with no guard to ask.
 internal fn Chart.always_defers(self, leaf: Size, signal: Size) -> Bool {
-  row = @transitions[@first_choice(leaf, signal) else return false].row
+  claim if result {
+    any at, transition in @transitions {
+      @choices.order.is_next(at, none, leaf, signal)
+        and transition.row.is_deferral
+        and transition.row.guard is none
+    }
+  }
+
+  row = @transitions[@choices.first(leaf, signal) else return false].row
   row.is_deferral and row.guard is none
 }
 
@@ -166,39 +203,13 @@ internal fn Chart.has_deferrals(self) -> Bool {
   @transitions.any(transition => transition.row.is_deferral)
 }
 
-fn Chart.first_choice(self, state: Size, signal: Size) -> Size? {
-  if signal < @signal_count { @first_choices[state * @signal_count + signal] } else { none }
-}
-
-// Chains each state's rows for a signal, in the table's order.
-fn Chart.link_own_rows(edit self) fails ChartError {
-  for at in reverse 0..@transitions.size {
-    edit transition = @transitions[at]
+fn Chart.refuse_unreachable_rows(self) fails ChartError {
+  for at, transition in reverse @transitions {
     row = transition.row
     signal = row.signal() else continue
-    edit first = @first_choices[transition.source * @signal_count + signal.number()]
-    if first is not none and row.guard is none { fail :unreachable_row("{row.from}", "{signal}") }
-
-    transition.fallback = first
-    first = at
-  }
-}
-
-// Ends each state's chains with its parent's, which have to be complete by then.
-fn Chart.link_inherited_rows(edit self) {
-  outermost_first = List.filled_by(@nodes.size, at => at).sorted_by(at => @nesting.paths[at].size)
-  for state in outermost_first {
-    [.., parent, _] = @nesting.paths[state] else continue
-    for signal in 0..@signal_count {
-      inherited = @first_choices[parent * @signal_count + signal]
-      edit first = @first_choices[state * @signal_count + signal]
-      if first is some(own) {
-        var last = own
-        while @transitions[last].fallback is some(next) { last = next }
-        @transitions[last].fallback = inherited
-      } else {
-        first = inherited
-      }
+    next = @choices.fallback(at) else continue
+    if row.guard is none and @transitions[next].source == transition.source {
+      fail :unreachable_row("{row.from}", "{signal}")
     }
   }
 }

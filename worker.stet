@@ -18,7 +18,7 @@ internal type Worker<B: Behavior, P: Platform> {
 // Allocates all that the machine will need.
 internal fn Worker.new(chart: Chart<B>, pool_sizes: [Size], platform: P) -> Worker<B, P> {
   deferrable = if chart.has_deferrals() { pool_sizes } else { pool_sizes[..0] }
-  Worker { machine: Machine(chart), held: Held(deferrable, chart.signal_count), platform }
+  Worker { machine: Machine(chart), held: Held(deferrable, chart.choices.signal_count), platform }
 }
 
 // Runs the machine until the run ends, and returns the state that it ended in, or none if it never
