@@ -134,6 +134,8 @@ pub fn Chart.new(initial: B.State, states: [StateRow<B>], rows: [Row<B>]) -> Cha
     }
   }
 
+  claim if succeeds { result.has_its_timers() }
+
   tree = Tree<B>.new(states)
   transitions = rows.map(row => tree.transition(row))
   start = Route { kept: 0, leaf: tree.leaf_of(position(tree.positions, initial)) }
@@ -215,7 +217,11 @@ fn Chart.refuse_unreachable_rows(self) fails ChartError {
 }
 
 fn Chart.list_timers(edit self) fails ChartError {
+  claim if succeeds { @has_its_timers() }
+
   for at, transition in @transitions {
+    invariant every earlier in 0..at { @has_timer_for(earlier) }
+
     :delay(delay) = transition.row.trigger else continue
     if delay < 0s { fail :negative_delay("{transition.row.from}") }
     @nodes[transition.source].timers.push(Timer { delay, transition: at })
@@ -336,4 +342,17 @@ spec fn is_for_row<B: Behavior>(
     and leaf.row.initial is none
     and row.to is some(target)
     and any level in route.kept..path.size { nodes.get(path[level])?.row.state == target }
+}
+
+// No row's timer is left out, and each state's timers are in the order of their delays.
+spec fn Chart.has_its_timers(self) -> Bool {
+  (every at in 0..@transitions.size { @has_timer_for(at) }) and every node in @nodes {
+    every i in 1..node.timers.size { node.timers[i - 1].delay <= node.timers[i].delay }
+  }
+}
+
+spec fn Chart.has_timer_for(self, at: Size) -> Bool {
+  transition = @transitions.get(at) else return false
+  :delay(delay) = transition.row.trigger else return true
+  @nodes[transition.source].timers.has(Timer { delay, transition: at })
 }

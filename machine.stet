@@ -20,8 +20,15 @@ internal data Alarm { due: MonotonicTime, level: Size }
 // The first `depth` levels are the active states, outermost first.
 internal type Machine<B: Behavior> { chart: read Chart<B>, levels: List<Level>, depth: Size = 0 }
   where depth <= levels.size
+  // The active states are one state and all of those around it.
+  claim every at in 0..@depth {
+    @levels[at].state < @chart.nodes.size
+      and @chart.nesting.paths[@levels[at].state] == states_of(@levels[..=at])
+  }
 
 internal fn Machine.new(chart: Chart<B>) -> Machine<B> {
+  claim result.depth == 0
+
   deepest = chart.nesting.paths.map(path => path.size).max() else panic("a chart has a state")
   Machine { chart, levels: List.filled(deepest, Level {}) }
 }
@@ -36,6 +43,8 @@ internal fn Machine.row(self, transition: Size) -> Row<B> { @chart.transitions[t
 fn Machine.leaf(self) -> Size { @levels[@depth - 1].state }
 
 internal fn Machine.select(self, signal: SignalOf<B.Event>, allows: fn(B.Guard) -> Bool) -> Size? {
+  claim if result is some(at) { @can_take(at) }
+
   @chart.select(@leaf(), signal, allows)
 }
 
@@ -63,6 +72,26 @@ internal fn Machine.next_alarm(self) -> Alarm? {
 
 // Uses up the timer that's due first, and returns it if its transition is enabled.
 internal fn Machine.spend_alarm(edit self, allows: fn(B.Guard) -> Bool) -> Timer? {
+  // The timer that fires is the one that the machine waited for, and its state is still active.
+  claim if result is some(timer) { @can_take(timer.transition) }
+  claim (old self).next_alarm() is some(alarm)
+    and if result is some(timer) {
+      (old @levels)[alarm.level].entered_at + timer.delay == alarm.due
+        and @chart.transitions[timer.transition].source == (old @levels)[alarm.level].state
+    } else {
+      true
+    }
+
+  // It's spent, so it fires once for each entry. Nothing else changes.
+  claim (old self).next_alarm() is some(alarm)
+    and @depth == old @depth
+    and every at, level in old @levels {
+      @levels.get(at) is some(now)
+        and now.state == level.state
+        and now.entered_at == level.entered_at
+        and now.timers_spent == level.timers_spent + if at == alarm.level { 1 } else { 0 }
+    }
+
   alarm = @next_alarm() else panic("only a machine that has a timer is woken for one")
   edit level = @levels[alarm.level]
   timer = @chart.nodes[level.state].timers[level.timers_spent]
@@ -72,6 +101,9 @@ internal fn Machine.spend_alarm(edit self, allows: fn(B.Guard) -> Bool) -> Timer
 
 internal fn Machine.start<B: Behavior, F>(edit self, now: Now, run: fn(Step<B>) fails F) fails F {
   require @depth == 0
+  claim if succeeds {
+    @has_arrived(@chart.start.leaf, kept: 0, before: old @levels)
+  }
 
   @enter(@chart.start, now, run)
 }
@@ -79,6 +111,15 @@ internal fn Machine.start<B: Behavior, F>(edit self, now: Now, run: fn(Step<B>) 
 // Takes a transition of an active state: first the exits, then its action, and then the entries.
 internal fn Machine.follow<B: Behavior, F>(edit self, at: Size, now: Now, run: fn(Step<B>) fails F)
     fails F {
+  proved require @can_take(at)
+  claim if succeeds {
+    if @chart.transitions[at].route is some(route) {
+      @has_arrived(route.leaf, route.kept, old @levels)
+    } else {
+      @levels == old @levels and @depth == old @depth
+    }
+  }
+
   chart = @chart
   transition = chart.transitions[at]
   if transition.route is some(route) { @leave(route, run) }
@@ -87,6 +128,9 @@ internal fn Machine.follow<B: Behavior, F>(edit self, at: Size, now: Now, run: f
 }
 
 fn Machine.leave<B: Behavior, F>(edit self, route: Route, run: fn(Step<B>) fails F) fails F {
+  claim @levels == old @levels
+  claim if succeeds { @depth == min(old @depth, route.kept) }
+
   while @depth > route.kept {
     row = @chart.nodes[@leaf()].row
     run(:exit(row.state))
@@ -97,8 +141,17 @@ fn Machine.leave<B: Behavior, F>(edit self, route: Route, run: fn(Step<B>) fails
 
 fn Machine.enter<B: Behavior, F>(edit self, route: Route, now: Now, run: fn(Step<B>) fails F)
     fails F {
+  proved require route.leaf < @chart.nodes.size
+    and @active().is_prefix_of(@chart.nesting.paths[route.leaf])
+  claim if succeeds { @has_arrived(route.leaf, old @depth, old @levels) }
+
   chart = @chart
-  for state in chart.nesting.paths[route.leaf][@depth..] {
+  for done, state in chart.nesting.paths[route.leaf][@depth..] {
+    invariant @depth == old @depth + done and @active() == chart.nesting.paths[route.leaf][..@depth]
+    invariant @levels.size == old @levels.size and every at in 0..@depth {
+      if at < old @depth { @levels[at] == (old @levels)[at] } else { @levels[at].timers_spent == 0 }
+    }
+
     row = chart.nodes[state].row
     run(:enter(row.state))
     if row.entry is some(action) { run(:act(action)) }
@@ -115,4 +168,21 @@ spec fn Machine.due_at(self, at: Int) -> MonotonicTime? {
   level = try @levels.get(at)
   timer = try (try @chart.nodes.get(level.state)).timers.get(level.timers_spent)
   level.entered_at + timer.delay
+}
+
+spec fn Machine.active(self) -> [Size] { states_of(@levels[..@depth]) }
+
+spec fn states_of(levels: [Level]) -> [Size] { levels.map(level => level.state) }
+
+// The transition is an active state's.
+internal spec fn Machine.can_take(self, at: Int) -> Bool {
+  @chart.transitions.get(at) is some(transition) and @active().has(transition.source)
+}
+
+// The active states are `leaf` and those around it. The outermost `kept` of them have the timers
+// that they had before, and the others have all of theirs still to come.
+spec fn Machine.has_arrived(self, leaf: Int, kept: Int, before: [Level]) -> Bool {
+  @chart.nesting.paths.get(leaf) is some(path) and @active() == path and every at in 0..@depth {
+    if at < kept { before.get(at) == @levels[at] } else { @levels[at].timers_spent == 0 }
+  }
 }

@@ -144,6 +144,8 @@ fn Worker.handle(
   edit behavior: B,
   watch: fn(Note<B>),
 ) fails B.Failure {
+  proved require @machine.can_take(at)
+
   from = @machine.row(at).from
   watch(if @machine.state() == from { :handled(signal, from) } else { :inherited(signal, from) })
   @follow(hub, at, place, edit behavior, watch)
@@ -165,6 +167,8 @@ fn Worker.follow(
   edit behavior: B,
   watch: fn(Note<B>),
 ) fails B.Failure {
+  proved require @machine.can_take(at)
+
   @machine.follow(
     at,
     () => time_of(hub, @platform),
