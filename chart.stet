@@ -189,13 +189,7 @@ internal fn Chart.select(
 
 // Says whether a state defers every event that has the signal of this number, with no guard to ask.
 internal fn Chart.always_defers(self, leaf: Size, signal: Size) -> Bool {
-  claim if result {
-    any at, transition in @transitions {
-      @choices.order.is_next(at, none, leaf, signal)
-        and transition.row.is_deferral
-        and transition.row.guard is none
-    }
-  }
+  claim if result { @must_defer(leaf, signal) }
 
   row = @transitions[@choices.first(leaf, signal) else return false].row
   row.is_deferral and row.guard is none
@@ -355,4 +349,13 @@ spec fn Chart.has_timer_for(self, at: Size) -> Bool {
   transition = @transitions.get(at) else return false
   :delay(delay) = transition.row.trigger else return true
   @nodes[transition.source].timers.has(Timer { delay, transition: at })
+}
+
+// The first row that such an event would try is a deferral with no guard.
+internal spec fn Chart.must_defer(self, leaf: Int, signal: Int) -> Bool {
+  any at, transition in @transitions {
+    @choices.order.is_next(at, none, leaf, signal)
+      and transition.row.is_deferral
+      and transition.row.guard is none
+  }
 }

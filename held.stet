@@ -1,6 +1,7 @@
 // The events that one machine has taken from its queue and not yet given back: the one that it's
 // handling, and those that it has deferred.
 
+import ./facts { holds }
 import ./hub { Lease, Place }
 import ./ring { Ring }
 import ./vocabulary { Message }
@@ -11,11 +12,35 @@ internal type Held<E: Message> {
   deferred: List<List<Lease<E>?>>,  // By pool and slot.
   order: Ring<Place>,
   count_by_signal: List<Size>,
+  // The number of each signal in `order`.
+  internal readonly signals: ProofOnly<List<Size>> = proof_only([]),
 }
+  // `order` lists each deferred event once, and has room for one from every slot.
+  claim @order.size == @deferred.sum(slots => slots.count(slot => slot is not none))
+  claim @order.capacity() >= @deferred.sum(slots => slots.size)
+  claim every i in 0..@order.size {
+    every j in 0..i { @order.contents()[i] != @order.contents()[j] }
+  }
+  claim @signals.size == @order.size and every at, place in @order.contents() {
+    place.pool < @deferred.size
+      and place.slot < @deferred[place.pool].size
+      and @deferred[place.pool][place.slot] is some(lease)
+      and lease.place == place
+      and lease.signal.number() == @signals[at]
+  }
+  claim every signal: Size {
+    (@count_by_signal.get(signal) else 0) == @signals.count_of(signal)
+  }
 
 internal fn Held.new(pool_sizes: [Size], signal_count: Size) -> Held<E> {
+  claim result.deferred.map(slots => slots.size) == pool_sizes and result.places().is_empty()
+
   var deferred = List<List<Lease<E>?>>()
-  for size in pool_sizes {
+  for done, size in pool_sizes {
+    invariant deferred.map(slots => slots.size) == pool_sizes[..done]
+    invariant deferred.sum(slots => slots.size) == pool_sizes[..done].sum()
+    invariant deferred.sum(slots => slots.count(slot => slot is not none)) == 0
+
     var slots = List<Lease<E>?>()
     for _ in 0..size { slots.push(none) }
     deferred.push(slots)
@@ -36,17 +61,25 @@ internal fn Held.end(edit self) -> Lease<E>? { replace(edit @current, none) }
 
 // Sets the current event aside, behind those that were deferred before it.
 internal fn Held.defer(edit self) {
+  claim old @current is some(lease) and @places() == (old self).places() + [lease.place]
+
   lease = @end() else panic("only the current event is deferred")
-  place = lease.place
-  @order.push(place)
-  @count_by_signal[lease.signal.number()] += 1
+  (place, signal) = (lease.place, lease.signal.number())
   put(edit @deferred[place.pool][place.slot], lease)
+
+  // However many events are deferred already, there's room for this one.
+  holds(proof_only(not @order.is_full()))
+  @order.push(place)
+  @count_by_signal[signal] += 1
+  @signals = proof_only(@signals + [signal])
 }
 
 internal fn Held.deferred_count(self) -> Size { @order.size }
 
 // Returns the deferred event that has `at` older ones before it.
 internal fn Held.peek(self, at: Size) -> (Place, E.Signal) {
+  claim @places().get(at) == result.0 and @signals[at] == result.1.number()
+
   place = @order.get(at)
   some(lease) = @deferred[place.pool][place.slot] else panic("a deferred event has a lease")
   (place, lease.signal)
@@ -54,11 +87,15 @@ internal fn Held.peek(self, at: Size) -> (Place, E.Signal) {
 
 // Makes that event the current one.
 internal fn Held.recall(edit self, at: Size) {
+  claim @current is some(lease) and (old self).places().get(at) == lease.place
+  claim @places() == (old self).places().without(at)
+
   place = @order.remove(at)
   lease =
     replace(edit @deferred[place.pool][place.slot], none) else panic("a deferred event has a lease")
 
   @count_by_signal[lease.signal.number()] -= 1
+  @signals = proof_only(@signals.without(at))
   @begin(lease)
 }
 
@@ -80,6 +117,9 @@ internal fn Held.finish(take self, give_back: fn(take Lease<E>)) {
     }
   }
 }
+
+// Where the deferred events are kept, oldest first.
+internal spec fn Held.places(self) -> [Place] { @order.contents() }
 
 fn put<E: Message>(edit place: Lease<E>?, take lease: Lease<E>) {
   if replace(edit place, lease) is not none { panic("a machine has one lease in each place") }

@@ -49,6 +49,8 @@ internal fn Machine.select(self, signal: SignalOf<B.Event>, allows: fn(B.Guard) 
 }
 
 internal fn Machine.always_defers(self, signal: Size) -> Bool {
+  claim if result { @must_defer(signal) }
+
   @chart.always_defers(@leaf(), signal)
 }
 
@@ -173,6 +175,12 @@ spec fn Machine.due_at(self, at: Int) -> MonotonicTime? {
 spec fn Machine.active(self) -> [Size] { states_of(@levels[..@depth]) }
 
 spec fn states_of(levels: [Level]) -> [Size] { levels.map(level => level.state) }
+
+internal spec fn Machine.must_defer(self, signal: Int) -> Bool {
+  opaque
+
+  @depth > 0 and @chart.must_defer(@levels[@depth - 1].state, signal)
+}
 
 // The transition is an active state's.
 internal spec fn Machine.can_take(self, at: Int) -> Bool {

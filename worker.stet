@@ -2,6 +2,7 @@
 
 import tasks { Notify }
 import ./chart { Chart }
+import ./facts { holds }
 import ./held { Held }
 import ./hub { Hub, Lease, Place }
 import ./machine { Machine, Step }
@@ -101,26 +102,58 @@ fn Worker.offer(
 // Offers the deferred events again, oldest first, until all that are left are still deferred.
 fn Worker.recall(edit self, hub: port Hub<B.Event>, edit behavior: B, watch: fn(Note<B>))
     fails B.Failure {
+  claim @held.places().size <= (old @held).places().size
+
+  spec var deferrals = List<Deferral<B>>()
   var passed = 0
   while passed < @held.deferred_count() {
+    invariant 0 <= passed <= @held.places().size
+      and @still_defers(@held.places()[..passed], behavior, deferrals)
+
     // Without this, a busy state would look through a long backlog each time that it's entered.
-    if passed == 0 and not @held.any_signal(signal => not @machine.always_defers(signal)) { return }
+    if passed == 0 and not @held.any_signal(signal => not @machine.always_defers(signal)) {
+      holds(proof_only(every signal in @held.signals { @machine.must_defer(signal) }))
+      return
+    }
 
     (place, signal) = @held.peek(passed)
     choice = @select(hub, place, signal, behavior)
     if choice is some(at) and @machine.row(at).is_deferral {
+      spec deferrals = deferrals + [Deferral { place, machine: @machine, behavior }]
       passed += 1
       continue
     }
 
     if @held.end() is some(finished) { hub.release(finished) }
+
+    // An event only returns ahead of older ones if the machine, as it is now, defers them all.
+    spec (before, older) = (@held.places(), @held.places()[..passed])
     @held.recall(passed)
+    holds(proof_only(before[passed] == place and @held.places() == before.without(passed)))
+    holds(proof_only(@still_defers(older, behavior, deferrals)))
+
     watch(:recalled(signal))
     if choice is some(at) {
       @handle(hub, at, place, signal, edit behavior, watch)
       passed = 0  // The machine may now be ready for an older event.
     } else {
       watch(:ignored(signal))
+    }
+  }
+
+  // No event that the machine is ready for is left to be overtaken by a newer one.
+  holds(proof_only(@still_defers(@held.places(), behavior, deferrals)))
+}
+
+// A machine with these states and this data was offered the event at this place, and deferred it.
+spec data Deferral<B: Behavior> { place: Place, machine: Machine<B>, behavior: B }
+
+spec fn Worker.still_defers(self, places: [Place], behavior: B, deferrals: [Deferral<B>]) -> Bool {
+  every place in places {
+    any deferral in deferrals {
+      deferral.place == place
+        and identical(deferral.machine, @machine)
+        and identical(deferral.behavior, behavior)
     }
   }
 }
