@@ -141,8 +141,6 @@ fn OwnRows.new(nesting: Nesting, cues: [Cue], signal_count: Size) -> OwnRows {
   var firsts = List.filled(nesting.paths.size, List<Size?>.filled(signal_count, none))
   var nexts = List<Size?>.filled(cues.size, none)
   for row, cue in reverse cues {
-    invariant firsts.size == nesting.paths.size and nexts.size == cues.size
-    invariant every by_signal in firsts { by_signal.size == signal_count }
     invariant every state, by_signal in firsts {
       every signal, first in by_signal { is_first_from(first, row, cues, state, signal) }
     }

@@ -150,9 +150,6 @@ fn Machine.enter<B: Behavior, F>(edit self, route: Route, now: Now, run: fn(Step
   chart = @chart
   for done, state in chart.nesting.paths[route.leaf][@depth..] {
     invariant @depth == old @depth + done and @active() == chart.nesting.paths[route.leaf][..@depth]
-    invariant @levels.size == old @levels.size and every at in 0..@depth {
-      if at < old @depth { @levels[at] == (old @levels)[at] } else { @levels[at].timers_spent == 0 }
-    }
 
     row = chart.nodes[state].row
     run(:enter(row.state))

@@ -17,11 +17,7 @@ internal fn Nesting.new(parents: [Size?]) -> Nesting fails Circle {
   }
 
   var paths = List<List<Size>>()
-  for state in 0..parents.size {
-    invariant paths.size == state and every at, path in paths { leads_to(parents, path, at) }
-
-    paths.push(path_to(parents, state))
-  }
+  for state in 0..parents.size { paths.push(path_to(parents, state)) }
 
   prove every path in paths {
     every level, outer in path { paths[outer] == path[..=level] }
@@ -37,7 +33,6 @@ fn path_to(parents: [Size?], state: Size) -> List<Size> fails Circle {
 
   var path: List<Size> = [state]
   while parents[path[path.size - 1]] is some(outer) {
-    invariant path.size > 0 and path[0] == state
     invariant every i in 1..path.size {
       path[i - 1] < parents.size and parents[path[i - 1]] == path[i]
     }

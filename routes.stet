@@ -51,15 +51,9 @@ internal fn Routes.new(members: [Member<E>], pools: [EventPool<E>]) -> Routes<E>
   if members.size > cores.most_threads { fail :too_many_machines }
 
   var routes = Routes<E> {}
-  for at, member in members {
-    invariant routes.has_members(members[..at])
-
-    routes.add_machine(member)
-  }
+  for member in members { routes.add_machine(member) }
 
   for at, pool in pools {
-    invariant routes.has_pools(pools[..at])
-
     for done, signal in pool.signals {
       invariant routes.has_pools(pools[..at])
       invariant every earlier in pool.signals[..done] { routes.is_pool_of(at, earlier.number()) }

@@ -107,6 +107,7 @@ fn Worker.recall(edit self, hub: port Hub<B.Event>, edit behavior: B, watch: fn(
   spec var deferrals = List<Deferral<B>>()
   var passed = 0
   while passed < @held.deferred_count() {
+    // Those that have been passed were deferred by the machine as it is now.
     invariant 0 <= passed <= @held.places().size
       and @still_defers(@held.places()[..passed], behavior, deferrals)
 
