@@ -33,6 +33,8 @@
   goes first. Timers that are due together go innermost first, and then in the table's order.
 - A broadcast also reaches its sender, if that subscribes. With no subscribers it succeeds, and takes
   nothing from the pool.
+- If a machine sends to a name that the hub doesn't have, or sends a signal that has no pool, its trace
+  shows that by number, as in `sends call to #2`. Making its text then would allocate.
 - No machine starts until every thread has called `serve`. A thread that returns without doing so stops
   the run.
 - At a stop, a machine finishes its transition and the deferred events that this releases. It runs no

@@ -1,6 +1,6 @@
 // What a machine tells its watcher as it runs.
 
-import ./vocabulary { Address, Behavior, NameOf, Refusal, SignalOf }
+import ./vocabulary { Address, Behavior, NameOf, Numbered, Refusal, SignalOf }
 
 pub type Note<B: Behavior> =
   | entered(B.State)
@@ -76,9 +76,10 @@ fn Words.write(self, note: Note<B>, edit line: Text) {
       @states.write(" in ", state, edit line)
     }
     :sending(to, event) => {
-      @signals.write(if to is :to(_) { "sends " } else { "broadcasts " }, event.signal(), edit line)
+      verb = if to is :to(_) { "sends " } else { "broadcasts " }
+      write_sent(@signals, verb, event.signal(), edit line)
       event.write_details(edit line)
-      if to is :to(name) { @names.write(" to ", name, edit line) }
+      if to is :to(name) { write_sent(@names, " to ", name, edit line) }
     }
     :refused(refusal) => line.add("is refused: {refusal.reason}")
   }
@@ -104,8 +105,16 @@ fn Labels.new(values: [T]) -> Labels<T> {
   Labels { texts: Map.of(values, value => (value, "{value}")) }
 }
 
-// Only a send that's about to be refused, for a mistake in the tables, has a value with no label.
 fn Labels.write(self, before: Str, value: T, edit line: Text) {
   line.add(before)
-  if @texts.get(value) is some(text) { line.add(text) } else { line.add("{value}") }
+  line.add(
+    @texts.get(value) else panic("each state has a label, and so does each signal with a pool")
+  )
+}
+
+// A send that's about to be refused may have a name or a signal that isn't in the tables. Its text
+// wasn't made at startup, so this writes its number.
+fn write_sent<T: Numbered>(labels: Labels<T>, before: Str, value: T, edit line: Text) {
+  line.add(before)
+  if labels.texts.get(value) is some(text) { line.add(text) } else { line.add("#{value.number()}") }
 }

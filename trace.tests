@@ -15,7 +15,8 @@ test line_of {
   10h, :refused(:queue_full)                 => "36000.000  ann  is refused: a receiver's queue is full"
   5ms, :timed_out(:s0, 20us)                 => "   0.005  ann  times out after 0.00002s in s0"
   0s, :timed_out(:s0, 0s)                    => "   0.000  ann  times out after 0s in s0"
-  1s, :sending(:to(:cy), Event { kind: :a }) => "   1.000  ann  sends a(0) to cy"
+  1s, :sending(:to(:cy), Event { kind: :a }) => "   1.000  ann  sends a(0) to #2"
+  1s, :sending(:to(:bo), Event { kind: :a }) => "   1.000  ann  sends a(0) to bo"
 }
 
 test "writing a line allocates nothing" {
@@ -38,4 +39,11 @@ test "writing a line allocates nothing" {
   for note in notes {
     expect sim.bytes_allocated(() => tracer.show(1.5s, note, _ => {})) == 0
   }
+}
+
+test "tracing a send that the tables don't provide for allocates nothing" {
+  var tracer = Tracer<Recorder>.new(:ann, [:ann], [:a], State.all, 256)
+  event = Event { kind: each(:a, :c) }
+  note: Note<Recorder> = :sending(:to(each(:ann, :cy)), event)
+  expect sim.bytes_allocated(() => tracer.show(0s, note, _ => {})) == 0
 }
