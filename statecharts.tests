@@ -178,6 +178,29 @@ test "a failure ends the run, wakes the feed and returns every event" {
   }
 }
 
+test "a failure in the feed ends the run, and returns queued and deferred events" {
+  tables = chart_of([R.defer(:s0, :b), R.after(:s1, 1s, to: :s1)])
+  with Bus = sample_hub(), Done = Outcomes {} {
+    expect simulate(only: [], () => run_charts(tables, tables, () => {
+      send(Bus, :subscribers, Event { kind: :b })
+      _ = tasks.sleep(2s)
+      send(Bus, :subscribers, Event { kind: :b })
+      fail GaveUp {}
+    })) fails GaveUp {}
+
+    expect Bus.events_in_use() == 0
+  }
+}
+
+test "a second run returns the first one's report, and starts nothing" {
+  tables = chart_of([R.defer(:s0, :a)])
+  with Bus = sample_hub(), Done = Outcomes {} {
+    first = run_charts(tables, tables, () => tell_ann(:a))
+    expect first == Report { was_stopped: false, discarded: 1 }
+    expect run(Bus, () => fail GaveUp {}, _ => fail GaveUp {}) == first
+  }
+}
+
 test "an action that's refused fails the run with the reason" {
   ann = chart_of([R.on(:s0, :a, action: :pass_on(:to(:bo), :a))])
   with Bus = sample_hub(pool_size: 1), Done = Outcomes {} {
