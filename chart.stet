@@ -174,15 +174,10 @@ internal fn Chart.select(
   }
 
   // The row that's chosen is enabled, and none that comes before it is.
-  holds(
-    proof_only(
-      if choice is some(at) {
-        @transitions[at].row.guard is none or answers.get(at) == true
-      } else {
-        true
-      }
-    )
-  )
+  if choice is some(at) {
+    holds(proof_only(@transitions[at].row.guard is none or answers.get(at) == true))
+  }
+
   holds(proof_only(order.all_ahead_said_no(choice, leaf, signal.number(), answers)))
   choice
 }

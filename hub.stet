@@ -76,6 +76,13 @@ pub port type Hub<E: Message> {
   claim every method {
     identical(@routes, old @routes) and @mailboxes.size == old @mailboxes.size
   }
+  claim every method { (@simulated_now is none) == (old @simulated_now is none) }
+  // Only these methods move events.
+  claim every method except [next, take_job] { @lent == old @lent }
+  claim every method except [next, release, discard] { @given_back == old @given_back }
+  claim every method except [post, next, take_job, close] {
+    every at in 0..@mailboxes.size { @queued(at) == (old self).queued(at) }
+  }
 
 // How a run ended.
 pub data Report {
@@ -93,7 +100,13 @@ internal fn Hub.new(
     result.routes.has_members(members) and result.routes.has_pools(pools)
   }
 
-  claim if succeeds { result.mailboxes.size == members.size }
+  claim if succeeds {
+    result.mailboxes.map(mailbox => mailbox.queue.capacity())
+        == members.map(member => member.queue_size)
+      and result.pools.map(pool => pool.free_count) == pools.map(pool => pool.size)
+      and result.lent.is_empty()
+      and result.given_back.is_empty()
+  }
 
   Hub {
     routes: Routes<E>.new(members, pools),

@@ -102,6 +102,7 @@ fn Worker.offer(
 // Offers the deferred events again, oldest first, until all that are left are still deferred.
 fn Worker.recall(edit self, hub: port Hub<B.Event>, edit behavior: B, watch: fn(Note<B>))
     fails B.Failure {
+  // Without a claim of its own, this would leave each `holds` below for its callers to prove.
   claim @held.places().size <= (old @held).places().size
 
   spec var deferrals = List<Deferral<B>>()
