@@ -117,31 +117,63 @@ nobody. An action that doesn't catch that ends the run with it. A queue that's a
 pools that feed it has room for any event they can supply. NOTES.md has the finer rules.
 
 ## What's proved
-The proofs of generic code are for the event and machine types in this repository.
-- A pool never writes over an event that's held, and is only empty if every slot is held. A slot
-  becomes free when its count of holders reaches 0, and is never in the free list twice.
-- The ring that keeps queued and deferred events gives back what was put in, and keeps its order.
-- A send that's refused changes nothing.
-- The timer that a machine waits for is an active state's, and is the earliest of those states' next
-  timers.
+Most of the code is generic, and its proofs are for the types and closures in this repository. They're
+about one call at a time, so each rule says where its proof stops.
 
-The compiler checks two more things:
-- A machine can't copy or drop its hold on an event. It has to give each back to the hub, once.
-- The code that sends, dispatches, defers and runs timers never allocates (test/no_allocation.stet).
-  That leaves out your own code, the trace, and the calls that read the clock, sleep and wake.
+**Choosing a transition.** The row that's chosen is for the event's signal, belongs to an active state,
+and has no guard or one that said yes. Every such row of a state further in, and every earlier one of
+the same state, had a guard that said no. No row is chosen only if they all said no. That the guards
+are shown the right event, and that the machine then runs the row's actions, is only tested.
+
+**Active states.** They're always one state and all of those around it, as the table's parents have
+them. A machine only takes a transition of an active state. One with a target leaves its source and
+enters the target, and one without changes no state or timer. Just how many outer states it keeps,
+which initial states it follows, and the order of its exits, action and entries are only tested.
+
+**Timers.** A machine's next timer is the earliest of its active states'. The one that fires is that
+one, belongs to a state that's active, and is then spent. Entering a state makes all of its timers
+unspent, and the states that a transition keeps have theirs untouched. The hub never tells a machine to
+fire a timer that's due after the clock readings that it was given, or after the simulated time. An
+event at the front of the queue goes first just if it was sent before the timer was due. Reading the
+clock at an entry, passing the right times to the hub, and that a due timer does fire are only tested.
+
+**Sending.** A send that succeeds adds one event, in its signal's pool, to the back of the queue of each
+receiver that the tables name, and to no other. A send that's refused changes nothing. While the hub is
+running, a send to machines that it has isn't refused if their queues and the pool have room. A machine
+takes events from the front of its queue.
+
+**Pools.** In every pool, a slot's count of holders is the number of times that it's in a queue, plus the
+times that a machine has taken it and not given it back. A slot that's held is never written over, and
+it's free just when that count is 0. `events_in_use` counts the held slots of all the pools. Closing
+the hub leaves no slot held, if the machines have given back what they took. The compiler doesn't let
+them copy or drop that. That `run` closes the hub however it ends is only tested.
+
+**Deferring.** The list of deferred events keeps the order in which they were deferred, and has room for
+one from every slot of the pools that it's made for. One only returns ahead of an older one if the
+machine, with the states and data that it now has, was offered the older one and deferred it. A recall
+only finishes when the same is true of all that are left, or their rows defer them with no guard. That
+the list is made for all of the hub's pools, and that a recall follows every transition, is only tested.
+
+**Allocating.** The compiler checks that the code that sends, dispatches, defers and runs timers never
+allocates (test/no_allocation.stet). That leaves out your own code, the trace, the wrappers in
+statecharts.stet, and the calls that read the clock, sleep and wake.
 
 ## What's only tested
-- That the innermost enabled transition is chosen, the order of exits and entries, the order in which
-  deferred events return, and that timers start and fire at the right times. Generated charts and
-  events are compared with a plain model.
-- That a broadcast is counted once for each subscriber, and that every event is back in its pool after
-  a finish, a stop, a cancel or a failure.
-- That the threads finish one event before the next, and miss no wake. Simulations vary their order,
-  and test/stress.stet loads real ones.
-- That writing a trace allocates nothing. Sleeping and waking were measured by hand, with a heap log
-  that was the same size after 10 sends and after 300,000.
+- **Whole runs.** One generated machine is compared with a plain model in real time. So are three on the
+  simulated clock, which send to each other through small queues and several small pools, and may be
+  stopped partway (runs.tests).
+- **Threads.** They finish one event before the next, and miss no wake. Each event that's accepted is
+  finished once by each receiver, or counted in the report. Every event is back in its pool after a
+  finish, a stop, a cancel or a failure. Simulations vary the threads' order, and test/stress.stet loads
+  real ones.
+- **`serve`, `serve_traced` and `send` don't allocate.** test/heap.sh takes them round 150,000 times on
+  real threads, and the heap's log mustn't grow. That log is a sample, so it would miss a rare, small
+  allocation. Writing each kind of trace line is tested exactly. A line that's longer than
+  `serve_traced`'s `line_size` does grow its buffer.
 
-Reading or releasing a slot that nobody holds is checked at run time, and would panic.
+## What's checked at run time
+Reading or releasing a slot that nobody holds would panic. So would deferring an event twice, or firing
+a timer in a machine that has none. The proofs are about calls that don't panic.
 
 ## Speed
 These times are from test/stress.stet on four cores, for each event that a machine handles. The
