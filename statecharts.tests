@@ -192,6 +192,20 @@ test "a failure in the feed ends the run, and returns queued and deferred events
   }
 }
 
+test "a feed that retries a full queue is told that the machine has failed" {
+  tables = chart_of([R.on(:s0, :a, action: :give_up)])
+  pools = [EventPool<Event> { size: 4, signals: [:a] }]
+  with Bus = new_hub<Event>([Member { name: :ann, queue_size: 1 }], pools), Done = Outcomes {} {
+    expect run_charts(tables, tables, () => {
+      for _ in 0..100 {
+        tell_ann(:a) catch :queue_full { _ = tasks.sleep(1s) }
+      }
+
+      panic("the feed would go on forever")
+    }) fails GaveUp {}
+  }
+}
+
 test "a second run returns the first one's report, and starts nothing" {
   tables = chart_of([R.defer(:s0, :a)])
   with Bus = sample_hub(), Done = Outcomes {} {
