@@ -40,7 +40,8 @@
 - At a stop, a machine finishes its transition and the deferred events that this releases. It runs no
   exit actions. What it sends meanwhile is dropped, with a note in its trace, and doesn't fail the
   action. A send from outside fails with `:stopped`.
-- A failure in an action, or in the feed, stops the other machines, and `run` fails with it.
+- A failure in an action, or in the feed, stops the run once it has left the function that `run` was
+  given. It also cancels the waits of the other machines' actions. `run` fails with the first failure.
 - Events that are still queued or deferred when a run ends go back to their pools, and its report
   counts them.
 - A hub is for one run. A second `run` returns the first one's report at once.

@@ -61,6 +61,7 @@ pub port type Hub<E: Message> {
   origin: MonotonicTime,
   simulated_now: MonotonicTime?,
   phase: Phase = :running,
+  has_failed: Bool = false,
   sent_count: Int = 0,
   discarded: Int = 0,
 
@@ -356,6 +357,12 @@ fn Hub.finish_if_quiet(edit self) {
 }
 
 internal fn Hub.stop(edit self) { @end(:stopped) }
+
+// Stops the hub because a thread has failed, and returns whether it's the first that has.
+internal fn Hub.stop_for_failure(edit self) -> Bool {
+  @stop()
+  not replace(edit @has_failed, true)
+}
 
 fn Hub.end(edit self, phase: Phase) {
   if @phase is not :running { return }

@@ -57,14 +57,23 @@ pub fn run<E: Message, F: Copy>(
   names = hub.names()
   ended = tasks.Notify.new()
 
-  // A failure cancels the other threads, and each machine takes a cancel as a stop.
+  // A failure stops the hub and cancels the other threads. Only the first one is passed on, since
+  // the stop may make a send fail on another thread, which could then get to `cores.each` sooner.
   cores.each(names.size + 1, thread => {
     if names.get(thread) is some(name) {
-      machine(name)
+      machine(name) catch e {
+        if hub.stop_for_failure() { fail e }
+      }
+
       stop(hub)  // This only matters if `machine` didn't serve, and the others are waiting for it.
       ended.wake_all()
     } else {
-      if not hub.has_ended() { tasks.cancel_on_wake(ended, feed) }
+      if not hub.has_ended() {
+        tasks.cancel_on_wake(ended, feed) catch e {
+          if hub.stop_for_failure() { fail e }
+        }
+      }
+
       if tasks.is_canceled() { hub.stop() }  // The feed may have been cut short.
       hub.end_feed()
       worker.wake_sleepers(hub, Threads {})
