@@ -59,3 +59,10 @@ test "a state's timer ends when it's left, and starts afresh when it's entered" 
   expect machine.spend_alarm(_ => true)?.transition == 3
   expect machine.next_alarm() is none
 }
+
+test "equal timers that start together go innermost first, though the clock ticks between entries" {
+  chart = Chart<Recorder>.new(:s0, family, [R.after(:s0, 5s), R.after(:s2, 5s)])
+  var machine = Machine(chart), time = dawn
+  machine.start(() => replace(edit time, time + 1us), _ => {})
+  expect machine.spend_alarm(_ => true)?.transition == 1
+}
