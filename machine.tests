@@ -1,5 +1,5 @@
 import ./chart { Row, StateRow }
-import ./samples { Recorder, State }
+import ./samples { Action, Recorder, State }
 
 type S = StateRow<Recorder>
 type R = Row<Recorder>
@@ -65,4 +65,55 @@ test "equal timers that start together go innermost first, though the clock tick
   var machine = Machine(chart), time = dawn
   machine.start(() => replace(edit time, time + 1us), _ => {})
   expect machine.spend_alarm(_ => true)?.transition == 1
+}
+
+type Stopwatch { time: MonotonicTime = dawn }
+
+fn Stopwatch.pass(edit self, length: Duration) -> MonotonicTime {
+  @time += length
+  @time
+}
+
+shared port Time = Stopwatch { pass }
+
+data Layer { has_entry_action: Bool, seconds: Seconds? }
+type Seconds = Int where 0 <= it <= 2
+
+test "only delays and entry actions decide when the timers of nested states go" (
+  layers: [Layer; 6],
+) {
+  var states = List<S>(), rows = List<R>(), expected = List<(Duration, Int)>(), acted = 0s
+  for at, layer in layers {
+    state = State.all[at]
+    entry: Action? = if layer.has_entry_action { :take_time(1ms) } else { none }
+    states.push(S { state, parent: State.all.get(at - 1), entry })
+    if layer.has_entry_action { acted += 1ms }
+    delay = 1s * (layer.seconds else continue)
+    rows.push(R.after(state, delay))
+    expected.push((acted + delay, at))
+  }
+
+  // Each reading of the clock takes a microsecond, and so does entering a state.
+  chart = Chart<Recorder>.new(:s5, states, rows)
+  var machine = Machine(chart), entry_ends = List<MonotonicTime>()
+  with Time = Stopwatch {} {
+    machine.start(
+      () => Time.pass(1us),
+      step => {
+        if step is :act(:take_time(length)) {
+          entry_ends[entry_ends.size - 1] = Time.pass(length)
+        } else {
+          entry_ends.push(Time.pass(1us))
+        }
+      },
+    )
+  }
+
+  for (wait, at) in expected.sorted_by(((wait, at)) => (wait, -at)) {
+    alarm = machine.next_alarm() else panic("a timer is missing")
+    timer = machine.spend_alarm(_ => true) else panic("it has no guard")
+    expect alarm.level == at and entry_ends[at] + timer.delay <= alarm.due < dawn + wait + 1ms
+  }
+
+  expect machine.next_alarm() is none
 }
