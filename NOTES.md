@@ -28,7 +28,8 @@
 - Nothing but a transition makes a machine look at its deferred events. So a guard that decides a
   deferral should depend only on the machine's data and the event.
 - A deferred event leaves the queue, but keeps its place in its pool.
-- A timer counts from the end of its state's entry action, and fires once for each entry.
+- A timer counts from the end of its state's entry action, and fires once for each entry. States that a
+  transition enters with no entry action between them count from the same moment.
 - An event that was sent before a timer was due is handled first, and may cancel it. In a tie the timer
   goes first. Timers that are due together go innermost first, and then in the table's order.
 - A broadcast also reaches its sender, if that subscribes. With no subscribers it succeeds, and takes

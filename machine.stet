@@ -11,7 +11,7 @@ type Now = fn() -> MonotonicTime
 // An active state. Its timers are kept here, and not in a queue, so they go when it's left.
 type Level {
   state: Size = 0,
-  entered_at: MonotonicTime = MonotonicTime.distant_past(),  // Only set if it has timers.
+  entered_at: MonotonicTime = MonotonicTime.distant_past(),  // Only used if it has timers.
   timers_spent: Size = 0,
 }
 
@@ -147,18 +147,31 @@ fn Machine.enter<B: Behavior, F>(edit self, route: Route, now: Now, run: fn(Step
     and @active().is_prefix_of(@chart.nesting.paths[route.leaf])
   claim if succeeds { @has_arrived(route.leaf, old @depth, old @levels) }
 
+  // States share a reading of the clock unless an entry action comes between them. Otherwise a
+  // stray tick would decide which of two equal timers goes first.
+  var first_to_share = @depth
   chart = @chart
   for done, state in chart.nesting.paths[route.leaf][@depth..] {
     invariant @depth == old @depth + done and @active() == chart.nesting.paths[route.leaf][..@depth]
+    invariant old @depth <= first_to_share and every at in 0..@depth {
+      if at < old @depth { @levels[at] == (old @levels)[at] } else { @levels[at].timers_spent == 0 }
+    }
 
     row = chart.nodes[state].row
     run(:enter(row.state))
-    if row.entry is some(action) { run(:act(action)) }
+    if row.entry is some(action) {
+      run(:act(action))
+      first_to_share = @depth
+    }
+
+    @levels[@depth] = Level { state }
+    @depth += 1
 
     // The clock is read after the entry action, so that a slow action doesn't shorten a delay.
-    @levels[@depth] = Level { state }
-    if not chart.nodes[state].timers.is_empty() { @levels[@depth].entered_at = now() }
-    @depth += 1
+    if not chart.nodes[state].timers.is_empty() {
+      time = now()
+      for edit level in @levels[first_to_share..@depth] { level.entered_at = time }
+    }
   }
 }
 
