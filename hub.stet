@@ -78,6 +78,14 @@ pub port type Hub<E: Message> {
     identical(@routes, old @routes) and @mailboxes.size == old @mailboxes.size
   }
   claim every method { (@simulated_now is none) == (old @simulated_now is none) }
+  // An event stays as it was sent for as long as anybody holds it.
+  claim every method {
+    every place: Place {
+      if (old self).event_at(place) is some(before) and @event_at(place) is some(event) {
+        identical(event, before)
+      }
+    }
+  }
   // Only these methods move events.
   claim every method except [next, take_job] { @lent == old @lent }
   claim every method except [next, release, discard] { @given_back == old @given_back }
@@ -194,6 +202,8 @@ internal fn Hub.post(edit self, to: Address<E>, event: E, now: MonotonicTime) ->
 }
 
 internal fn Hub.read(self, place: Place, field: E.Field) -> E.Value {
+  claim @event_at(place) is some(event) and identical(result, event.get(field))
+
   @pools[place.pool].read(place.slot, event => event.get(field))
 }
 
@@ -239,6 +249,10 @@ internal fn Hub.next(
 
   claim every other in 0..@mailboxes.size {
     other == at or @queued(other) == (old self).queued(other)
+  }
+
+  claim if result is :event(lease) {
+    @event_at(lease.place) is some(event) and event.signal() == lease.signal
   }
 
   // A timer's job is never given out before its time.
@@ -453,9 +467,11 @@ spec fn Hub.has_room(self, to: Address<E>, signal: E.Signal) -> Bool {
 
 // Says that an event is at this place, which is in the pool for its signal.
 spec fn Hub.keeps(self, place: Place, event: E) -> Bool {
-  @routes.pool(event.signal()) == place.pool
-    and place.pool < @pools.size
-    and @pools[place.pool].keeps(place.slot, event)
+  @routes.pool(event.signal()) == place.pool and identical(@event_at(place), some(event))
+}
+
+spec fn Hub.event_at(self, place: Place) -> E? {
+  if place.pool < @pools.size { @pools[place.pool].event_in(place.slot) } else { none }
 }
 
 spec fn Hub.queued(self, at: Int) -> [Delivery] {

@@ -78,8 +78,9 @@ internal spec fn Pool.holder_count(self, slot: Int) -> Int { @holders.get(slot) 
 
 internal spec fn Pool.held_count(self) -> Int { @holders.count(count => count > 0) }
 
-internal spec fn Pool.keeps(self, slot: Int, event: T) -> Bool {
-  @holder_count(slot) > 0 and identical(@events[slot], some(event))
+// A free slot has no event, whatever was last written to it.
+internal spec fn Pool.event_in(self, slot: Int) -> T? {
+  if @holder_count(slot) > 0 { @events[slot] } else { none }
 }
 
 spec fn Pool.is_unchanged(self, slot: Int, before: Pool<T>) -> Bool {
