@@ -45,6 +45,12 @@ fn Machine.leaf(self) -> Size { @levels[@depth - 1].state }
 internal fn Machine.select(self, signal: SignalOf<B.Event>, allows: fn(B.Guard) -> Bool) -> Size? {
   claim if result is some(at) { @can_take(at) }
 
+  // The answer is the chart's, for this signal and the innermost active state.
+  claim last Chart<B>.select(_, leaf, asked) returned choice
+    and choice == result
+    and asked == signal
+    and @active().last() == leaf
+
   @chart.select(@leaf(), signal, allows)
 }
 

@@ -167,6 +167,8 @@ fn Worker.select(
   signal: SignalOf<B.Event>,
   behavior: B,
 ) -> Size? {
+  claim last Machine<B>.select(_, asked) returned choice and choice == result and asked == signal
+
   @machine.select(signal, guard => behavior.allows(guard, field => hub.read(place, field)))
 }
 
@@ -179,7 +181,7 @@ fn Worker.handle(
   edit behavior: B,
   watch: fn(Note<B>),
 ) fails B.Failure {
-  proved require @machine.can_take(at)
+  proved require @machine.can_take(at) and not @machine.row(at).is_deferral
 
   from = @machine.row(at).from
   watch(if @machine.state() == from { :handled(signal, from) } else { :inherited(signal, from) })
