@@ -135,6 +135,7 @@ pub fn Chart.new(initial: B.State, states: [StateRow<B>], rows: [Row<B>]) -> Cha
   }
 
   claim if succeeds { result.has_its_timers() }
+  claim if succeeds { result.starts_in(initial) }
 
   tree = Tree<B>.new(states)
   transitions = rows.map(row => tree.transition(row))
@@ -331,6 +332,12 @@ spec fn is_for_row<B: Behavior>(
     and leaf.row.initial is none
     and row.to is some(target)
     and any level in route.kept..path.size { nodes.get(path[level])?.row.state == target }
+}
+
+// A machine starts by entering this state, and ends up in one that has no initial state.
+spec fn Chart.starts_in(self, state: B.State) -> Bool {
+  @nodes[@start.leaf].row.initial is none
+    and any at in @nesting.paths[@start.leaf] { @nodes[at].row.state == state }
 }
 
 // No row's timer is left out, and each state's timers are in the order of their delays.
