@@ -78,6 +78,14 @@ pub port type Hub<E: Message> {
     identical(@routes, old @routes) and @mailboxes.size == old @mailboxes.size
   }
   claim every method { (@simulated_now is none) == (old @simulated_now is none) }
+  // The simulated clock never goes back, and never jumps past a machine's timer.
+  claim every method {
+    if old @simulated_now is some(before) and @simulated_now is some(time) and time != before {
+      before < time and every mailbox in @mailboxes {
+        if mailbox.alarm is some(due) { time <= due }
+      }
+    }
+  }
   // An event stays as it was sent for as long as anybody holds it.
   claim every method {
     every place: Place {
@@ -305,6 +313,10 @@ fn Hub.pass_turn(edit self) -> Size? {
 
   var first: Turn? = none
   for at, mailbox in @mailboxes {
+    invariant every seen in @mailboxes[..at] {
+      if seen.alarm is some(due) { first is some(earliest) and earliest.time <= due }
+    }
+
     turn = mailbox.turn(at) else continue
     if first is some(other) and other <= turn { continue }
     first = turn
