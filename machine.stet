@@ -198,6 +198,10 @@ internal spec fn Machine.must_defer(self, signal: Int) -> Bool {
   @depth > 0 and @chart.must_defer(@levels[@depth - 1].state, signal)
 }
 
+internal spec fn Machine.is_deferral(self, at: Int) -> Bool {
+  @chart.transitions.get(at) is some(transition) and transition.row.is_deferral
+}
+
 // The transition is an active state's.
 internal spec fn Machine.can_take(self, at: Int) -> Bool {
   @chart.transitions.get(at) is some(transition) and @active().has(transition.source)

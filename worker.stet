@@ -121,7 +121,7 @@ fn Worker.recall(edit self, hub: port Hub<B.Event>, edit behavior: B, watch: fn(
     (place, signal) = @held.peek(passed)
     choice = @select(hub, place, signal, behavior)
     if choice is some(at) and @machine.row(at).is_deferral {
-      spec deferrals = deferrals + [Deferral { place, machine: @machine, behavior }]
+      spec deferrals = deferrals + [Deferral { place, machine: @machine, behavior, row: at }]
       passed += 1
       continue
     }
@@ -147,8 +147,9 @@ fn Worker.recall(edit self, hub: port Hub<B.Event>, edit behavior: B, watch: fn(
   holds(proof_only(@still_defers(@held.places(), behavior, deferrals)))
 }
 
-// A machine with these states and this data was offered the event at this place, and deferred it.
-spec data Deferral<B: Behavior> { place: Place, machine: Machine<B>, behavior: B }
+// A machine with these states and this data was offered the event at this place, and chose this
+// row.
+spec data Deferral<B: Behavior> { place: Place, machine: Machine<B>, behavior: B, row: Size }
 
 spec fn Worker.still_defers(self, places: [Place], behavior: B, deferrals: [Deferral<B>]) -> Bool {
   every place in places {
@@ -156,6 +157,7 @@ spec fn Worker.still_defers(self, places: [Place], behavior: B, deferrals: [Defe
       deferral.place == place
         and identical(deferral.machine, @machine)
         and identical(deferral.behavior, behavior)
+        and @machine.is_deferral(deferral.row)
     }
   }
 }
