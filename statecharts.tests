@@ -120,6 +120,26 @@ test "a timer doesn't fire once its state is left, even if it came due while the
   }
 }
 
+test "a send cancels a timer until a microsecond before it's due" {
+  sim.set_max_delay(0ms)
+  margin = each(1us, 0s)
+  ann = chart_of([
+    R.on(:s1, :a, action: :take_time(10s)),
+    R.on(:s1, :b, to: :s2),
+    R.after(:s1, 5s + margin, action: :mark(1)),
+  ])
+
+  with Bus = sample_hub(), Done = Outcomes {} {
+    report = run_charts(ann, chart_of([]), () => {
+      tell_ann(:a)
+      _ = tasks.sleep(5s)
+      tell_ann(:b)
+    })
+
+    expect report == finished and Done.of(:ann).is_empty() == (margin > 0s)
+  }
+}
+
 test "a timer counts from the end of its state's entry action" {
   sim.set_max_delay(0ms)
   states = [S { state: :s0, entry: :take_time(10s) }]
