@@ -7,6 +7,19 @@
   the event that would release it. Those that the machine is ready for return oldest first.
 - **What happens when a queue is full or a pool is empty?** The sender is refused at once, and
   nothing is delivered. Waiting could deadlock two machines, and dropping would hide the loss.
+- **Does a timer of 0s go before the events that are already queued?** In a simulation it does, since
+  that's a tie. In real time it only does if they were sent in the same microsecond. So a state that
+  polls with such a timer takes its events in real time, but hangs a simulation. The two would agree
+  if it always went first, or always waited for those events.
+- **Does an outer state's timer start before the entry actions of the states inside it?** Yes, so that
+  they can't put it off. But in real time it may then beat an equal timer further in, which wins in a
+  simulation. The two would agree if every timer counted from the end of the transition.
+- **Is an action told that a stop has dropped what it sent?** No, so that a stop can't cut a transition
+  short. But the report doesn't count that event, and an action that sends until it's refused never
+  ends. Otherwise the send would fail with `:stopped`, and each action would have to catch that.
+- **Does "nothing may allocate" cover Stet's runtime, or a very long trace line?** It's taken not to.
+  The runtime allocates a little for itself, which this package can't prevent. A line of over
+  `line_size` bytes grows its buffer, and could be cut short instead.
 
 ## Rules that must always hold
 1. The innermost state with an enabled transition handles each event.
@@ -15,7 +28,7 @@
 4. A timer never fires after its state has been left, or before its time.
 5. Each event returns to its pool exactly once, and not while a machine can still read it.
 6. A broadcast reaches every subscriber or none, and they all read the same one event.
-7. Nothing allocates after startup.
+7. Nothing allocates after startup, but for the two cases above.
 
 ## Other rules
 - A state's rows for one signal are tried in the table's order. An event that no state takes is ignored.

@@ -126,21 +126,25 @@ the same state, had a guard that said no. No row is chosen only if they all said
 are shown the right event, and that the machine then runs the row's actions, is only tested.
 
 **Active states.** They're always one state and all of those around it, as the table's parents have
-them. A machine only takes a transition of an active state. One with a target leaves its source and
-enters the target, and one without changes no state or timer. Just how many outer states it keeps,
-which initial states it follows, and the order of its exits, action and entries are only tested.
+them. A machine starts in its chart's initial state, and only takes a transition of an active state.
+One with a target leaves its source and enters the target, and one without changes no state or timer.
+Just how many outer states it keeps, which initial states it follows, and the order of its exits,
+action and entries are only tested.
 
 **Timers.** A machine's next timer is the earliest of its active states'. The one that fires is that
 one, belongs to a state that's active, and is then spent. Entering a state makes all of its timers
 unspent, and the states that a transition keeps have theirs untouched. The hub never tells a machine to
-fire a timer that's due after the clock readings that it was given, or after the simulated time. An
-event at the front of the queue goes first just if it was sent before the timer was due. Reading the
-clock at an entry, passing the right times to the hub, and that a due timer does fire are only tested.
+fire a timer that's due after the clock readings that it was given, or after the simulated time, which
+never goes back or jumps past a timer. An event at the front of the queue goes first just if it was
+sent before the timer was due. Reading the clock at an entry, passing the right times to the hub,
+asking a timer's guard, and that a due timer does fire are only tested.
 
-**Sending.** A send that succeeds adds one event, in its signal's pool, to the back of the queue of each
-receiver that the tables name, and to no other. A send that's refused changes nothing. While the hub is
-running, a send to machines that it has isn't refused if their queues and the pool have room. A machine
-takes events from the front of its queue.
+**Sending.** A send that the hub accepts adds one event, in its signal's pool, to the back of the queue
+of each receiver that the tables name, and to no other. A send that it refuses changes nothing. An
+action isn't told of a refusal that's due to a stop, so there a send can succeed and reach nobody.
+While the hub is running, a send to machines that it has isn't refused if their queues and the pool
+have room. A machine takes events from the front of its queue. An event doesn't change while anybody
+holds it, and the hub gives out that event's own signal and fields.
 
 **Pools.** In every pool, a slot's count of holders is the number of times that it's in a queue, plus the
 times that a machine has taken it and not given it back. A slot that's held is never written over, and
@@ -164,12 +168,13 @@ statecharts.stet, and the calls that read the clock, sleep and wake.
   stopped partway (runs.tests).
 - **Threads.** They finish one event before the next, and miss no wake. Each event that's accepted is
   finished once by each receiver, or counted in the report. Every event is back in its pool after a
-  finish, a stop, a cancel or a failure. Simulations vary the threads' order, and test/stress.stet loads
-  real ones.
+  finish, a stop, a cancel or a failure. A failure on any thread stops the hub, and `run` fails with the
+  first one. Simulations vary the threads' order, and test/stress.stet loads real ones.
 - **`serve`, `serve_traced` and `send` don't allocate.** test/heap.sh takes them round 150,000 times on
   real threads, and the heap's log mustn't grow. That log is a sample, so it would miss a rare, small
   allocation. Writing each kind of trace line is tested exactly. A line that's longer than
-  `serve_traced`'s `line_size` does grow its buffer.
+  `serve_traced`'s `line_size` does grow its buffer. Stet's runtime also allocates for itself as a run
+  goes on: at each thread's first wait, to start a helper thread, and to measure its memory.
 
 ## What's checked at run time
 Reading or releasing a slot that nobody holds would panic. So would deferring an event twice, or firing
@@ -188,3 +193,8 @@ of the cost under load.
 | 100 events going round 255 machines | 1 µs |
 | Broadcasts to 3 machines | 0.3 µs |
 | A million broadcasts to 3 machines that defer their backlog | 0.3 µs |
+
+A backlog is only that cheap if its events return oldest first, or the state defers them all with no
+guard. Otherwise each transition looks again at those that stay deferred, so the time can grow as the
+square of a pool's size. Releasing 10,000 events from behind 10,000 others takes 0.4 s, and 40,000 from
+behind 40,000 takes 6 s.

@@ -345,8 +345,8 @@ fn Mailbox.has_job(self, now: MonotonicTime) -> Bool {
   @stage is :joined or @queue.size > 0 or (@alarm is some(due) and due <= now)
 }
 
-// Timers and events go in the order of their times, so neither can starve the other, and an event
-// that came in time still gets to cancel a timer.
+// Timers and events go in the order of their times, so neither can starve the other as long as the
+// clock moves, and an event that came in time still gets to cancel a timer.
 fn Mailbox.is_timer_first(self) -> Bool {
   @alarm is some(due) and (@queue.size == 0 or due <= @queue.get(0).sent_at)
 }
