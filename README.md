@@ -123,7 +123,8 @@ about one call at a time, so each rule says where its proof stops.
 **Choosing a transition.** The row that's chosen is for the event's signal, belongs to an active state,
 and has no guard or one that said yes. Every such row of a state further in, and every earlier one of
 the same state, had a guard that said no. No row is chosen only if they all said no. That the guards
-are shown the right event, and that the machine then runs the row's actions, is only tested.
+are the machine's own and are shown the right event, and that it then runs the row's actions, is only
+tested.
 
 **Active states.** They're always one state and all of those around it, as the table's parents have
 them. A machine starts in its chart's initial state, and only takes a transition of an active state.

@@ -160,12 +160,12 @@ internal fn Chart.select(
 ) -> Size? {
   spec order = @choices.order
 
-  claim if result is some(at) { order.applies(at, leaf, signal.number()) }
+  claim @may_choose(result, leaf, signal.number())
 
   spec var answers = SpecMap<Size, Bool>()
   var choice = @choices.first(leaf, signal.number())
   while choice is some(at) and @transitions[at].row.guard is some(guard) {
-    invariant if choice is some(row) { order.applies(row, leaf, signal.number()) }
+    invariant @may_choose(choice, leaf, signal.number())
     invariant order.all_ahead_said_no(choice, leaf, signal.number(), answers)
 
     is_allowed = allows(guard)
@@ -351,6 +351,16 @@ spec fn Chart.has_timer_for(self, at: Size) -> Bool {
   transition = @transitions.get(at) else return false
   :delay(delay) = transition.row.trigger else return true
   @nodes[transition.source].timers.has(Timer { delay, transition: at })
+}
+
+// The choice is a row for such an event, and only rows that have guards come before it.
+internal spec fn Chart.may_choose(self, choice: Size?, leaf: Int, signal: Int) -> Bool {
+  order = @choices.order
+  (if choice is some(at) { order.applies(at, leaf, signal) } else { true })
+    and every at, transition in @transitions {
+      not (order.applies(at, leaf, signal) and order.is_ahead_of(at, choice))
+        or transition.row.guard is not none
+    }
 }
 
 // The first row that such an event would try is a deferral with no guard.

@@ -23,7 +23,7 @@ spec fn Order.is_before(self, row: Int, other: Int) -> Bool {
 }
 
 // Choosing no row comes last of all.
-spec fn Order.is_ahead_of(self, row: Int, choice: Size?) -> Bool {
+internal spec fn Order.is_ahead_of(self, row: Int, choice: Size?) -> Bool {
   if choice is some(other) { @is_before(row, other) } else { true }
 }
 

@@ -44,12 +44,7 @@ fn Machine.leaf(self) -> Size { @levels[@depth - 1].state }
 
 internal fn Machine.select(self, signal: SignalOf<B.Event>, allows: fn(B.Guard) -> Bool) -> Size? {
   claim if result is some(at) { @can_take(at) }
-
-  // The answer is the chart's, for this signal and the innermost active state.
-  claim last Chart<B>.select(_, leaf, asked) returned choice
-    and choice == result
-    and asked == signal
-    and @active().last() == leaf
+  claim @may_choose(result, signal.number())
 
   @chart.select(@leaf(), signal, allows)
 }
@@ -196,6 +191,12 @@ internal spec fn Machine.must_defer(self, signal: Int) -> Bool {
   opaque
 
   @depth > 0 and @chart.must_defer(@levels[@depth - 1].state, signal)
+}
+
+internal spec fn Machine.may_choose(self, choice: Size?, signal: Int) -> Bool {
+  opaque
+
+  @depth > 0 and @chart.may_choose(choice, @levels[@depth - 1].state, signal)
 }
 
 internal spec fn Machine.is_deferral(self, at: Int) -> Bool {

@@ -169,7 +169,7 @@ fn Worker.select(
   signal: SignalOf<B.Event>,
   behavior: B,
 ) -> Size? {
-  claim last Machine<B>.select(_, asked) returned choice and choice == result and asked == signal
+  claim @machine.may_choose(result, signal.number())
 
   @machine.select(signal, guard => behavior.allows(guard, field => hub.read(place, field)))
 }
