@@ -31,6 +31,7 @@ pub type Action =
   | mark_and_send(Int, Address<Event>, Signal)
   | pass_on(Address<Event>, Signal)
   | take_time(Duration)
+  | send_and_take_time(Address<Event>, Signal, Duration)
   | give_up
 
 pub data GaveUp {}
@@ -66,6 +67,10 @@ pub Recorder is Behavior {
       }
       :pass_on(to, kind) => send(to, Event { kind, id: event(()) else -1 })
       :take_time(time) => _ = tasks.sleep(time)
+      :send_and_take_time(to, kind, time) => {
+        send(to, Event { kind })
+        _ = tasks.sleep(time)
+      }
       :give_up => fail GaveUp {}
     }
   }
