@@ -62,6 +62,13 @@ internal fn Machine.next_alarm(self) -> Alarm? {
     if @due_at(at) is some(due) { result is some(alarm) and alarm.due <= due }
   }
 
+  // Only another 0s timer, further in, goes before one of 0s.
+  claim every at in 0..@depth {
+    if @next_timer(at)?.delay == 0s {
+      result is some(alarm) and alarm.level >= at and @next_timer(alarm.level)?.delay == 0s
+    }
+  }
+
   var first: Alarm? = none
   for at, level in @levels[..@depth] {
     timer = @chart.nodes[level.state].timers.get(level.timers_spent) else continue
@@ -178,9 +185,17 @@ fn Machine.enter<B: Behavior, F>(edit self, route: Route, now: Now, run: fn(Step
 
 // When an active state's next timer is due, counted from the latest time that it was entered.
 spec fn Machine.due_at(self, at: Int) -> MonotonicTime? {
+  (try @levels.get(at)).entered_at + (try @next_timer(at)).delay
+}
+
+spec fn Machine.next_timer(self, at: Int) -> Timer? {
   level = try @levels.get(at)
-  timer = try (try @chart.nodes.get(level.state)).timers.get(level.timers_spent)
-  level.entered_at + timer.delay
+  (try @chart.nodes.get(level.state)).timers.get(level.timers_spent)
+}
+
+// An active state has a 0s timer that hasn't been tried.
+internal spec fn Machine.has_instant_timer(self) -> Bool {
+  any at in 0..@depth { @next_timer(at)?.delay == 0s }
 }
 
 spec fn Machine.active(self) -> [Size] { states_of(@levels[..@depth]) }

@@ -17,7 +17,7 @@ pub data Rule {
 }
 
 pub type Cause = on(Signal) | defer(Signal) | after(Seconds)
-pub type Seconds = Int where 1 <= it <= 3
+pub type Seconds = Int where 0 <= it <= 3
 
 fn Plan.parent(self, state: State) -> State? {
   pick = Int(@parents[Int(state)]) % (Int(state) + 1)
@@ -132,15 +132,16 @@ pub fn Model.fire_a_timer(edit self) -> Bool {
 }
 
 fn Model.due_rule(self) -> Int? {
+  var due = List<Int>()
   for state in reverse @active {
     for at, rule in @plan.rules {
       if rule.from == state and @countdowns.has(Countdown { rule: at, seconds_left: 0 }) {
-        return at
+        due.push(at)
       }
     }
   }
 
-  none
+  due.first_where(at => @plan.rules[at].cause == :after(0)) else due.first()
 }
 
 fn Model.rule_for(self, event: Event) -> Int? {

@@ -1,5 +1,6 @@
 // Whole runs of three generated machines, which send to each other through small queues and pools.
 
+import tasks
 import ./ledger as ledgers { Layout, Ledger }
 import ./model as models { Model, Plan, Rule }
 import ./samples { Event, Name, Recorder, Signal, State }
@@ -71,10 +72,11 @@ fn Scenario.send_feed(self) {
   }
 }
 
-fn Scenario.serve(self, name: Name) -> Outcome {
+fn Scenario.serve(self, name: Name, time_per_note: Duration? = none) -> Outcome {
   var recorder = Recorder { first_id: first_id(name) }, transitions = 0
   var sends = List<List<(Name, Signal)>>(), finished = List<(Name, Signal)>()
   state = statecharts.serve(Bus, name, @plans[Int(name)].chart(), edit recorder, note => {
+    if time_per_note is some(time) { _ = tasks.sleep(time) }
     if note is :sending(to, event) {
       sends.push(@layout.receivers(to, event.kind).map(receiver => (receiver, event.kind)))
     }
@@ -152,21 +154,55 @@ fn World.carry_out_effects(edit self, name: Name) {
   }
 }
 
+fn World.compare_with_run(self, report: Report) {
+  for at, outcome in Done.all().machines {
+    expect outcome.recorder.marks == @machines[at].marks
+    expect outcome.recorder.refusals == @refusals[at]
+    expect outcome.state == @machines[at].active.last()
+  }
+
+  expect report == Report { was_stopped: @is_stopped(), discarded: @ledger.unfinished_count() }
+  expect Bus.events_in_use() == 0
+}
+
 test "a simulated run agrees with the model" (drawn: Scenario, is_lively: Bool) {
   scenario = if is_lively { drawn.livened() } else { drawn }
   world = World.after(scenario)
   layout = scenario.layout
   with Bus = statecharts.new_hub(layout.members(), layout.pools(), :simulated), Done = Outcomes {} {
-    report = simulate(only: [], () => scenario.run())
-    for at, outcome in Done.all().machines {
-      expect outcome.recorder.marks == world.machines[at].marks
-      expect outcome.recorder.refusals == world.refusals[at]
-      expect outcome.state == world.machines[at].active.last()
-    }
+    world.compare_with_run(simulate(only: [], () => scenario.run()))
+    expect statecharts.elapsed(Bus) == 1s * world.seconds
+  }
+}
 
-    expect report
-      == Report { was_stopped: world.is_stopped(), discarded: world.ledger.unfinished_count() }
-    expect statecharts.elapsed(Bus) == 1s * world.seconds and Bus.events_in_use() == 0
+// Only ann has anything to do, and all of her timers are 0s, so nothing is left to a race.
+fn Scenario.without_races(self) -> Scenario {
+  var scenario = copy self
+  for edit sent in scenario.feed { sent.0 = :to(:ann) }
+  for edit plan in scenario.plans[1..] { plan.rules.clear() }
+  for edit rule in scenario.plans[0].rules {
+    if rule.cause is :after(_) { rule.cause = :after(0) }
+    if edit rule.sends is some(sent) { sent.0 = :to(:ann) }
+  }
+
+  scenario
+}
+
+test "a slow machine with 0s timers does in real time what it would in a simulation" (
+  drawn: Scenario,
+  is_lively: Bool,
+) {
+  scenario = (if is_lively { drawn.livened() } else { drawn }).without_races()
+  layout = scenario.layout
+  with Bus = statecharts.new_hub(layout.members(), layout.pools()), Done = Outcomes {} {
+    scenario.send_feed()
+    report = statecharts.run(
+      Bus,
+      () => {},
+      name => { Done.save(name, scenario.serve(name, time_per_note: 1s)) },
+    )
+
+    World.after(scenario).compare_with_run(report)
   }
 }
 

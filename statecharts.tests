@@ -441,9 +441,13 @@ fn compare_with_model(plan: Plan, drawn: [Signal?]) {
 }
 
 test "a machine on its thread agrees with the model" (plan: Plan, drawn: List<Signal?>) {
-  // This models one machine alone. runs.tests has those that send.
+  // This models one machine alone, which comes to rest. runs.tests has those that send or poll.
   var silent = copy plan
-  for edit rule in silent.rules { rule.sends = none }
+  for edit rule in silent.rules {
+    rule.sends = none
+    if rule.cause == :after(0) { rule.cause = :after(1) }
+  }
+
   compare_with_model(silent, drawn)
 }
 

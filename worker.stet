@@ -60,7 +60,11 @@ fn Worker.work(
   var last_reading = MonotonicTime.distant_past()
   loop {
     if @platform.is_canceled() { hub.stop() }
-    match hub.next(at, @held.end(), @machine.next_alarm()?.due, last_reading) {
+
+    // The hub only gives out an event that was sent before `due`, so none can pass a 0s timer.
+    due = @machine.next_alarm()?.due
+    holds(proof_only(not @machine.has_instant_timer() or is_before_any_event(due)))
+    match hub.next(at, @held.end(), due, last_reading) {
       :start => @machine.start(
         () => time_of(hub, @platform),
         step => run_step(hub, @platform, edit behavior, step, none, watch),
@@ -78,6 +82,10 @@ fn Worker.work(
       }
     }
   }
+}
+
+spec fn is_before_any_event(due: MonotonicTime?) -> Bool {
+  due is some(time) and every sent_at: MonotonicTime { time <= sent_at }
 }
 
 fn Worker.offer(
