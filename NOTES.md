@@ -7,10 +7,6 @@
   the event that would release it. Those that the machine is ready for return oldest first.
 - **What happens when a queue is full or a pool is empty?** The sender is refused at once, and
   nothing is delivered. Waiting could deadlock two machines, and dropping would hide the loss.
-- **Does a timer of 0s go before the events that are already queued?** In a simulation it does, since
-  that's a tie. In real time it only does if they were sent in the same microsecond. So a state that
-  polls with such a timer takes its events in real time, but hangs a simulation. The two would agree
-  if it always went first, or always waited for those events.
 - **Does an outer state's timer start before the entry actions of the states inside it?** Yes, so that
   they can't put it off. But in real time it may then beat an equal timer further in, which wins in a
   simulation. The two would agree if every timer counted from the end of the transition.
@@ -29,6 +25,8 @@
 5. Each event returns to its pool exactly once, and not while a machine can still read it.
 6. A broadcast reaches every subscriber or none, and they all read the same one event.
 7. Nothing allocates after startup, but for the two cases above.
+8. A machine never begins a queued event or a longer timer while an active state has a 0s timer that
+   hasn't been tried.
 
 ## Other rules
 - A state's rows for one signal are tried in the table's order. An event that no state takes is ignored.
@@ -43,8 +41,10 @@
 - A deferred event leaves the queue, but keeps its place in its pool.
 - A timer counts from the end of its state's entry action, and fires once for each entry. States that a
   transition enters with no entry action between them count from the same moment.
-- An event that was sent before a timer was due is handled first, and may cancel it. In a tie the timer
-  goes first. Timers that are due together go innermost first, and then in the table's order.
+- An event that was sent before a timer of over 0s was due is handled first, and may cancel it. In a
+  tie the timer goes first.
+- Timers that are due together go innermost first, and then in the table's order. So do a machine's 0s
+  timers, whenever their states were entered.
 - A broadcast also reaches its sender, if that subscribes. With no subscribers it succeeds, and takes
   nothing from the pool.
 - If a machine sends to a name that the hub doesn't have, or sends a signal that has no pool, its trace

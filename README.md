@@ -114,7 +114,14 @@ demo/ has five machines: a door, a drive, a call panel, a controller and the peo
 
 A send never waits. If a queue is full or the pool is empty, it fails with a `Refusal` and reaches
 nobody. An action that doesn't catch that ends the run with it. A queue that's as large as all the
-pools that feed it has room for any event they can supply. NOTES.md has the finer rules.
+pools that feed it has room for any event they can supply.
+
+On both clocks, a machine's 0s timers go before all of its queued events, however old, and before its
+longer timers, even overdue ones. Only its deferred events are offered first. So a state that polls
+with a 0s timer takes no queued event, and holds a simulated clock still, though a stop still ends the
+run. **Poll with a longer delay,** such as 1ms.
+
+NOTES.md has the finer rules.
 
 ## What's proved
 Most of the code is generic, and its proofs are for the types and closures in this repository. They're

@@ -39,7 +39,8 @@ pub fn Row.on(
 }
 
 // A transition on a timer, which starts each time that `from` is entered and ends when it's left.
-// It fires once, and if the guard says no then nothing happens.
+// It fires once, and if the guard says no then nothing happens. A timer of 0s goes before every
+// queued event and longer timer, so a state that polls needs a longer delay.
 pub fn Row.after(
   from: B.State,
   delay: Duration,
@@ -111,6 +112,7 @@ pub type Chart<B: Behavior> {
         and @transitions[timer.transition].source == state
         and @transitions[timer.transition].row.trigger is :delay(delay)
         and delay == timer.delay
+        and delay >= 0s
     }
   }
   claim identical(@choices.order.nesting, @nesting)

@@ -314,10 +314,10 @@ fn Hub.pass_turn(edit self) -> Size? {
   var first: Turn? = none
   for at, mailbox in @mailboxes {
     invariant every seen in @mailboxes[..at] {
-      if seen.alarm is some(due) { first is some(earliest) and earliest.time <= due }
+      if seen.alarm is some(due) { first is some(earliest) and earliest.time <= max(now, due) }
     }
 
-    turn = mailbox.turn(at) else continue
+    turn = mailbox.turn(at, now) else continue
     if first is some(other) and other <= turn { continue }
     first = turn
   }
@@ -333,9 +333,11 @@ data Turn { time: MonotonicTime, serial: Int = -1, machine: Size }
 
 Turn is Ordered
 
-fn Mailbox.turn(self, machine: Size) -> Turn? {
+fn Mailbox.turn(self, machine: Size, now: MonotonicTime) -> Turn? {
   if @stage is :joined { return Turn { time: MonotonicTime.distant_past(), machine } }
-  if @is_timer_first() { return Turn { time: try @alarm, machine } }
+
+  // A 0s timer only goes ahead of its own machine's other timers.
+  if @is_timer_first() { return Turn { time: max(now, try @alarm), machine } }
   if @queue.size == 0 { return none }
   oldest = @queue.get(0)
   Turn { time: oldest.sent_at, serial: oldest.serial, machine }
@@ -346,7 +348,8 @@ fn Mailbox.has_job(self, now: MonotonicTime) -> Bool {
 }
 
 // Timers and events go in the order of their times, so neither can starve the other as long as the
-// clock moves, and an event that came in time still gets to cancel a timer.
+// clock moves, and an event that came in time still gets to cancel a timer. The exception is a 0s
+// timer, whose time is the distant past.
 fn Mailbox.is_timer_first(self) -> Bool {
   @alarm is some(due) and (@queue.size == 0 or due <= @queue.get(0).sent_at)
 }

@@ -55,6 +55,9 @@ internal fn Machine.always_defers(self, signal: Size) -> Bool {
   @chart.always_defers(@leaf(), signal)
 }
 
+// When a 0s timer is due. No event was sent before this, and no longer timer is due so soon.
+const at_once = MonotonicTime.distant_past()
+
 // Returns the timer that's due first. In a tie, that's the innermost state's.
 internal fn Machine.next_alarm(self) -> Alarm? {
   claim if result is some(alarm) { alarm.level < @depth and @due_at(alarm.level) == alarm.due }
@@ -72,7 +75,7 @@ internal fn Machine.next_alarm(self) -> Alarm? {
   var first: Alarm? = none
   for at, level in @levels[..@depth] {
     timer = @chart.nodes[level.state].timers.get(level.timers_spent) else continue
-    due = level.entered_at + timer.delay
+    due = if timer.delay == 0s { at_once } else { level.entered_at + timer.delay }
     if first is some(other) and other.due < due { continue }
     first = Alarm { due, level: at }
   }
@@ -86,7 +89,8 @@ internal fn Machine.spend_alarm(edit self, allows: fn(B.Guard) -> Bool) -> Timer
   claim if result is some(timer) { @can_take(timer.transition) }
   claim (old self).next_alarm() is some(alarm)
     and if result is some(timer) {
-      (old @levels)[alarm.level].entered_at + timer.delay == alarm.due
+      (old self).next_timer(alarm.level) == timer
+        and (old self).due_at(alarm.level) == alarm.due
         and @chart.transitions[timer.transition].source == (old @levels)[alarm.level].state
     } else {
       true
@@ -185,7 +189,8 @@ fn Machine.enter<B: Behavior, F>(edit self, route: Route, now: Now, run: fn(Step
 
 // When an active state's next timer is due, counted from the latest time that it was entered.
 spec fn Machine.due_at(self, at: Int) -> MonotonicTime? {
-  (try @levels.get(at)).entered_at + (try @next_timer(at)).delay
+  delay = (try @next_timer(at)).delay
+  if delay == 0s { at_once } else { @levels[at].entered_at + delay }
 }
 
 spec fn Machine.next_timer(self, at: Int) -> Timer? {

@@ -90,7 +90,7 @@ test "only delays and entry actions decide when the timers of nested states go" 
     if layer.has_entry_action { acted += 1ms }
     delay = 1s * (layer.seconds else continue)
     rows.push(R.after(state, delay))
-    expected.push((acted + delay, at))
+    expected.push((if delay == 0s { 0s } else { acted + delay }, at))
   }
 
   // Each reading of the clock takes a microsecond, and so does entering a state.
@@ -112,7 +112,12 @@ test "only delays and entry actions decide when the timers of nested states go" 
   for (wait, at) in expected.sorted_by(((wait, at)) => (wait, -at)) {
     alarm = machine.next_alarm() else panic("a timer is missing")
     timer = machine.spend_alarm(_ => true) else panic("it has no guard")
-    expect alarm.level == at and entry_ends[at] + timer.delay <= alarm.due < dawn + wait + 1ms
+    expect alarm.level == at and alarm.due < dawn + wait + 1ms
+    expect if timer.delay == 0s {
+      alarm.due == dawn
+    } else {
+      entry_ends[at] + timer.delay <= alarm.due
+    }
   }
 
   expect machine.next_alarm() is none

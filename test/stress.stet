@@ -26,7 +26,7 @@ Packet<size> is Message {
   fn get(self, _field: ()) -> Int { @serial }
 }
 
-type Action = pass_to(Id) | expect_next
+type Action = pass_to(Id) | expect_next | expect_next_and_send(Id)
 data Node<size> { handled: Int = 0 }
 
 Node<size> is Behavior {
@@ -46,11 +46,19 @@ Node<size> is Behavior {
       :pass_to(next) => if serial > 1 {
         send(:to(next), Packet { kind: :token, serial: serial - 1, body: [0; size] })
       }
-      :expect_next => if serial != @handled { panic("event {serial} came in place of {@handled}") }
+      :expect_next => @check_order(serial)
+      :expect_next_and_send(to) => {
+        @check_order(serial)
+        send(:to(to), Packet { kind: :token, serial, body: [0; size] })
+      }
     }
 
     @handled += 1
   }
+}
+
+fn Node.check_order(self, serial: Int) {
+  if serial != @handled { panic("event {serial} came in place of {@handled}") }
 }
 
 locked port Small = statecharts.Hub<Packet<8>>
@@ -138,6 +146,16 @@ fn relay(machines: Size, tokens: Size, hops: Int) {
   }
 }
 
+// Each event makes a machine busy until a token has come through its queue, so those that are
+// already in the queue are deferred.
+fn one_at_a_time(id: Id) -> List<R> {
+  [
+    R.on(:idle, :work, action: :expect_next_and_send(id), to: :busy),
+    R.defer(:busy, :work),
+    R.on(:busy, :token, to: :idle),
+  ]
+}
+
 fn main() {
   scale = if Env.args() is [word] { word.to_int() else panic("the scale is a number") } else { 1 }
   count = 100_000 * scale
@@ -167,19 +185,13 @@ fn main() {
     )
   }
 
-  // Each event makes a machine busy, so those that are behind it in the queue are deferred.
-  one_at_a_time = [
-    R.on(:idle, :work, action: :expect_next, to: :busy),
-    R.defer(:busy, :work),
-    R.after(:busy, 0s, to: :idle),
-  ].list()
-
-  with Small = new_hub<8>(3, count) {
+  // There's room for all of the work, and for each machine's token.
+  with Small = new_hub<8>(3, count + 3) {
     measure(
       "a deferred backlog in 3",
       Small,
       3 * count,
-      _ => one_at_a_time,
+      one_at_a_time,
       () => broadcast(Small, count),
     )
   }
