@@ -18,7 +18,7 @@ const begin = Signal.a
 const go = Signal.b
 
 // What a machine did with its events and timers, and where it ended.
-data Story { deeds: List<Deed> = [], state: State? = none }
+data Story { deeds: List<Deed> = [], last_deed_at: Duration = 0s, state: State? = none }
 
 type Deed =
   | handled(Signal, State)
@@ -27,7 +27,11 @@ type Deed =
   | ignored(Signal)
   | timed_out(State)
 
-fn Story.add(edit self, deed: Deed) { @deeds.push(deed) }
+fn Story.add(edit self, deed: Deed, time: Duration) {
+  @deeds.push(deed)
+  @last_deed_at = time
+}
+
 fn Story.end_in(edit self, state: State?) { @state = state }
 fn Story.all(self) -> Story { self }
 
@@ -43,13 +47,14 @@ fn run_chart<F: Copy>(chart: Chart<Recorder>, feed: concurrent fn() fails F) -> 
   statecharts.run(Bus, feed, name => {
     var recorder = Recorder {}
     state = statecharts.serve(Bus, name, chart, edit recorder, note => {
+      time = statecharts.elapsed(Bus)
       _ = tasks.sleep(10us)  // A test's clock would otherwise stand still while a machine works.
       match note {
-        :handled(signal, from) | :inherited(signal, from) => Told.add(:handled(signal, from))
-        :deferred(signal, _) => Told.add(:deferred(signal))
-        :recalled(signal) => Told.add(:recalled(signal))
-        :ignored(signal) => Told.add(:ignored(signal))
-        :timed_out(from, _) => Told.add(:timed_out(from))
+        :handled(signal, from) | :inherited(signal, from) => Told.add(:handled(signal, from), time)
+        :deferred(signal, _) => Told.add(:deferred(signal), time)
+        :recalled(signal) => Told.add(:recalled(signal), time)
+        :ignored(signal) => Told.add(:ignored(signal), time)
+        :timed_out(from, _) => Told.add(:timed_out(from), time)
         :entered(_) | :exited(_) | :sending(_, _) | :refused(_) => {}
       }
     })
@@ -136,4 +141,20 @@ test "a state that polls with a 0s timer takes no queued event, but can be stopp
     expect report == Report { was_stopped: true, discarded: 3 } and Bus.events_in_use() == 0
     expect Set.of(Told.all().deeds).keys() == [:timed_out(busy)]
   }
+}
+
+test "the timers of nested states count from the end of the inner one's entry action" {
+  (inner, a, b) = (State.s1, State.s2, State.s3)
+  (outer_delay, end) = each((20ms, b), (10ms, a))
+  (pace, action_ends_at) = each((Pace.simulated, 0ms), (Pace.real_time, 50ms))
+  states = [
+    S { state: outer },
+    S { state: inner, parent: outer, entry: :take_time(50ms) },
+    S { state: a },
+    S { state: b },
+  ]
+
+  rows = [R.after(outer, outer_delay, to: a), R.after(inner, 20ms, to: b)]
+  story = story_of(Chart<Recorder>.new(inner, states, rows), pace)
+  expect story.state == end and story.last_deed_at >= action_ends_at + outer_delay
 }
