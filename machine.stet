@@ -62,7 +62,9 @@ const at_once = MonotonicTime.distant_past()
 internal fn Machine.next_alarm(self) -> Alarm? {
   claim if result is some(alarm) { alarm.level < @depth and @due_at(alarm.level) == alarm.due }
   claim every at in 0..@depth {
-    if @due_at(at) is some(due) { result is some(alarm) and alarm.due <= due }
+    if @due_at(at) is some(due) {
+      result is some(alarm) and (alarm.due < due or (alarm.due == due and alarm.level >= at))
+    }
   }
 
   // Only another 0s timer, further in, goes before one of 0s.
@@ -229,9 +231,13 @@ internal spec fn Machine.can_take(self, at: Int) -> Bool {
 }
 
 // The active states are `leaf` and those around it. The outermost `kept` of them have the timers
-// that they had before, and the others have all of theirs still to come.
+// that they had before, and the others have all of theirs still to come, counted from one moment.
 spec fn Machine.has_arrived(self, leaf: Int, kept: Int, before: [Level]) -> Bool {
   @chart.nesting.paths.get(leaf) is some(path) and @active() == path and every at in 0..@depth {
-    if at < kept { before.get(at) == @levels[at] } else { @levels[at].timers_spent == 0 }
+    if at < kept {
+      before.get(at) == @levels[at]
+    } else {
+      @levels[at].timers_spent == 0 and @levels[at].entered_at == @levels[@depth - 1].entered_at
+    }
   }
 }

@@ -76,48 +76,56 @@ fn Stopwatch.pass(edit self, length: Duration) -> MonotonicTime {
 
 shared port Time = Stopwatch { pass }
 
-data Layer { has_entry_action: Bool, seconds: Seconds? }
-type Seconds = Int where 0 <= it <= 2
+data Layer { entry_length: Seconds?, delays: List<Seconds> }
+type Seconds = Int where 0 <= it <= 3
 
-test "only delays and entry actions decide when the timers of nested states go" (
-  layers: [Layer; 6],
-) {
-  var states = List<S>(), rows = List<R>(), expected = List<(Duration, Int)>(), acted = 0s
+// Each state is inside the one before it. Row 0 leaves `reentered`, and comes back in to the last.
+fn chart_of_layers(layers: [Layer; 6], reentered: State) -> Chart<Recorder> {
+  var states = List<S>(), rows: List<R> = [R.on(reentered, :a, action: :take_time(1s), to: :s5)]
   for at, layer in layers {
     state = State.all[at]
-    entry: Action? = if layer.has_entry_action { :take_time(1ms) } else { none }
+    entry = layer.entry_length.map(seconds => Action.take_time(1s * seconds))
     states.push(S { state, parent: State.all.get(at - 1), entry })
-    if layer.has_entry_action { acted += 1ms }
-    delay = 1s * (layer.seconds else continue)
-    rows.push(R.after(state, delay))
-    expected.push((if delay == 0s { 0s } else { acted + delay }, at))
+    for seconds in layer.delays { rows.push(R.after(state, 1s * seconds)) }
   }
 
-  // Each reading of the clock takes a microsecond, and so does entering a state.
-  chart = Chart<Recorder>.new(:s5, states, rows)
-  var machine = Machine(chart), entry_ends = List<MonotonicTime>()
+  Chart<Recorder>.new(:s5, states, rows)
+}
+
+// Each reading of the clock takes a microsecond, and so does entering or leaving a state.
+fn tick() -> MonotonicTime { Time.pass(1us) }
+
+fn take_step(step: Step<Recorder>) -> MonotonicTime {
+  if step is :act(:take_time(length)) { Time.pass(length) } else { tick() }
+}
+
+test "a transition's timers all count from its end, however long its actions take" (
+  layers: [Layer; 6],
+  reentered: State?,
+) {
+  chart = chart_of_layers(layers, reentered else :s0)
+  var machine = Machine(chart), ends = [dawn; 6]  // Of the transition that entered each state.
   with Time = Stopwatch {} {
-    machine.start(
-      () => Time.pass(1us),
-      step => {
-        if step is :act(:take_time(length)) {
-          entry_ends[entry_ends.size - 1] = Time.pass(length)
-        } else {
-          entry_ends.push(Time.pass(1us))
-        }
-      },
-    )
+    var last_step_end = dawn
+    machine.start(() => tick(), step => last_step_end = take_step(step))
+    ends = [last_step_end; 6]
+    if reentered is some(state) {
+      machine.follow(0, () => tick(), step => last_step_end = take_step(step))
+      for edit end in ends[Int(state)..] { end = last_step_end }
+    }
   }
 
-  for (wait, at) in expected.sorted_by(((wait, at)) => (wait, -at)) {
-    alarm = machine.next_alarm() else panic("a timer is missing")
-    timer = machine.spend_alarm(_ => true) else panic("it has no guard")
-    expect alarm.level == at and alarm.due < dawn + wait + 1ms
-    expect if timer.delay == 0s {
-      alarm.due == dawn
-    } else {
-      entry_ends[at] + timer.delay <= alarm.due
+  var expected = List<(Alarm, Size)>()
+  for level, layer in layers {
+    for seconds in layer.delays {
+      due = if seconds == 0 { dawn } else { ends[level] + 1us + 1s * seconds }
+      expected.push((Alarm { due, level }, expected.size + 1))
     }
+  }
+
+  for (alarm, row) in expected.sorted_by(((alarm, row)) => (alarm.due, -alarm.level, row)) {
+    expect machine.next_alarm() == alarm
+    expect machine.spend_alarm(_ => true)?.transition == row
   }
 
   expect machine.next_alarm() is none
