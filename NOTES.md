@@ -7,9 +7,6 @@
   the event that would release it. Those that the machine is ready for return oldest first.
 - **What happens when a queue is full or a pool is empty?** The sender is refused at once, and
   nothing is delivered. Waiting could deadlock two machines, and dropping would hide the loss.
-- **Does an outer state's timer start before the entry actions of the states inside it?** Yes, so that
-  they can't put it off. But in real time it may then beat an equal timer further in, which wins in a
-  simulation. The two would agree if every timer counted from the end of the transition.
 - **Is an action told that a stop has dropped what it sent?** No, so that a stop can't cut a transition
   short. But the report doesn't count that event, and an action that sends until it's refused never
   ends. Otherwise the send would fail with `:stopped`, and each action would have to catch that.
@@ -27,6 +24,7 @@
 7. Nothing allocates after startup, but for the two cases above.
 8. A machine never begins a queued event or a longer timer while an active state has a 0s timer that
    hasn't been tried.
+9. Timers that one transition starts go in the same order on both clocks, however long its actions take.
 
 ## Other rules
 - A state's rows for one signal are tried in the table's order. An event that no state takes is ignored.
@@ -39,8 +37,9 @@
 - Nothing but a transition makes a machine look at its deferred events. So a guard that decides a
   deferral should depend only on the machine's data and the event.
 - A deferred event leaves the queue, but keeps its place in its pool.
-- A timer counts from the end of its state's entry action, and fires once for each entry. States that a
-  transition enters with no entry action between them count from the same moment.
+- The timers of all the states that a transition enters count from its end, after its last entry action,
+  and fire once for each entry. A machine's start counts as a transition. States that a transition keeps
+  have their timers untouched.
 - An event that was sent before a timer of over 0s was due is handled first, and may cancel it. In a
   tie the timer goes first.
 - Timers that are due together go innermost first, and then in the table's order. So do a machine's 0s

@@ -38,9 +38,9 @@ pub fn Row.on(
   Row { from, trigger: :signal(signal), guard, action, to }
 }
 
-// A transition on a timer, which starts each time that `from` is entered and ends when it's left.
-// It fires once, and if the guard says no then nothing happens. A timer of 0s goes before every
-// queued event and longer timer, so a state that polls needs a longer delay.
+// A transition on a timer, which starts at the end of each transition that enters `from`, and ends
+// when that's left. It fires once, and if the guard says no then nothing happens. A timer of 0s
+// goes before every queued event and longer timer, so a state that polls needs a longer delay.
 pub fn Row.after(
   from: B.State,
   delay: Duration,

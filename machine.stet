@@ -11,7 +11,8 @@ type Now = fn() -> MonotonicTime
 // An active state. Its timers are kept here, and not in a queue, so they go when it's left.
 type Level {
   state: Size = 0,
-  entered_at: MonotonicTime = MonotonicTime.distant_past(),  // Only used if it has timers.
+  // When the transition that entered it ended. It's only used if the state has timers.
+  entered_at: MonotonicTime = MonotonicTime.distant_past(),
   timers_spent: Size = 0,
 }
 
@@ -161,31 +162,27 @@ fn Machine.enter<B: Behavior, F>(edit self, route: Route, now: Now, run: fn(Step
     and @active().is_prefix_of(@chart.nesting.paths[route.leaf])
   claim if succeeds { @has_arrived(route.leaf, old @depth, old @levels) }
 
-  // States share a reading of the clock unless an entry action comes between them. Otherwise a
-  // stray tick would decide which of two equal timers goes first.
-  var first_to_share = @depth
   chart = @chart
-  for done, state in chart.nesting.paths[route.leaf][@depth..] {
-    invariant @depth == old @depth + done and @active() == chart.nesting.paths[route.leaf][..@depth]
-    invariant old @depth <= first_to_share and every at in 0..@depth {
-      if at < old @depth { @levels[at] == (old @levels)[at] } else { @levels[at].timers_spent == 0 }
+  kept = @depth
+  entered = chart.nesting.paths[route.leaf][kept..]
+  for done, state in entered {
+    invariant @depth == kept + done and @active() == chart.nesting.paths[route.leaf][..@depth]
+    invariant every at in 0..@depth {
+      @levels[at] == if at < kept { (old @levels)[at] } else { Level { state: @levels[at].state } }
     }
 
     row = chart.nodes[state].row
     run(:enter(row.state))
-    if row.entry is some(action) {
-      run(:act(action))
-      first_to_share = @depth
-    }
-
+    if row.entry is some(action) { run(:act(action)) }
     @levels[@depth] = Level { state }
     @depth += 1
+  }
 
-    // The clock is read after the entry action, so that a slow action doesn't shorten a delay.
-    if not chart.nodes[state].timers.is_empty() {
-      time = now()
-      for edit level in @levels[first_to_share..@depth] { level.entered_at = time }
-    }
+  // The clock is read once, after the last action, so that a slow action can neither shorten a
+  // delay nor change which timer goes first.
+  if entered.any(state => not chart.nodes[state].timers.is_empty()) {
+    time = now()
+    for edit level in @levels[kept..@depth] { level.entered_at = time }
   }
 }
 
