@@ -105,6 +105,7 @@ pub port type Hub<E: Message> {
 pub data Report {
   was_stopped: Bool,  // Otherwise the machines ran out of things to do.
   discarded: Int,     // The events that were still queued or deferred, counted for each machine.
+  dropped: Int = 0,   // The sends that actions made during a stop. A broadcast counts once.
 }
 
 internal fn Hub.new(
