@@ -138,7 +138,8 @@ test "a state that polls with a 0s timer takes no queued event, but can be stopp
       statecharts.stop(Bus)
     })
 
-    expect report == Report { was_stopped: true, discarded: 3 } and Bus.events_in_use() == 0
+    expect report == Report { was_stopped: true, discarded: 3, dropped: 0 }
+    expect Bus.events_in_use() == 0
     expect Set.of(Told.all().deeds).keys() == [:timed_out(busy)]
   }
 }

@@ -47,6 +47,7 @@ data Outcome {
   state: State? = none,
   delivered: List<(Name, Signal)> = [],
   finished: List<(Name, Signal)> = [],
+  undelivered_count: Int = 0,
 }
 
 type Outcomes {
@@ -73,7 +74,7 @@ fn Scenario.send_feed(self) {
 }
 
 fn Scenario.serve(self, name: Name, time_per_note: Duration? = none) -> Outcome {
-  var recorder = Recorder { first_id: first_id(name) }, transitions = 0
+  var recorder = Recorder { first_id: first_id(name) }, transitions = 0, undelivered_count = 0
   var sends = List<List<(Name, Signal)>>(), finished = List<(Name, Signal)>()
   state = statecharts.serve(Bus, name, @plans[Int(name)].chart(), edit recorder, note => {
     if time_per_note is some(time) { _ = tasks.sleep(time) }
@@ -81,7 +82,11 @@ fn Scenario.serve(self, name: Name, time_per_note: Duration? = none) -> Outcome 
       sends.push(@layout.receivers(to, event.kind).map(receiver => (receiver, event.kind)))
     }
 
-    if note is :refused(_) { _ = sends.pop() }
+    if note is :refused(_) {
+      _ = sends.pop()
+      undelivered_count += 1
+    }
+
     if note is :handled(kind, _) | :inherited(kind, _) | :ignored(kind) {
       finished.push((name, kind))
     }
@@ -92,7 +97,7 @@ fn Scenario.serve(self, name: Name, time_per_note: Duration? = none) -> Outcome 
     }
   })
 
-  Outcome { recorder, state, delivered: sends.flat_map(send => send), finished }
+  Outcome { recorder, state, delivered: sends.flat_map(send => send), finished, undelivered_count }
 }
 
 // The plain model of a simulated run.
@@ -102,6 +107,7 @@ type World {
   limit: Limit,
   transitions: [Int; 3] = [0, 0, 0],
   refusals: [List<(Event, Refusal)>; 3] = [[], [], []],
+  dropped: Int = 0,
   seconds: Int = 0,
 }
 
@@ -144,7 +150,9 @@ fn World.carry_out_effects(edit self, name: Name) {
   for effect in replace(edit @machines[Int(name)].effects, []) {
     match effect {
       :began_transition => @transitions[Int(name)] += 1
-      :sent(to, event) => if not @is_stopped() and @ledger.post(to, event) is some(refusal) {
+      :sent(to, event) => if @is_stopped() {
+        @dropped += 1
+      } else if @ledger.post(to, event) is some(refusal) {
         @refusals[Int(name)].push((event, refusal))
       }
       :finished_with(event) => {
@@ -161,7 +169,12 @@ fn World.compare_with_run(self, report: Report) {
     expect outcome.state == @machines[at].active.last()
   }
 
-  expect report == Report { was_stopped: @is_stopped(), discarded: @ledger.unfinished_count() }
+  expect report == Report {
+    was_stopped: @is_stopped(),
+    discarded: @ledger.unfinished_count(),
+    dropped: @dropped,
+  }
+
   expect Bus.events_in_use() == 0
 }
 
@@ -206,7 +219,7 @@ test "a slow machine with 0s timers does in real time what it would in a simulat
   }
 }
 
-test "however the threads run, each event that's accepted is finished once or reported" (
+test "however the threads run, each event that's sent is refused, finished once or reported" (
   drawn: Scenario,
 ) {
   scenario = drawn.livened()
@@ -220,5 +233,9 @@ test "however the threads run, each event that's accepted is finished once or re
     }
 
     expect unfinished.size == report.discarded and Bus.events_in_use() == 0
+
+    // If a send reaches nobody, then either its action is told or the report is.
+    expect done.machines.sum(outcome => outcome.undelivered_count)
+      == done.machines.sum(outcome => outcome.recorder.refusals.size) + report.dropped
   }
 }

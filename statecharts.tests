@@ -256,7 +256,7 @@ test "a stop lets a transition finish, and discards what's queued" {
       _ = tasks.sleep(forever)
     })
 
-    expect report == Report { was_stopped: true, discarded: 2 }
+    expect report == Report { was_stopped: true, discarded: 2, dropped: 1 }
     expect Done.of(:ann) == [(1, 0)] and Bus.events_in_use() == 0
   }
 }
