@@ -7,9 +7,6 @@
   the event that would release it. Those that the machine is ready for return oldest first.
 - **What happens when a queue is full or a pool is empty?** The sender is refused at once, and
   nothing is delivered. Waiting could deadlock two machines, and dropping would hide the loss.
-- **Is an action told that a stop has dropped what it sent?** No, so that a stop can't cut a transition
-  short. But the report doesn't count that event, and an action that sends until it's refused never
-  ends. Otherwise the send would fail with `:stopped`, and each action would have to catch that.
 - **Does "nothing may allocate" cover Stet's runtime, or a very long trace line?** It's taken not to.
   The runtime allocates a little for itself, which this package can't prevent. A line of over
   `line_size` bytes grows its buffer, and could be cut short instead.
@@ -25,6 +22,7 @@
 8. A machine never begins a queued event or a longer timer while an active state has a 0s timer that
    hasn't been tried.
 9. Timers that one transition starts go in the same order on both clocks, however long its actions take.
+10. Every send by an action that a stop drops is counted in the report, once.
 
 ## Other rules
 - A state's rows for one signal are tried in the table's order. An event that no state takes is ignored.
@@ -52,9 +50,10 @@
   the run.
 - At a stop, a machine finishes its transition and the deferred events that this releases. It runs no
   exit actions. What it sends meanwhile is dropped, with a note in its trace, and doesn't fail the
-  action. A send from outside fails with `:stopped`.
+  action. The report's `dropped` has one for each such send, whatever its address. A send from outside
+  fails with `:stopped`, and isn't counted.
 - A failure in an action, or in the feed, stops the run once it has left the function that `run` was
   given. It also cancels the waits of the other machines' actions. `run` fails with the first failure.
 - Events that are still queued or deferred when a run ends go back to their pools, and its report
-  counts them.
+  counts them as `discarded`.
 - A hub is for one run. A second `run` returns the first one's report at once.

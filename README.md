@@ -116,6 +116,11 @@ A send never waits. If a queue is full or the pool is empty, it fails with a `Re
 nobody. An action that doesn't catch that ends the run with it. A queue that's as large as all the
 pools that feed it has room for any event they can supply.
 
+During a stop, an action's send reaches nobody but doesn't fail, so that its transition can finish. So
+**an action mustn't keep sending until it's refused:** after a stop, that loop would never end. The
+`Report` that `run` returns counts those sends as `dropped`, and the events that were left queued or
+deferred as `discarded`.
+
 On both clocks, a machine's 0s timers go before all of its queued events, however old, and before its
 longer timers, even overdue ones. Only its deferred events are offered first. So a state that polls
 with a 0s timer takes no queued event, and holds a simulated clock still, though a stop still ends the

@@ -64,6 +64,7 @@ pub port type Hub<E: Message> {
   has_failed: Bool = false,
   sent_count: Int = 0,
   discarded: Int = 0,
+  dropped: Int = 0,
 
   // The place of each lease that has been handed out, and of each that has been given back.
   lent: ProofOnly<List<Place>> = proof_only([]),
@@ -100,6 +101,7 @@ pub port type Hub<E: Message> {
   claim every method except [post, next, take_job, close] {
     every at in 0..@mailboxes.size { @queued(at) == (old self).queued(at) }
   }
+  claim every method except [count_dropped] { @dropped == old @dropped }
 
 // How a run ended.
 pub data Report {
@@ -124,6 +126,7 @@ internal fn Hub.new(
       and result.pools.map(pool => pool.free_count) == pools.map(pool => pool.size)
       and result.lent.is_empty()
       and result.given_back.is_empty()
+      and result.dropped == 0
   }
 
   Hub {
@@ -416,12 +419,21 @@ internal fn Hub.discard(edit self, take lease: Lease<E>) {
   @discarded += 1
 }
 
+// Counts a send that a stop refused, and whose action wasn't told.
+internal fn Hub.count_dropped(edit self) {
+  claim @dropped == old @dropped + 1
+
+  @dropped += 1
+}
+
 // Returns the queued events to their pools, once the threads have ended.
 internal fn Hub.close(edit self) -> Report {
   // If the machines have given back their leases, nobody holds any slot of any pool.
   claim every place: Place {
     if @lent.count_of(place) == @given_back.count_of(place) { holder_count(@pools, place) == 0 }
   }
+
+  claim result.dropped == @dropped
 
   @stop()
   for edit mailbox in @mailboxes {
@@ -434,7 +446,7 @@ internal fn Hub.close(edit self) -> Report {
 
   prove every mailbox in @mailboxes { mailbox.queue.size == 0 }
   prove every place: Place { queued_count(@mailboxes, place) == 0 }
-  Report { was_stopped: @phase is :stopped, discarded: @discarded }
+  Report { was_stopped: @phase is :stopped, discarded: @discarded, dropped: @dropped }
 }
 
 internal fn Hub.is_roused(self, at: Size) -> Bool { not @mailboxes[at].is_asleep }

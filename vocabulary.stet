@@ -35,7 +35,8 @@ pub type NameOf<E: Message> = E.Name
 // machine is starting or a timer has fired.
 pub type Read<E: Message> = fn(E.Field) -> E.Value?
 
-// Sends an event. One that's refused has reached nobody.
+// Sends an event. One that's refused has reached nobody. So has one that's sent during a stop, but
+// that doesn't fail, so an action mustn't send until it's refused.
 pub type Send<E: Message> = fn(Address<E>, E) fails Refusal
 
 pub type Address<E: Message> = to(E.Name) | subscribers

@@ -243,8 +243,9 @@ fn run_step<B: Behavior, P: Platform>(
         send(hub, platform, to, sent) catch refusal {
           watch(:refused(refusal))
 
-          // A stop that comes in the middle of a transition mustn't cut it short.
-          if refusal is not :stopped { fail refusal }
+          // A stop that comes in the middle of a transition mustn't cut it short, so the report
+          // is told in place of the action.
+          if refusal is :stopped { hub.count_dropped() } else { fail refusal }
         }
       },
     )
