@@ -21,6 +21,15 @@ test "the morning's trace is the one in morning.txt" {
   expect trace_of(morning, :simulated).join("\n") + "\n" == morning_trace
 }
 
+test "twenty presses just before the halt don't lock it out" {
+  halt = morning.find((22.5s, :halt)) else panic("the morning has a halt")
+  presses = List<(Duration, Event)>.filled(20, (22.5s, :press(1)))
+  lines = trace_of(morning[..halt] + presses + morning[halt..], :simulated)
+  expect lines.has("  22.500  people      is refused: the event's pool is empty")
+  expect lines.has("  22.500  drive       enters halted")
+  expect lines.has("  25.000  drive       handles resume in halted")
+}
+
 // Checks the rules that a passenger depends on, from the trace alone.
 fn check_safety(lines: [Text]) {
   var is_unlocked = false, is_moving = false, waiting = Set<Text>()
