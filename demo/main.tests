@@ -33,12 +33,13 @@ test "twenty presses just before the halt don't lock it out" {
 // Checks the rules that a passenger depends on, from the trace alone.
 fn check_safety(lines: [Text]) {
   var is_unlocked = false, is_moving = false, waiting = Set<Text>()
-  for line in lines {
+  for at, line in lines {
     if line.ends_with(" unlocked") { is_unlocked = line.contains("enters") }
     if line.ends_with(" moving") { is_moving = line.contains("enters") }
     expect not (is_unlocked and is_moving)
 
-    if line.cut_text("broadcasts press").1 is some(floor) { waiting.add(floor) }
+    is_refused = lines.get(at + 1) is some(next) and next.contains("is refused")
+    if line.cut_text("broadcasts press").1 is some(floor) and not is_refused { waiting.add(floor) }
     if line.cut_text("broadcasts arrived").1 is some(floor) { _ = waiting.swap_remove(floor) }
   }
 
@@ -73,4 +74,33 @@ test "whatever people do, the door is locked while the car moves, and the car co
   }
 
   check_safety(trace_of(script, :simulated))
+}
+
+// All at one moment, a crowd presses buttons, and then somebody does something that's vital.
+data Rush { gap: HalfSeconds, presses: [PressCount; floor_count], vital: Vital }
+type PressCount = Int where 0 <= it <= 10
+type Vital = Event where it is :halt | :resume | :obstructed
+type Rushes = List<Rush> where it.size <= 6
+
+test "however many buttons are pressed, nothing but a press is refused" (
+  rushes: Rushes,
+  pace: Pace,
+) {
+  var script = List<(Duration, Event)>(), time = 0s
+  for rush in rushes {
+    time += 500ms * rush.gap
+    for floor, count in rush.presses { script.grow_by(count, (time, :press(floor))) }
+    script.push((time, rush.vital))
+  }
+
+  script.push((time + 1s, :resume))
+  lines = simulate(only: [], () => trace_of(script, pace))
+  by_people = lines.filter(line => line.contains("people"))
+  expect by_people.count(line => line.contains("broadcasts")) == script.size
+  for at, line in by_people {
+    if line.contains("is refused") { expect by_people[at - 1].contains("broadcasts press") }
+  }
+
+  // In real time, another thread's line may come between a press and its refusal.
+  if pace is :simulated { check_safety(lines) }
 }
