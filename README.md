@@ -89,7 +89,9 @@ It prints a trace, which begins:
 
 ## The elevator
 demo/ has five machines: a door, a drive, a call panel, a controller and the people who use them.
-[demo/morning.txt](demo/morning.txt) is their trace.
+[demo/morning.txt](demo/morning.txt) is their trace. Button presses have a pool of their own, so they can't
+use up the events for a halt, a resume or an obstruction. A press that's refused shows in the trace, and
+the run goes on.
 
     stet build demo/main.stet -o tmp/elevator
     tmp/elevator                # at once, on the simulated clock

@@ -12,6 +12,7 @@ import ./people { People, Script }
 
 locked port Lift = statecharts.Hub<Event>
 
+// Only the panel gets presses. Its queue has room for their whole pool, and for arrivals as well.
 const members: List<Member<Event>> = [
   Member { name: :people, queue_size: 1 },
   Member { name: :panel, queue_size: 12, subscribes: [:press, :arrived] },
@@ -20,10 +21,12 @@ const members: List<Member<Event>> = [
   Member { name: :door, queue_size: 12, subscribes: [:obstructed] },
 ]
 
-// However busy the buttons are, the machines still have events for each other. There's at most one
-// call for each lamp, and one more for the floor that's being served.
+// Presses have a pool to themselves, so however busy the buttons are, there are still events for
+// safety and for the machines' own use. There's at most one call for each lamp, and one more for
+// the floor that's being served.
 const pools: List<EventPool<Event>> = [
-  EventPool { size: 8, signals: [:press, :obstructed, :halt, :resume] },
+  EventPool { size: 8, signals: [:press] },
+  EventPool { size: 8, signals: [:obstructed, :halt, :resume] },
   EventPool { size: floor_count + 1, signals: [:call] },
   EventPool { size: 4, signals: [:go, :arrived, :open, :closed] },
 ]

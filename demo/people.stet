@@ -21,6 +21,10 @@ pub People is Behavior {
   fn allows(self, _guard: (), _event: Read) -> Bool { true }
 
   fn perform(edit self, action: Event, _event: Read, send: Send) fails Refusal {
-    send(:subscribers, action)
+    send(:subscribers, action) catch refusal {
+      // A button can be pressed again, and the trace shows the refusal. The rest are too vital to
+      // lose.
+      if action is not :press(_) { fail refusal }
+    }
   }
 }
