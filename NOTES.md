@@ -1,15 +1,7 @@
 # Notes
 
 ## Open questions
-- **An inner state defers an event that an outer state has a transition for. Which wins?** The
-  inner one, as in UML. A deferral is a row of the table, and counts as an enabled transition.
-- **May a deferred event pass an older one that's still deferred?** Yes, or the older one could block
-  the event that would release it. Those that the machine is ready for return oldest first.
-- **What happens when a queue is full or a pool is empty?** The sender is refused at once, and
-  nothing is delivered. Waiting could deadlock two machines, and dropping would hide the loss.
-- **Does "nothing may allocate" cover Stet's runtime, or a very long trace line?** It's taken not to.
-  The runtime allocates a little for itself, which this package can't prevent. A line of over
-  `line_size` bytes grows its buffer, and could be cut short instead.
+None.
 
 ## Rules that must always hold
 1. The innermost state with an enabled transition handles each event.
@@ -18,7 +10,7 @@
 4. A timer never fires after its state has been left, or before its time.
 5. Each event returns to its pool exactly once, and not while a machine can still read it.
 6. A broadcast reaches every subscriber or none, and they all read the same one event.
-7. Nothing allocates after startup, but for the two cases above.
+7. Nothing allocates after startup. That leaves out Stet's own runtime, and a trace line over `line_size`.
 8. A machine never begins a queued event or a longer timer while an active state has a 0s timer that
    hasn't been tried.
 9. Timers that one transition starts go in the same order on both clocks, however long its actions take.
@@ -26,12 +18,14 @@
 
 ## Other rules
 - A state's rows for one signal are tried in the table's order. An event that no state takes is ignored.
+- A deferral counts as an enabled transition, so an inner state's wins over an outer state's transition.
 - A transition with a target always leaves its source and enters its target, even if one is inside the
   other. Exits come first, then its action, and then entries. One with no target only runs its action.
 - A state that has others inside it and no `initial` is one that the machine can rest in.
 - Exit and entry actions can read the event that caused their transition.
 - Deferred events are offered again after every transition, before any queued event or timer. One that
   the new state neither handles nor defers is ignored.
+- An event that the machine is ready for may pass an older one that's still deferred.
 - Nothing but a transition makes a machine look at its deferred events. So a guard that decides a
   deferral should depend only on the machine's data and the event.
 - A deferred event leaves the queue, but keeps its place in its pool.
@@ -42,6 +36,7 @@
   tie the timer goes first.
 - Timers that are due together go innermost first, and then in the table's order. So do a machine's 0s
   timers, whenever their states were entered.
+- A full queue or an empty pool refuses a send at once.
 - A broadcast also reaches its sender, if that subscribes. With no subscribers it succeeds, and takes
   nothing from the pool.
 - If a machine sends to a name that the hub doesn't have, or sends a signal that has no pool, its trace
@@ -57,3 +52,4 @@
 - Events that are still queued or deferred when a run ends go back to their pools, and its report
   counts them as `discarded`.
 - A hub is for one run. A second `run` returns the first one's report at once.
+- In the demo, eight halts, resumes and obstructions can be waiting at once. A ninth fails the run.
