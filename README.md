@@ -146,20 +146,24 @@ One with a target leaves its source and enters the target, and one without chang
 Just how many outer states it keeps, which initial states it follows, and the order of its exits,
 action and entries are only tested.
 
-**Timers.** A machine's next timer is the earliest of its active states'. The one that fires is that
-one, belongs to a state that's active, and is then spent. Entering a state makes all of its timers
-unspent, and the states that a transition keeps have theirs untouched. The hub never tells a machine to
-fire a timer that's due after the clock readings that it was given, or after the simulated time, which
-never goes back or jumps past a timer. An event at the front of the queue goes first just if it was
-sent before the timer was due. Reading the clock at an entry, passing the right times to the hub,
-asking a timer's guard, and that a due timer does fire are only tested.
+**Timers.** A machine's next timer is the earliest of its active states', and the innermost in a tie. The
+one that fires is that one, belongs to a state that's active, and is then spent. The states that a
+transition enters have all of their timers unspent, and counting from one moment. Those that it keeps
+have theirs untouched. The hub never tells a machine to fire a timer that's due after the clock readings
+that it was given, or after the simulated time, which never goes back or jumps past a timer. An event at
+the front of the queue goes first just if it was sent before the timer was due. While a machine has a 0s
+timer left, its next timer is the innermost of those, and it gives the hub a time that no event can have
+been sent before. That the clock is read at the end of a transition, the table's order among one state's
+equal timers, passing the hub its other times, asking a timer's guard, and that a due timer does fire
+are only tested.
 
 **Sending.** A send that the hub accepts adds one event, in its signal's pool, to the back of the queue
 of each receiver that the tables name, and to no other. A send that it refuses changes nothing. An
-action isn't told of a refusal that's due to a stop, so there a send can succeed and reach nobody.
-While the hub is running, a send to machines that it has isn't refused if their queues and the pool
-have room. A machine takes events from the front of its queue. An event doesn't change while anybody
-holds it, and the hub gives out that event's own signal and fields.
+action isn't told of a refusal that's due to a stop, so there a send can succeed and reach nobody. The
+report's `dropped` is the number of times that the hub was told of one. That it's told once for each is
+only tested. While the hub is running, a send to machines that it has isn't refused if their queues and
+the pool have room. A machine takes events from the front of its queue. An event doesn't change while
+anybody holds it, and the hub gives out that event's own signal and fields.
 
 **Pools.** In every pool, a slot's count of holders is the number of times that it's in a queue, plus the
 times that a machine has taken it and not given it back. A slot that's held is never written over, and
@@ -180,7 +184,7 @@ statecharts.stet, and the calls that read the clock, sleep and wake.
 ## What's only tested
 - **Whole runs.** One generated machine is compared with a plain model in real time. So are three on the
   simulated clock, which send to each other through small queues and several small pools, and may be
-  stopped partway (runs.tests).
+  stopped partway (runs.tests). A slow machine with 0s timers has to match that model in real time too.
 - **Threads.** They finish one event before the next, and miss no wake. Each event that's accepted is
   finished once by each receiver, or counted in the report. Every event is back in its pool after a
   finish, a stop, a cancel or a failure. A failure on any thread stops the hub, and `run` fails with the
