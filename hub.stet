@@ -340,7 +340,7 @@ Turn is Ordered
 fn Mailbox.turn(self, machine: Size, now: MonotonicTime) -> Turn? {
   if @stage is :joined { return Turn { time: MonotonicTime.distant_past(), machine } }
 
-  // A 0s timer only goes ahead of its own machine's other timers.
+  // Without the `max`, a 0s timer would also pass other machines' starts and timers.
   if @is_timer_first() { return Turn { time: max(now, try @alarm), machine } }
   if @queue.size == 0 { return none }
   oldest = @queue.get(0)
