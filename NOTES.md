@@ -13,8 +13,14 @@ None.
 7. Nothing allocates after startup. That leaves out Stet's own runtime, and a trace line over `line_size`.
 8. A machine never begins a queued event or a longer timer while an active state has a 0s timer that
    hasn't been tried.
-9. Timers that one transition starts go in the same order on both clocks, however long its actions take.
+9. Timers that one transition starts afresh go in the same order on both clocks, however long its actions
+   take.
 10. Every send by an action that a stop drops is counted in the report, once.
+11. Deep history or a resume ends in exactly the states that were active when its target was last left,
+    if it ever was.
+12. However often it's interrupted and resumed, a timer fires at most once, only while its state is
+    active, and never before it has counted its whole delay.
+13. Remembering and going back allocate nothing after startup.
 
 ## Other rules
 - A state's rows for one signal are tried in the table's order. An event that no state takes is ignored.
@@ -30,12 +36,23 @@ None.
   deferral should depend only on the machine's data and the event.
 - A deferred event leaves the queue, but keeps its place in its pool.
 - The timers of all the states that a transition enters count from its end, after its last entry action,
-  and fire once for each entry. A machine's start counts as a transition. States that a transition keeps
-  have their timers untouched.
-- An event that was sent before a timer of over 0s was due is handled first, and may cancel it. In a
-  tie the timer goes first.
+  and fire once for each entry that doesn't resume them. A machine's start counts as a transition. States
+  that a transition keeps have their timers untouched.
+- An event that was sent before a timer of over 0s was due is handled first, and may cancel it, unless
+  the timer was resumed with no time left. In a tie the timer goes first.
 - Timers that are due together go innermost first, and then in the table's order. So do a machine's 0s
   timers, whenever their states were entered.
+- Any transition that leaves a state replaces what the machine remembers of it. So one that leaves its
+  own target goes back to what it has just left.
+- A resume only carries on the timers of its target and the states inside it. States that it enters
+  around the target have fresh ones.
+- A timer stops counting at the start of the transition that leaves its state, before the first exit
+  action. One that had been tried stays spent after a resume, even if its guard said no.
+- A timer of over 0s that was due but untried when its state was left is resumed with no time left. It
+  goes after deferred events and 0s timers, and before all queued events. It also goes before any other
+  timer of over 0s, even an overdue one of a state that the resume keeps.
+- Timers that are resumed together keep their order. Of two with no time left, the one whose state was
+  first left with it due goes first.
 - A full queue or an empty pool refuses a send at once.
 - A broadcast also reaches its sender, if that subscribes. With no subscribers it succeeds, and takes
   nothing from the pool.
