@@ -17,6 +17,12 @@ pub data StateRow<B: Behavior> {
 
 internal type Trigger<B: Behavior> = signal(SignalOf<B.Event>) | delay(Duration)
 
+// How a row goes back to what was active inside its target when that was last left. If it never
+// was, the row enters it as usual.
+pub type WayBack =
+  | shallow_history  // To the state directly inside the target, and on through initial states.
+  | deep_history     // To all of the states inside the target.
+
 // A line of the table of transitions.
 pub type Row<B: Behavior> {
   internal from: B.State,
@@ -24,6 +30,7 @@ pub type Row<B: Behavior> {
   internal guard: B.Guard?,
   internal action: B.Action?,
   to: B.State?,
+  internal via: WayBack? = none,
   internal is_deferral: Bool = false,
 }
 
@@ -34,8 +41,9 @@ pub fn Row.on(
   guard: B.Guard? = none,
   action: B.Action? = none,
   to: B.State? = none,
+  via: WayBack? = none,
 ) -> Row<B> {
-  Row { from, trigger: :signal(signal), guard, action, to }
+  Row { from, trigger: :signal(signal), guard, action, to, via }
 }
 
 // A transition on a timer, which starts at the end of each transition that enters `from`, and ends
@@ -47,8 +55,9 @@ pub fn Row.after(
   guard: B.Guard? = none,
   action: B.Action? = none,
   to: B.State? = none,
+  via: WayBack? = none,
 ) -> Row<B> {
-  Row { from, trigger: :delay(delay), guard, action, to }
+  Row { from, trigger: :delay(delay), guard, action, to, via }
 }
 
 // Sets an event aside. It's offered again after each later transition, ahead of any newer event,
@@ -69,6 +78,7 @@ pub type ChartError =
   | initial_outside(Text)
   | unreachable_row(Text, Text)
   | negative_delay(Text)
+  | no_target(Text)
 
 ChartError is Shown {
   fn text(self) -> Text {
@@ -79,6 +89,7 @@ ChartError is Shown {
       :initial_outside(state) => "the initial state of {state} isn't inside it"
       :unreachable_row(state, signal) => "a row for {signal} in {state} follows one with no guard"
       :negative_delay(state) => "a timer of {state} has a negative delay"
+      :no_target(state) => "a row of {state} has a way back but no target"
     }
   }
 }
@@ -90,14 +101,16 @@ internal data Node<B: Behavior> {
 
 internal data Timer { delay: Duration, transition: Size }
 
-// Where a transition goes. It keeps the outermost `kept` states, and ends up in `leaf`.
-internal data Route { kept: Size, leaf: Size }
+// Where a transition goes. It keeps the outermost `kept` states and enters `target`. It ends up in
+// `leaf`, unless a way back takes it elsewhere inside the target.
+internal data Route { kept: Size, target: Size, leaf: Size }
 
 internal data Transition<B: Behavior> { row: Row<B>, source: Size, route: Route? }
 
 pub type Chart<B: Behavior> {
   internal readonly nodes: List<Node<B>>,
   internal readonly nesting: Nesting,
+  internal readonly leaves: List<Size>,  // By state, where its initial states lead.
   internal readonly transitions: List<Transition<B>>,
   internal readonly start: Route,
   internal readonly choices: Choices,
@@ -141,9 +154,19 @@ pub fn Chart.new(initial: B.State, states: [StateRow<B>], rows: [Row<B>]) -> Cha
 
   tree = Tree<B>.new(states)
   transitions = rows.map(row => tree.transition(row))
-  start = Route { kept: 0, leaf: tree.leaf_of(position(tree.positions, initial)) }
+  leaves = List<Size>.filled_by(states.size, state => tree.leaf_of(state))
+  target = position(tree.positions, initial)
+  start = Route { kept: 0, target, leaf: leaves[target] }
   choices = Choices.new(tree.nesting, transitions.map(transition => transition.cue()))
-  var chart = Chart<B> { nodes: tree.nodes, nesting: tree.nesting, transitions, start, choices }
+  var chart = Chart<B> {
+    nodes: tree.nodes,
+    nesting: tree.nesting,
+    leaves,
+    transitions,
+    start,
+    choices,
+  }
+
   chart.refuse_unreachable_rows()
   chart.list_timers()
   chart
@@ -195,6 +218,10 @@ internal fn Chart.always_defers(self, leaf: Size, signal: Size) -> Bool {
 
 internal fn Chart.has_deferrals(self) -> Bool {
   @transitions.any(transition => transition.row.is_deferral)
+}
+
+internal fn Chart.has_ways_back(self) -> Bool {
+  @transitions.any(transition => transition.row.via is not none)
 }
 
 fn Chart.refuse_unreachable_rows(self) fails ChartError {
@@ -285,6 +312,7 @@ fn Tree.transition(self, row: Row<B>) -> Transition<B> fails ChartError {
   claim if succeeds { is_for_row(result, row, @nodes, @nesting) }
 
   source = position(@positions, row.from)
+  if row.via is not none and row.to is none { fail :no_target("{row.from}") }
   target = position(@positions, row.to else return Transition { row, source, route: none })
 
   // The source is always left and the target always entered, so only what's around both is kept.
@@ -292,7 +320,7 @@ fn Tree.transition(self, row: Row<B>) -> Transition<B> fails ChartError {
   to = @nesting.paths[target]
   var kept = 0
   while kept < min(from.size, to.size) - 1 and from[kept] == to[kept] { kept += 1 }
-  Transition { row, source, route: Route { kept, leaf: @leaf_of(target) } }
+  Transition { row, source, route: Route { kept, target, leaf: @leaf_of(target) } }
 }
 
 // There's a node for each line of the table, and its path follows the table's parents.

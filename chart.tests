@@ -49,4 +49,10 @@ test "a mistake in the table of transitions is named" {
   expect problem(nested, [R.after(:s1, -1ms)]) == "a timer of s1 has a negative delay"
 }
 
+test "a way back needs a target" {
+  via = each(WayBack.all)
+  expect problem(nested, [each(R.on(:s1, :a, via: via), R.after(:s1, 1s, via: via))])
+    == "a row of s1 has a way back but no target"
+}
+
 test "any tables make a chart or an error" (states: List<S>) { expect problem(states).size > 0 }

@@ -1,7 +1,7 @@
-// Keeps track of which of a chart's states are active. It knows nothing of threads or queues, and
-// passes each thing that has to happen to its caller.
+// Keeps track of which of a chart's states are active, and of how it left the others. It knows
+// nothing of threads or queues, and passes each thing that has to happen to its caller.
 
-import ./chart { Chart, Route, Row, Timer }
+import ./chart { Chart, Route, Row, Timer, WayBack }
 import ./vocabulary { Behavior, SignalOf }
 
 internal type Step<B: Behavior> = exit(B.State) | enter(B.State) | act(B.Action)
@@ -16,11 +16,18 @@ type Level {
   timers_spent: Size = 0,
 }
 
+// How things stood when a state was last left.
+type Memory { leaf: Size }
+
 internal data Alarm { due: MonotonicTime, level: Size }
 
 // The first `depth` levels are the active states, outermost first.
-internal type Machine<B: Behavior> { chart: read Chart<B>, levels: List<Level>, depth: Size = 0 }
-  where depth <= levels.size
+internal type Machine<B: Behavior> {
+  chart: read Chart<B>,
+  levels: List<Level>,
+  depth: Size = 0,
+  memories: List<Memory?>,  // By state. It's empty if the chart has no way back.
+} where depth <= levels.size
   // The active states are one state and all of those around it.
   claim every at in 0..@depth {
     @levels[at].state < @chart.nodes.size
@@ -31,7 +38,8 @@ internal fn Machine.new(chart: Chart<B>) -> Machine<B> {
   claim result.depth == 0
 
   deepest = chart.nesting.paths.map(path => path.size).max() else panic("a chart has a state")
-  Machine { chart, levels: List.filled(deepest, Level {}) }
+  memories = List<Memory?>.filled(if chart.has_ways_back() { chart.nodes.size } else { 0 }, none)
+  Machine { chart, levels: List.filled(deepest, Level {}), memories }
 }
 
 // Returns the innermost active state, or none before the machine has started.
@@ -122,7 +130,7 @@ internal fn Machine.start<B: Behavior, F>(edit self, now: Now, run: fn(Step<B>) 
     @has_arrived(@chart.start.leaf, kept: 0, before: old @levels)
   }
 
-  @enter(@chart.start, now, run)
+  @enter(@chart.start.leaf, now, run)
 }
 
 // Takes a transition of an active state: first the exits, then its action, and then the entries.
@@ -139,9 +147,33 @@ internal fn Machine.follow<B: Behavior, F>(edit self, at: Size, now: Now, run: f
 
   chart = @chart
   transition = chart.transitions[at]
-  if transition.route is some(route) { @leave(route, run) }
+  if transition.route is some(route) {
+    if not @memories.is_empty() { @remember(route.kept) }
+    @leave(route, run)
+  }
+
   if transition.row.action is some(action) { run(:act(action)) }
-  if transition.route is some(route) { @enter(route, now, run) }
+  if transition.route is some(route) { @enter(@destination(route, transition.row.via), now, run) }
+}
+
+// Remembers the active states that are about to be left, which are all but the outermost `kept`.
+fn Machine.remember(edit self, kept: Size) {
+  leaf = @leaf()
+  for level in @levels[kept..@depth] { @memories[level.state] = Memory { leaf } }
+}
+
+// Returns the innermost state that a route is to enter.
+fn Machine.destination(self, route: Route, via: WayBack?) -> Size {
+  way = via else return route.leaf
+  memory = @memories[route.target] else return route.leaf
+  match way {
+    :deep_history => memory.leaf
+    :shallow_history => {
+      paths = @chart.nesting.paths
+      inner = paths[memory.leaf].get(paths[route.target].size) else return route.target
+      @chart.leaves[inner]
+    }
+  }
 }
 
 fn Machine.leave<B: Behavior, F>(edit self, route: Route, run: fn(Step<B>) fails F) fails F {
@@ -156,17 +188,16 @@ fn Machine.leave<B: Behavior, F>(edit self, route: Route, run: fn(Step<B>) fails
   }
 }
 
-fn Machine.enter<B: Behavior, F>(edit self, route: Route, now: Now, run: fn(Step<B>) fails F)
+fn Machine.enter<B: Behavior, F>(edit self, leaf: Size, now: Now, run: fn(Step<B>) fails F)
     fails F {
-  proved require route.leaf < @chart.nodes.size
-    and @active().is_prefix_of(@chart.nesting.paths[route.leaf])
-  claim if succeeds { @has_arrived(route.leaf, old @depth, old @levels) }
+  proved require leaf < @chart.nodes.size and @active().is_prefix_of(@chart.nesting.paths[leaf])
+  claim if succeeds { @has_arrived(leaf, old @depth, old @levels) }
 
   chart = @chart
   kept = @depth
-  entered = chart.nesting.paths[route.leaf][kept..]
+  entered = chart.nesting.paths[leaf][kept..]
   for done, state in entered {
-    invariant @depth == kept + done and @active() == chart.nesting.paths[route.leaf][..@depth]
+    invariant @depth == kept + done and @active() == chart.nesting.paths[leaf][..@depth]
     invariant every at in 0..@depth {
       @levels[at] == if at < kept { (old @levels)[at] } else { Level { state: @levels[at].state } }
     }

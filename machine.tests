@@ -67,6 +67,28 @@ test "equal timers that start together go innermost first, though the clock tick
   expect machine.spend_alarm(_ => true)?.transition == 1
 }
 
+test "machines that share a chart each have their own memory" {
+  rows = [
+    R.on(:s2, :a, to: :s3),
+    R.on(:s0, :b, to: :s4),
+    R.on(:s4, :c, to: :s0, via: :deep_history),
+  ]
+  chart = Chart<Recorder>.new(:s0, family, rows)
+  var machines = [Machine(chart), Machine(chart)]
+  for edit machine in machines {
+    machine.start(() => dawn, _ => {})
+  }
+
+  machines[0].follow(0, () => dawn, _ => {})
+  for row in 1..=2 {
+    for edit machine in machines {
+      machine.follow(row, () => dawn, _ => {})
+    }
+  }
+
+  expect machines[0].state() == :s3 and machines[1].state() == :s2
+}
+
 type Stopwatch { time: MonotonicTime = dawn }
 
 fn Stopwatch.pass(edit self, length: Duration) -> MonotonicTime {

@@ -1,7 +1,7 @@
 // A slow and plain state machine, which the real one is compared with. It searches its tables each
 // time, and shares no code with the package.
 
-import ./chart { Chart, Row, StateRow }
+import ./chart { Chart, Row, StateRow, WayBack }
 import ./samples { Action, Event, Guard, Recorder, Signal, State }
 import ./vocabulary { Address }
 
@@ -13,6 +13,7 @@ pub data Rule {
   cause: Cause,
   guard: Guard,
   to: State?,
+  via: WayBack? = none,  // It's left out of a row that has no target.
   sends: (Address<Event>, Signal)? = none,
 }
 
@@ -62,10 +63,11 @@ pub fn Plan.chart(self) -> Chart<Recorder> {
       :mark(100 + at)
     }
 
+    via = if rule.to is none { none } else { rule.via }
     rows.push(match rule.cause {
-      :on(signal) => Row<Recorder>.on(rule.from, signal, guard, action, rule.to)
+      :on(signal) => Row<Recorder>.on(rule.from, signal, guard, action, rule.to, via)
       :defer(signal) => Row<Recorder>.defer(rule.from, signal, guard)
-      :after(n) => Row<Recorder>.after(rule.from, 1s * n, guard, action, rule.to)
+      :after(n) => Row<Recorder>.after(rule.from, 1s * n, guard, action, rule.to, via)
     })
   }
 
@@ -74,6 +76,9 @@ pub fn Plan.chart(self) -> Chart<Recorder> {
 
 data Countdown { rule: Int, seconds_left: Int }
 
+// The whole machine, just before a transition.
+data Snapshot { active: List<State> }
+
 // What a machine does that the rest of the run can notice.
 pub type Effect = began_transition | sent(Address<Event>, Event) | finished_with(Event)
 
@@ -81,6 +86,7 @@ pub type Model {
   plan: Plan,
   first_id: Int,
   countdowns: List<Countdown> = [],
+  when_left: Map<State, Snapshot> = Map(),
   pub deferred: List<Event> = [],
   pub active: List<State> = [],
   pub marks: List<(Int, Int?)> = [],
@@ -168,8 +174,10 @@ fn Model.apply(edit self, at: Int, id: Int?) {
   rule = @plan.rules[at]
   @effects.push(:began_transition)
   if rule.to is some(target) {
+    before = Snapshot { active: @active }
     while @active.last() is some(state)
         and not (@plan.around(rule.from).has(state) and @plan.around(target).has(state)) {
+      @when_left[state] = before
       @marks.push((20 + Int(state), id))
       @countdowns.retain(countdown => @plan.rules[countdown.rule].from != state)
       _ = @active.pop()
@@ -181,10 +189,25 @@ fn Model.apply(edit self, at: Int, id: Int?) {
     @effects.push(:sent(to, Event { kind, id: @first_id + @marks.size }))
   }
 
-  if rule.to is some(target) { @go_to(target, id) }
+  target = rule.to else return
+  if rule.via is some(way) { @go_back(target, way, id) } else { @go_to(target, id) }
+}
+
+fn Model.go_back(edit self, target: State, way: WayBack, id: Int?) {
+  before = @when_left.get(target) else return @go_to(target, id)
+  @enter(target, id)
+  for inner in before.active.filter(state => @plan.around(state).has(target)) {
+    if way is :shallow_history { return @go_to(inner, id) }
+    @enter(inner, id)
+  }
 }
 
 fn Model.go_to(edit self, target: State, id: Int?) {
+  @enter(target, id)
+  if @plan.initial(target) is some(inner) { @go_to(inner, id) }
+}
+
+fn Model.enter(edit self, target: State, id: Int?) {
   for state in @plan.around(target).reversed() + [target] {
     if not @active.has(state) {
       @active.push(state)
@@ -196,6 +219,4 @@ fn Model.go_to(edit self, target: State, id: Int?) {
       }
     }
   }
-
-  if @plan.initial(target) is some(inner) { @go_to(inner, id) }
 }

@@ -23,6 +23,7 @@ pub type Refusal = vocabulary.Refusal
 
 pub type StateRow<B: Behavior> = chart.StateRow<B>
 pub type Row<B: Behavior> = chart.Row<B>
+pub type WayBack = chart.WayBack
 pub type Chart<B: Behavior> = chart.Chart<B>
 pub type ChartError = chart.ChartError
 

@@ -1,0 +1,140 @@
+// Machines that are interrupted, and go back to where they were.
+
+import sim
+import ./samples { Action, Event, GaveUp, Guard, Name, Recorder, Signal }
+import ./statecharts { Behavior, Chart, EventPool, Hub, Member, Pace, Refusal, Report, WayBack }
+
+type State = work | prep | run | slow | fast | paused
+
+// A Recorder whose states have names that are easy to follow in a trace.
+data Mill { recorder: Recorder = Recorder {} }
+
+Mill is Behavior {
+  Event = Event
+  State = State
+
+  fn allows(self, guard: Guard, event: statecharts.Read<Event>) -> Bool {
+    @recorder.allows(guard, event)
+  }
+
+  fn perform(
+    edit self,
+    action: Action,
+    event: statecharts.Read<Event>,
+    send: statecharts.Send<Event>,
+  ) fails Refusal | GaveUp {
+    @recorder.perform(action, event, send)
+  }
+}
+
+type S = statecharts.StateRow<Mill>
+type R = statecharts.Row<Mill>
+
+const pause = Signal.a
+const go_back = Signal.b
+const ease_off = Signal.c
+
+const usual_states = [
+  S { state: :work, initial: :prep },
+  S { state: :prep, parent: :work },
+  S { state: :run, parent: :work, initial: :slow },
+  S { state: :slow, parent: :run },
+  S { state: :fast, parent: :run },
+  S { state: :paused },
+]
+
+fn chart_of(rows: [R], changed: [S] = [], start: State = :fast) -> Chart<Mill> {
+  states =
+    usual_states.map(usual => changed.first_where(row => row.state == usual.state) else usual)
+  Chart<Mill>.new(start, states, rows)
+}
+
+fn pause_and_return(via: WayBack?, to: State = :work) -> List<R> {
+  [R.on(:work, pause, to: :paused), R.on(:paused, go_back, to: to, via: via)]
+}
+
+data Line { time: Duration, words: Text }
+data Trace { lines: List<Line> = [], marks: List<Int> = [], state: State? = none }
+
+// Returns what follows the last line that has these words.
+fn Trace.after(self, words: Str) -> Text {
+  at = @lines.find_last_where(line => line.words == words) else panic("no line says {words}")
+  @lines[at + 1..].map(line => line.words).join(", ")
+}
+
+type Traces { by_machine: List<Trace> }
+
+fn Traces.save(edit self, name: Name, take trace: Trace) { @by_machine[Int(name)] = trace }
+fn Traces.all(self) -> List<Trace> { @by_machine }
+
+locked port Done = Traces { save, all }
+locked port Bus = Hub<Event>
+
+// Runs a machine for each chart, and one more that broadcasts the script's signals at their times.
+fn traces_of(charts: [Chart<Mill>], script: [(Duration, Signal)], pace: Pace) -> List<Trace> {
+  sim.set_max_delay(0ms)
+  cues = script.map(((time, kind)) => R.after(:fast, time, action: :pass_on(:subscribers, kind)))
+  all_charts = charts + [chart_of(cues)]
+  signals = Signal.all.list()
+  members = Name.all[..all_charts.size].map(name => Member<Event> {
+    name,
+    queue_size: 8,
+    subscribes: signals,
+  })
+
+  with Bus = statecharts.new_hub(members, [EventPool { size: 8, signals }], pace),
+      Done = Traces { by_machine: List.filled(members.size, Trace {}) } {
+    report =
+      statecharts.run(Bus, () => {}, name => Done.save(name, serve(name, all_charts[Int(name)])))
+    expect report == Report { was_stopped: false, discarded: 0 }
+    Done.all()
+  }
+}
+
+fn serve(name: Name, chart: Chart<Mill>) -> Trace {
+  var mill = Mill {}, lines = List<Line>()
+  state = statecharts.serve_traced(Bus, name, chart, edit mill, line => {
+    words = line.cut_text(" {name} ").1 else panic("a line has its machine's name")
+    lines.push(Line { time: statecharts.elapsed(Bus), words: words.trim() })
+  })
+
+  Trace { lines, marks: mill.recorder.marks.map(mark => mark.0), state }
+}
+
+fn trace_of(
+  take chart: Chart<Mill>,
+  script: [(Duration, Signal)],
+  pace: Pace = :simulated,
+) -> Trace {
+  traces_of([chart], script, pace)[0]
+}
+
+const one_pause = [(2s, pause), (10s, go_back)]
+
+// Returns what two machines enter as they go back. One began in `fast`, and the other in `paused`.
+fn entries_by(via: WayBack?) -> List<Text> {
+  charts = [State.fast, :paused].map(start => chart_of(pause_and_return(via), start: start))
+  traces_of(charts, one_pause, :simulated)[..2].map(trace => trace.after("exits paused"))
+}
+
+test "each way back enters its own states, unless the machine has never left the target" {
+  plain = "enters work, enters prep"
+  expect entries_by(none) == [plain, plain]
+  expect entries_by(:shallow_history) == ["enters work, enters run, enters slow", plain]
+  expect entries_by(:deep_history) == ["enters work, enters run, enters fast", plain]
+}
+
+test "a machine that was resting in a state rests there again" {
+  rows =
+    pause_and_return(each(WayBack.all), to: each(:work, :run)) + [R.on(:fast, ease_off, to: :run)]
+  chart = chart_of(rows, changed: [S { state: :run, parent: :work }])
+  trace = trace_of(chart, [(1s, ease_off), (2s, pause), (10s, go_back)])
+  entries = trace.lines.filter(line => line.time == 10s and line.words.starts_with("enters"))
+  expect entries.map(line => line.words) == ["enters work", "enters run"] and trace.state == :run
+}
+
+test "shallow history goes to the state directly inside, though an initial state skips it" {
+  chart =
+    chart_of(pause_and_return(:shallow_history), changed: [S { state: :work, initial: :fast }])
+  expect trace_of(chart, one_pause).after("exits paused") == "enters work, enters run, enters slow"
+}
