@@ -22,6 +22,7 @@ internal type Trigger<B: Behavior> = signal(SignalOf<B.Event>) | delay(Duration)
 pub type WayBack =
   | shallow_history  // To the state directly inside the target, and on through initial states.
   | deep_history     // To all of the states inside the target.
+  | resume           // To the same, whose timers and the target's carry on where they stopped.
 
 // A line of the table of transitions.
 pub type Row<B: Behavior> {
@@ -49,6 +50,7 @@ pub fn Row.on(
 // A transition on a timer, which starts at the end of each transition that enters `from`, and ends
 // when that's left. It fires once, and if the guard says no then nothing happens. A timer of 0s
 // goes before every queued event and longer timer, so a state that polls needs a longer delay.
+// If `from` is resumed, its timer carries on in place of starting again.
 pub fn Row.after(
   from: B.State,
   delay: Duration,

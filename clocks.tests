@@ -55,7 +55,7 @@ fn run_chart<F: Copy>(chart: Chart<Recorder>, feed: concurrent fn() fails F) -> 
         :recalled(signal) => Told.add(:recalled(signal), time)
         :ignored(signal) => Told.add(:ignored(signal), time)
         :timed_out(from, _) => Told.add(:timed_out(from), time)
-        :entered(_) | :exited(_) | :sending(_, _) | :refused(_) => {}
+        :entered(_) | :exited(_) | :resumed(_) | :sending(_, _) | :refused(_) => {}
       }
     })
 

@@ -62,6 +62,11 @@ fn Trace.after(self, words: Str) -> Text {
   @lines[at + 1..].map(line => line.words).join(", ")
 }
 
+// Returns when each timer fired, and what the trace says of it.
+fn Trace.timeouts(self) -> List<(Duration, Text)> {
+  @lines.filter_map(line => (line.time, "{try line.words.strip_prefix("times out after ")}"))
+}
+
 type Traces { by_machine: List<Trace> }
 
 fn Traces.save(edit self, name: Name, take trace: Trace) { @by_machine[Int(name)] = trace }
@@ -122,6 +127,7 @@ test "each way back enters its own states, unless the machine has never left the
   expect entries_by(none) == [plain, plain]
   expect entries_by(:shallow_history) == ["enters work, enters run, enters slow", plain]
   expect entries_by(:deep_history) == ["enters work, enters run, enters fast", plain]
+  expect entries_by(:resume) == ["resumes work, enters work, enters run, enters fast", plain]
 }
 
 test "a machine that was resting in a state rests there again" {
@@ -137,4 +143,61 @@ test "shallow history goes to the state directly inside, though an initial state
   chart =
     chart_of(pause_and_return(:shallow_history), changed: [S { state: :work, initial: :fast }])
   expect trace_of(chart, one_pause).after("exits paused") == "enters work, enters run, enters slow"
+}
+
+const three_timers = [R.after(:fast, 1s), R.after(:fast, 5s), R.after(:work, 8s)]
+
+test "a resume carries timers on where they stopped, however often" {
+  chart = chart_of(pause_and_return(:resume) + three_timers)
+  expect trace_of(chart, one_pause).timeouts()
+    == [(1s, "1s in fast"), (13s, "5s in fast"), (16s, "8s in work")]
+  expect trace_of(chart, one_pause.list() + [(11s, pause), (20s, go_back)]).timeouts()
+    == [(1s, "1s in fast"), (22s, "5s in fast"), (25s, "8s in work")]
+}
+
+test "history starts timers afresh" {
+  expect trace_of(chart_of(pause_and_return(:deep_history) + three_timers), one_pause).timeouts()
+    == [(1s, "1s in fast"), (11s, "1s in fast"), (15s, "5s in fast"), (18s, "8s in work")]
+  expect trace_of(chart_of(pause_and_return(:shallow_history) + three_timers), one_pause).timeouts()
+    == [(1s, "1s in fast"), (18s, "8s in work")]
+}
+
+test "the states that a resume enters around its target have fresh timers" {
+  trace = trace_of(chart_of(pause_and_return(:resume, to: :fast) + three_timers), one_pause)
+  expect trace.after("exits paused")
+    .starts_with("enters work, enters run, resumes fast, enters fast,")
+  expect trace.timeouts() == [(1s, "1s in fast"), (13s, "5s in fast"), (18s, "8s in work")]
+}
+
+test "a transition that leaves its own target resumes what it has just left" {
+  marking = usual_states.map(row => S {
+    ..row,
+    entry: :mark(10 + Int(row.state)),
+    exit: :mark(20 + Int(row.state)),
+  })
+
+  rows = three_timers.list() + [R.on(:fast, go_back, action: :mark(0), to: :work, via: :resume)]
+  trace = trace_of(chart_of(rows, marking), [(2s, go_back)])
+  expect trace.after("handles b in fast").starts_with(
+    "exits fast, exits run, exits work, resumes work, enters work, enters run, enters fast,"
+  )
+
+  expect trace.marks == [10, 12, 14, 24, 22, 20, 0, 10, 12, 14]
+  expect trace.timeouts() == [(1s, "1s in fast"), (5s, "5s in fast"), (8s, "8s in work")]
+}
+
+test "a timer whose guard said no stays spent, though it would now say yes" {
+  rows = pause_and_return(:resume) + [R.after(:fast, 1s, guard: :has_acted_evenly)]
+  chart = chart_of(rows, changed: [S { state: :fast, parent: :run, entry: :mark(0) }])
+  expect trace_of(chart, one_pause).timeouts().is_empty()
+}
+
+test "a timer doesn't count while its state's exit and entry actions run" {
+  dawdle = Action.take_time(600ms)
+  chart = chart_of(pause_and_return(:resume) + [R.after(:fast, 500ms)], changed: [
+    S { state: :fast, parent: :run, entry: dawdle, exit: dawdle },
+  ])
+
+  expect trace_of(chart, [(700ms, pause), (2s, go_back)], :real_time).timeouts()
+    == [(2s + 600ms + 400ms, "0.5s in fast")]
 }

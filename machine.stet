@@ -4,7 +4,7 @@
 import ./chart { Chart, Route, Row, Timer, WayBack }
 import ./vocabulary { Behavior, SignalOf }
 
-internal type Step<B: Behavior> = exit(B.State) | enter(B.State) | act(B.Action)
+internal type Step<B: Behavior> = exit(B.State) | resume(B.State) | enter(B.State) | act(B.Action)
 
 type Now = fn() -> MonotonicTime
 
@@ -13,11 +13,13 @@ type Level {
   state: Size = 0,
   // When the transition that entered it ended. It's only used if the state has timers.
   entered_at: MonotonicTime = MonotonicTime.distant_past(),
+  counted: Duration = 0s,  // How far its timers had already got then, if it was resumed.
   timers_spent: Size = 0,
 }
 
-// How things stood when a state was last left.
-type Memory { leaf: Size }
+// How things stood when a state was last left. The states from there in to `leaf` were left with
+// it, and can't be left again until it has been entered, so their own memories have the rest.
+type Memory { leaf: Size, counted: Duration, timers_spent: Size }
 
 internal data Alarm { due: MonotonicTime, level: Size }
 
@@ -86,7 +88,7 @@ internal fn Machine.next_alarm(self) -> Alarm? {
   var first: Alarm? = none
   for at, level in @levels[..@depth] {
     timer = @chart.nodes[level.state].timers.get(level.timers_spent) else continue
-    due = if timer.delay == 0s { at_once } else { level.entered_at + timer.delay }
+    due = if timer.delay == 0s { at_once } else { level.entered_at + (timer.delay - level.counted) }
     if first is some(other) and other.due < due { continue }
     first = Alarm { due, level: at }
   }
@@ -130,7 +132,7 @@ internal fn Machine.start<B: Behavior, F>(edit self, now: Now, run: fn(Step<B>) 
     @has_arrived(@chart.start.leaf, kept: 0, before: old @levels)
   }
 
-  @enter(@chart.start.leaf, now, run)
+  @enter(@chart.start.leaf, none, now, run)
 }
 
 // Takes a transition of an active state: first the exits, then its action, and then the entries.
@@ -148,18 +150,25 @@ internal fn Machine.follow<B: Behavior, F>(edit self, at: Size, now: Now, run: f
   chart = @chart
   transition = chart.transitions[at]
   if transition.route is some(route) {
-    if not @memories.is_empty() { @remember(route.kept) }
+    if not @memories.is_empty() { @remember(route.kept, now()) }
     @leave(route, run)
   }
 
   if transition.row.action is some(action) { run(:act(action)) }
-  if transition.route is some(route) { @enter(@destination(route, transition.row.via), now, run) }
+  if transition.route is some(route) {
+    via = transition.row.via
+    is_resumed = via == :resume and @memories[route.target] is not none
+    @enter(@destination(route, via), if is_resumed { route.target } else { none }, now, run)
+  }
 }
 
 // Remembers the active states that are about to be left, which are all but the outermost `kept`.
-fn Machine.remember(edit self, kept: Size) {
+fn Machine.remember(edit self, kept: Size, time: MonotonicTime) {
   leaf = @leaf()
-  for level in @levels[kept..@depth] { @memories[level.state] = Memory { leaf } }
+  for level in @levels[kept..@depth] {
+    counted = level.counted + (time - level.entered_at)
+    @memories[level.state] = Memory { leaf, counted, timers_spent: level.timers_spent }
+  }
 }
 
 // Returns the innermost state that a route is to enter.
@@ -167,7 +176,7 @@ fn Machine.destination(self, route: Route, via: WayBack?) -> Size {
   way = via else return route.leaf
   memory = @memories[route.target] else return route.leaf
   match way {
-    :deep_history => memory.leaf
+    :deep_history | :resume => memory.leaf
     :shallow_history => {
       paths = @chart.nesting.paths
       inner = paths[memory.leaf].get(paths[route.target].size) else return route.target
@@ -188,14 +197,21 @@ fn Machine.leave<B: Behavior, F>(edit self, route: Route, run: fn(Step<B>) fails
   }
 }
 
-fn Machine.enter<B: Behavior, F>(edit self, leaf: Size, now: Now, run: fn(Step<B>) fails F)
-    fails F {
+// Enters states as far in as `leaf`. From `resumed` on, their timers carry on where they stopped.
+fn Machine.enter<B: Behavior, F>(
+  edit self,
+  leaf: Size,
+  resumed: Size?,
+  now: Now,
+  run: fn(Step<B>) fails F,
+) fails F {
   proved require leaf < @chart.nodes.size and @active().is_prefix_of(@chart.nesting.paths[leaf])
   claim if succeeds { @has_arrived(leaf, old @depth, old @levels) }
 
   chart = @chart
   kept = @depth
   entered = chart.nesting.paths[leaf][kept..]
+  var is_resuming = false
   for done, state in entered {
     invariant @depth == kept + done and @active() == chart.nesting.paths[leaf][..@depth]
     invariant every at in 0..@depth {
@@ -203,9 +219,14 @@ fn Machine.enter<B: Behavior, F>(edit self, leaf: Size, now: Now, run: fn(Step<B
     }
 
     row = chart.nodes[state].row
+    if resumed == state {
+      is_resuming = true
+      run(:resume(row.state))
+    }
+
     run(:enter(row.state))
     if row.entry is some(action) { run(:act(action)) }
-    @levels[@depth] = Level { state }
+    @levels[@depth] = if is_resuming { @as_it_was_left(state) } else { Level { state } }
     @depth += 1
   }
 
@@ -217,10 +238,15 @@ fn Machine.enter<B: Behavior, F>(edit self, leaf: Size, now: Now, run: fn(Step<B
   }
 }
 
+fn Machine.as_it_was_left(self, state: Size) -> Level {
+  memory = @memories[state] else panic("a state is left along with those inside it")
+  Level { state, counted: memory.counted, timers_spent: memory.timers_spent }
+}
+
 // When an active state's next timer is due, counted from the latest time that it was entered.
 spec fn Machine.due_at(self, at: Int) -> MonotonicTime? {
   delay = (try @next_timer(at)).delay
-  if delay == 0s { at_once } else { @levels[at].entered_at + delay }
+  if delay == 0s { at_once } else { @levels[at].entered_at + (delay - @levels[at].counted) }
 }
 
 spec fn Machine.next_timer(self, at: Int) -> Timer? {

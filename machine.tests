@@ -25,6 +25,7 @@ fn steps(from: State, to: State?) -> Text {
     step => seen.push(match step {
       :exit(state) => "-{state}"
       :act(_) => "act"
+      :resume(state) => "resume {state}"
       :enter(state) => "+{state}"
     }),
   )

@@ -77,7 +77,7 @@ pub fn Plan.chart(self) -> Chart<Recorder> {
 data Countdown { rule: Int, seconds_left: Int }
 
 // The whole machine, just before a transition.
-data Snapshot { active: List<State> }
+data Snapshot { active: List<State>, countdowns: List<Countdown> }
 
 // What a machine does that the rest of the run can notice.
 pub type Effect = began_transition | sent(Address<Event>, Event) | finished_with(Event)
@@ -174,7 +174,7 @@ fn Model.apply(edit self, at: Int, id: Int?) {
   rule = @plan.rules[at]
   @effects.push(:began_transition)
   if rule.to is some(target) {
-    before = Snapshot { active: @active }
+    before = Snapshot { active: @active, countdowns: @countdowns }
     while @active.last() is some(state)
         and not (@plan.around(rule.from).has(state) and @plan.around(target).has(state)) {
       @when_left[state] = before
@@ -199,6 +199,12 @@ fn Model.go_back(edit self, target: State, way: WayBack, id: Int?) {
   for inner in before.active.filter(state => @plan.around(state).has(target)) {
     if way is :shallow_history { return @go_to(inner, id) }
     @enter(inner, id)
+  }
+
+  if way is :resume {
+    (rules, around) = (@plan.rules, @plan.around(target))
+    @countdowns = @countdowns.filter(countdown => around.has(rules[countdown.rule].from))
+      + before.countdowns.filter(countdown => not around.has(rules[countdown.rule].from))
   }
 }
 

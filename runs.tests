@@ -4,7 +4,7 @@ import tasks
 import ./ledger as ledgers { Layout, Ledger }
 import ./model as models { Model, Plan, Rule }
 import ./samples { Event, Name, Recorder, Signal, State }
-import ./statecharts { Address, Hub, Note, Refusal, Report }
+import ./statecharts { Address, Hub, Note, Refusal, Report, WayBack }
 
 data Scenario {
   layout: Layout,
@@ -33,6 +33,35 @@ fn Scenario.livened(self) -> Scenario {
         sends: (:to(Name.all[next]), Signal.all[next]),
       },
     ]
+  }
+
+  scenario
+}
+
+// Few drawn machines come back to a state that had timers running. These rows give each state two,
+// and go back to the start from wherever they lead.
+fn Scenario.interrupted(self, via: WayBack) -> Scenario {
+  var scenario = Scenario { ..self, limit: 41 - @limit }
+  for at, edit plan in scenario.plans {
+    for n, from in State.all {
+      plan.rules += [
+        Rule {
+          from,
+          cause: :after(1 + (n + at) % 3),
+          guard: :yes,
+          to: State.all[(n + 2) % 6],
+          via,
+        },
+        Rule {
+          from,
+          cause: :after(3),
+          guard: :yes,
+          to: plan.start,
+          via: :resume,
+          sends: (:subscribers, :a),
+        },
+      ]
+    }
   }
 
   scenario
@@ -178,14 +207,24 @@ fn World.compare_with_run(self, report: Report) {
   expect Bus.events_in_use() == 0
 }
 
-test "a simulated run agrees with the model" (drawn: Scenario, is_lively: Bool) {
-  scenario = if is_lively { drawn.livened() } else { drawn }
+fn compare_simulation(scenario: Scenario) {
   world = World.after(scenario)
   layout = scenario.layout
   with Bus = statecharts.new_hub(layout.members(), layout.pools(), :simulated), Done = Outcomes {} {
     world.compare_with_run(simulate(only: [], () => scenario.run()))
     expect statecharts.elapsed(Bus) == 1s * world.seconds
   }
+}
+
+test "a simulated run agrees with the model" (drawn: Scenario, is_lively: Bool) {
+  compare_simulation(if is_lively { drawn.livened() } else { drawn })
+}
+
+test "a simulated run that's often interrupted agrees with the model" (
+  drawn: Scenario,
+  via: WayBack,
+) {
+  compare_simulation(drawn.interrupted(via))
 }
 
 // Only ann has anything to do, and all of her timers are 0s, so nothing is left to a race.

@@ -5,6 +5,7 @@ import ./vocabulary { Address, Behavior, NameOf, Numbered, Refusal, SignalOf }
 pub type Note<B: Behavior> =
   | entered(B.State)
   | exited(B.State)
+  | resumed(B.State)  // Its entry follows.
   | handled(SignalOf<B.Event>, B.State)
   | inherited(SignalOf<B.Event>, B.State)  // An outer state handled it.
   | deferred(SignalOf<B.Event>, B.State)
@@ -56,6 +57,7 @@ fn Words.write(self, note: Note<B>, edit line: Text) {
   match note {
     :entered(state) => @states.write("enters ", state, edit line)
     :exited(state) => @states.write("exits ", state, edit line)
+    :resumed(state) => @states.write("resumes ", state, edit line)
     :handled(signal, state) => {
       @signals.write("handles ", signal, edit line)
       @states.write(" in ", state, edit line)

@@ -25,6 +25,7 @@ test "writing a line allocates nothing" {
   notes: List<Note<Recorder>> = [
     :entered(:s1),
     :exited(:s1),
+    :resumed(:s1),
     :handled(:a, :s1),
     :inherited(:b, :s0),
     :deferred(:c, :s2),

@@ -233,6 +233,7 @@ fn run_step<B: Behavior, P: Platform>(
 ) fails B.Failure {
   match step {
     :exit(state) => watch(:exited(state))
+    :resume(state) => watch(:resumed(state))
     :enter(state) => watch(:entered(state))
     :act(action) => behavior.perform(
       action,
