@@ -201,3 +201,64 @@ test "a timer doesn't count while its state's exit and entry actions run" {
   expect trace_of(chart, [(700ms, pause), (2s, go_back)], :real_time).timeouts()
     == [(2s + 600ms + 400ms, "0.5s in fast")]
 }
+
+test "a timer with no time left goes after deferred events, and before queued ones" {
+  (job, ping) = (Signal.a, Signal.b)
+  rows = [
+    R.after(:fast, 200ms, action: :mark(1), to: :paused),
+    R.after(:fast, 200ms, action: :mark(2)),
+    R.defer(:paused, job),
+    R.after(
+      :paused,
+      100ms,
+      action: :send_and_take_time(:to(:ann), ping, 1ms),
+      to: :work,
+      via: :resume,
+    ),
+    R.on(:fast, job),
+    R.on(:fast, ping),
+  ]
+
+  chart = chart_of(rows, changed: [S { state: :paused, entry: :pass_on(:to(:ann), job) }])
+  trace = trace_of(chart, [], each(Pace.all))
+  expect trace.after("enters fast")
+    == "recalls a, handles a in fast, times out after 0.2s in fast, handles b in fast"
+  expect trace.marks == [1, 2] and trace.state == :fast
+}
+
+test "a timer with no time left waits for a 0s timer, even one that's further out" {
+  rows = [
+    R.after(:work, 0s),
+    R.after(:fast, 1s, to: :paused),
+    R.after(:fast, 1s),
+    R.after(:paused, 1s, to: :fast, via: :resume),
+  ]
+
+  expect trace_of(chart_of(rows), [], each(Pace.all)).after("enters fast")
+    == "times out after 0s in work, times out after 1s in fast"
+}
+
+test "a 0s timer that hadn't been tried is resumed as one" {
+  rows = [
+    R.after(:work, 0s),
+    R.after(:fast, 0s, to: :paused),
+    R.after(:fast, 0s),
+    R.after(:paused, 1s, action: :send_and_take_time(:to(:ann), :a, 1ms), to: :fast, via: :resume),
+  ]
+
+  expect trace_of(chart_of(rows), [], each(Pace.all)).after("enters fast")
+    == "times out after 0s in fast, times out after 0s in work, ignores a"
+}
+
+test "overdue timers keep their order, and pass an event that was sent before they were due" {
+  rows = pause_and_return(:resume) + [
+    R.on(:fast, ease_off, guard: :has_acted_evenly, action: :take_time(10s)),
+    R.after(:fast, 7s, action: :mark(7)),
+    R.after(:work, 6s, action: :mark(6)),
+    R.after(:fast, 5s, action: :mark(5)),
+  ]
+
+  script = [(1s, ease_off), (2s, pause), (3s, go_back), (4s, ease_off)]
+  expect trace_of(chart_of(rows), script, :real_time).after("enters fast")
+    == "times out after 5s in fast, times out after 6s in work, times out after 7s in fast, ignores c"
+}

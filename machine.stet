@@ -21,6 +21,19 @@ type Level {
 // it, and can't be left again until it has been entered, so their own memories have the rest.
 type Memory { leaf: Size, counted: Duration, timers_spent: Size }
 
+// A timer's place in line. Those of 0s are in the first round, and those that are counting are in
+// the last. Each transition that leaves states opens one in between, for their timers that are due.
+// These keep their ranks until they're tried, so no later interruption can change their order.
+data Rank { round: Int, due: MonotonicTime }
+
+Rank is Ordered
+
+const first_round = -1
+const last_round = Int.max_value()
+
+// When a 0s timer is due, or one with no time left. No event was sent before this.
+const at_once = MonotonicTime.distant_past()
+
 internal data Alarm { due: MonotonicTime, level: Size }
 
 // The first `depth` levels are the active states, outermost first.
@@ -28,7 +41,11 @@ internal type Machine<B: Behavior> {
   chart: read Chart<B>,
   levels: List<Level>,
   depth: Size = 0,
-  memories: List<Memory?>,  // By state. It's empty if the chart has no way back.
+
+  // These stay empty if the chart has no way back.
+  memories: List<Memory?>,  // By state.
+  expired: List<Rank>,      // By row, for a timer that has no time left.
+  round: Size = 0,
 } where depth <= levels.size
   // The active states are one state and all of those around it.
   claim every at in 0..@depth {
@@ -40,8 +57,18 @@ internal fn Machine.new(chart: Chart<B>) -> Machine<B> {
   claim result.depth == 0
 
   deepest = chart.nesting.paths.map(path => path.size).max() else panic("a chart has a state")
-  memories = List<Memory?>.filled(if chart.has_ways_back() { chart.nodes.size } else { 0 }, none)
-  Machine { chart, levels: List.filled(deepest, Level {}), memories }
+  (states, rows) = if chart.has_ways_back() {
+    (chart.nodes.size, chart.transitions.size)
+  } else {
+    (0, 0)
+  }
+
+  Machine {
+    chart,
+    levels: List.filled(deepest, Level {}),
+    memories: List<Memory?>.filled(states, none),
+    expired: List.filled(rows, Rank { round: 0, due: at_once }),
+  }
 }
 
 // Returns the innermost active state, or none before the machine has started.
@@ -66,9 +93,6 @@ internal fn Machine.always_defers(self, signal: Size) -> Bool {
   @chart.always_defers(@leaf(), signal)
 }
 
-// When a 0s timer is due. No event was sent before this, and no longer timer is due so soon.
-const at_once = MonotonicTime.distant_past()
-
 // Returns the timer that's due first. In a tie, that's the innermost state's.
 internal fn Machine.next_alarm(self) -> Alarm? {
   claim if result is some(alarm) { alarm.level < @depth and @due_at(alarm.level) == alarm.due }
@@ -85,16 +109,25 @@ internal fn Machine.next_alarm(self) -> Alarm? {
     }
   }
 
-  var first: Alarm? = none
+  var first: (Rank, Size)? = none
   for at, level in @levels[..@depth] {
     timer = @chart.nodes[level.state].timers.get(level.timers_spent) else continue
-    due = if timer.delay == 0s { at_once } else { level.entered_at + (timer.delay - level.counted) }
-    if first is some(other) and other.due < due { continue }
-    first = Alarm { due, level: at }
+    rank = @rank(level, timer)
+    if first is some((other, _)) and other < rank { continue }
+    first = (rank, at)
   }
 
-  first
+  (rank, level) = try first
+  Alarm { due: if rank.round == last_round { rank.due } else { at_once }, level }
 }
+
+fn Machine.rank(self, level: Level, timer: Timer) -> Rank {
+  if timer.delay == 0s { return Rank { round: first_round, due: at_once } }
+  if timer.delay <= level.counted { return @expired[timer.transition] }
+  Rank { round: last_round, due: level.due(timer) }
+}
+
+fn Level.due(self, timer: Timer) -> MonotonicTime { @entered_at + (timer.delay - @counted) }
 
 // Uses up the timer that's due first, and returns it if its transition is enabled.
 internal fn Machine.spend_alarm(edit self, allows: fn(B.Guard) -> Bool) -> Timer? {
@@ -165,9 +198,16 @@ internal fn Machine.follow<B: Behavior, F>(edit self, at: Size, now: Now, run: f
 // Remembers the active states that are about to be left, which are all but the outermost `kept`.
 fn Machine.remember(edit self, kept: Size, time: MonotonicTime) {
   leaf = @leaf()
+  @round += 1
   for level in @levels[kept..@depth] {
     counted = level.counted + (time - level.entered_at)
     @memories[level.state] = Memory { leaf, counted, timers_spent: level.timers_spent }
+    for timer in @chart.nodes[level.state].timers[level.timers_spent..] {
+      if timer.delay > counted { break }
+      if timer.delay > level.counted {
+        @expired[timer.transition] = Rank { round: @round, due: level.due(timer) }
+      }
+    }
   }
 }
 

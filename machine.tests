@@ -153,3 +153,90 @@ test "a transition's timers all count from its end, however long its actions tak
 
   expect machine.next_alarm() is none
 }
+
+// A plain account of a timer that hasn't been tried.
+data Pending { row: Size, level: Size, delay: Duration, left: Duration, has_expired: Bool = false }
+
+type Happening = pass(Seconds) | try_a_timer | resume(State, Seconds) | reenter(State)
+
+// The states are nested as in `chart_of_layers`. Rows 0 to 5 each leave a state and resume it, and
+// rows 6 to 11 come back to it by deep history.
+fn chart_of_delays(delays: [List<Seconds>; 6]) -> (Chart<Recorder>, List<Pending>) {
+  states = State.all.map(state => S { state, parent: State.all.get(Int(state) - 1) })
+  var timers = List<Pending>()
+  var rows = State.all.map(state => R.on(state, :a, to: state, via: :resume))
+    + State.all.map(state => R.on(state, :b, to: state, via: :deep_history))
+
+  for level, state in State.all {
+    for seconds in delays[level] {
+      timers.push(Pending { row: rows.size, level, delay: 1s * seconds, left: 1s * seconds })
+      rows.push(R.after(state, 1s * seconds))
+    }
+  }
+
+  (Chart<Recorder>.new(:s5, states, rows), timers)
+}
+
+// Those that have expired stay in the order that they had.
+fn in_firing_order(line: [Pending]) -> List<Pending> {
+  instant = line.filter(timer => timer.delay == 0s)
+  longer = line.filter(timer => timer.delay > 0s)
+  instant.sorted_by(timer => (-timer.level, timer.row))
+    + longer.filter(timer => timer.has_expired)
+    + longer
+      .filter(timer => not timer.has_expired)
+      .sorted_by(timer => (timer.left, -timer.level, timer.row))
+}
+
+fn compare_with_line(delays: [List<Seconds>; 6], happenings: [Happening]) {
+  (chart, fresh) = chart_of_delays(delays)
+  var machine = Machine(chart), time = dawn + 1h, line = in_firing_order(fresh)
+  machine.start(() => time, _ => {})
+  for happening in happenings + [:pass(3)] + List<Happening>.filled(fresh.size, :try_a_timer) {
+    match happening {
+      :pass(seconds) => {
+        time += 1s * seconds
+        for edit timer in line { timer.left -= 1s * seconds }
+      }
+      :try_a_timer => if line.first() is some(timer) and timer.left <= 0s {
+        expect machine.spend_alarm(_ => true)?.transition == line.remove(0).row
+      }
+      :resume(state, seconds) => {
+        // The transition takes this long, between its two readings of the clock.
+        end = time + 1s * seconds
+        machine.follow(Int(state), () => replace(edit time, end), _ => {})
+        for edit timer in line {
+          if timer.level < Int(state) {
+            timer.left -= 1s * seconds
+          } else {
+            timer.has_expired = timer.left <= 0s
+          }
+        }
+      }
+      :reenter(state) => {
+        machine.follow(6 + Int(state), () => time, _ => {})
+        line.retain(timer => timer.level < Int(state))
+        line += fresh.filter(timer => timer.level >= Int(state))
+      }
+    }
+
+    line = in_firing_order(line)
+    expect machine.next_alarm() == line.first().map(timer => Alarm {
+      due: if timer.delay == 0s or timer.has_expired { dawn } else { time + timer.left },
+      level: timer.level,
+    })
+  }
+
+  expect line.is_empty()
+}
+
+test "however it's interrupted, a timer is tried once, in its turn, after its whole delay" (
+  delays: [List<Seconds>; 6],
+  happenings: List<Happening>,
+) {
+  compare_with_line(delays, happenings)
+}
+
+test "a timer with no time left passes a kept one that's overdue, and stays ahead if both are resumed" {
+  compare_with_line([[1], [2], [], [], [], []], [:pass(3), :resume(:s1, 0), :resume(:s0, 0)])
+}
