@@ -4,7 +4,7 @@ import statecharts { Behavior, Chart, Refusal }
 import ./events { Event, Floor, Read, Send, floor_of }
 
 pub type State = powered | parked | moving | rising | falling | halted
-pub type Guard = is_sent_up | is_sent_down | is_one_away | is_under_target | is_over_target
+pub type Guard = is_sent_up | is_sent_down | is_one_away
 pub type Action = aim | pass_floor | arrive | announce
 pub data Drive { floor: Floor = 0, target: Floor = 0 }
 
@@ -30,9 +30,7 @@ const transitions = [
   R.after(:falling, 2s, action: :pass_floor, to: :falling),
   R.on(:powered, :halt, to: :halted),
   R.defer(:halted, :go),
-  R.on(:halted, :resume, guard: :is_under_target, to: :rising),
-  R.on(:halted, :resume, guard: :is_over_target, to: :falling),
-  R.on(:halted, :resume, to: :parked),
+  R.on(:halted, :resume, to: :powered, via: :resume),
 ]
 
 pub const chart = Chart<Drive>.new(:powered, states, transitions)
@@ -46,8 +44,6 @@ pub Drive is Behavior {
       :is_sent_up => floor_of(event) > @floor
       :is_sent_down => floor_of(event) < @floor
       :is_one_away => (@target - @floor).abs() == 1
-      :is_under_target => @floor < @target
-      :is_over_target => @floor > @target
     }
   }
 

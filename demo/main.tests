@@ -21,6 +21,32 @@ test "the morning's trace is the one in morning.txt" {
   expect trace_of(morning, :simulated).join("\n") + "\n" == morning_trace
 }
 
+test "the morning's halt only costs the time that it lasts" {
+  lines = trace_of(morning, :simulated)
+  at = lines.find("  25.000  drive       exits halted") else panic("the drive goes on")
+  expect lines[at + 1..at + 6] == [
+    "  25.000  drive       resumes powered",
+    "  25.000  drive       enters powered",
+    "  25.000  drive       enters moving",
+    "  25.000  drive       enters falling",
+    "  26.000  drive       times out after 2s in falling",
+  ]
+
+  expect lines.has("  28.000  drive       broadcasts arrived(1)")
+  expect lines.last() == "  33.000  controller  enters idle"
+}
+
+test "a car that's halted ten times arrives after 2 s of travel" {
+  (stretch, arrival) = each((1.5s, "   3.000"), (150ms, "  12.000"))
+  var script: List<(Duration, Event)> = [(0s, :press(1))]
+  for halts in 1..=10 {
+    end = (stretch + 1s) * halts
+    script += [(end - 1s, :halt), (end, :resume)]
+  }
+
+  expect trace_of(script, :simulated).has("{arrival}  drive       broadcasts arrived(1)")
+}
+
 test "twenty presses just before the halt don't lock it out" {
   halt = morning.find((22.5s, :halt)) else panic("the morning has a halt")
   presses = List<(Duration, Event)>.filled(20, (22.5s, :press(1)))

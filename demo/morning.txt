@@ -133,38 +133,39 @@
   25.000  people      broadcasts resume
   25.000  drive       handles resume in halted
   25.000  drive       exits halted
+  25.000  drive       resumes powered
   25.000  drive       enters powered
   25.000  drive       enters moving
   25.000  drive       enters falling
-  27.000  drive       times out after 2s in falling
-  27.000  drive       exits falling
-  27.000  drive       enters falling
-  29.000  drive       times out after 2s in falling
-  29.000  drive       exits falling
-  29.000  drive       exits moving
-  29.000  drive       broadcasts arrived(1)
-  29.000  drive       enters parked
-  29.000  panel       handles arrived in ready
-  29.000  controller  handles arrived in traveling
-  29.000  controller  exits traveling
-  29.000  controller  enters boarding
-  29.000  controller  sends open to door
-  29.000  door        handles open in locked
-  29.000  door        exits locked
-  29.000  door        enters unlocked
-  29.000  door        enters opening
-  30.000  door        times out after 1s in opening
-  30.000  door        exits opening
-  30.000  door        enters open
-  33.000  door        times out after 3s in open
-  33.000  door        exits open
-  33.000  door        enters closing
-  34.000  door        times out after 1s in closing
-  34.000  door        exits closing
-  34.000  door        exits unlocked
-  34.000  door        sends closed to controller
-  34.000  door        enters locked
-  34.000  controller  handles closed in boarding
-  34.000  controller  exits boarding
-  34.000  controller  exits busy
-  34.000  controller  enters idle
+  26.000  drive       times out after 2s in falling
+  26.000  drive       exits falling
+  26.000  drive       enters falling
+  28.000  drive       times out after 2s in falling
+  28.000  drive       exits falling
+  28.000  drive       exits moving
+  28.000  drive       broadcasts arrived(1)
+  28.000  drive       enters parked
+  28.000  panel       handles arrived in ready
+  28.000  controller  handles arrived in traveling
+  28.000  controller  exits traveling
+  28.000  controller  enters boarding
+  28.000  controller  sends open to door
+  28.000  door        handles open in locked
+  28.000  door        exits locked
+  28.000  door        enters unlocked
+  28.000  door        enters opening
+  29.000  door        times out after 1s in opening
+  29.000  door        exits opening
+  29.000  door        enters open
+  32.000  door        times out after 3s in open
+  32.000  door        exits open
+  32.000  door        enters closing
+  33.000  door        times out after 1s in closing
+  33.000  door        exits closing
+  33.000  door        exits unlocked
+  33.000  door        sends closed to controller
+  33.000  door        enters locked
+  33.000  controller  handles closed in boarding
+  33.000  controller  exits boarding
+  33.000  controller  exits busy
+  33.000  controller  enters idle
