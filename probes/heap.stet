@@ -61,8 +61,8 @@ Player is Behavior {
 type S = statecharts.StateRow<Player>
 type R = statecharts.Row<Player>
 
-// Going round this takes two hits. It makes every kind of note, and the machine waits for the ball
-// once with a timer and once without.
+// Going round this takes two hits. It makes every kind of note and takes each way back, and the
+// machine waits for the ball once with a timer and once without.
 const chart = Chart<Player>.new(
   :idle,
   [
@@ -76,11 +76,11 @@ const chart = Chart<Player>.new(
     R.on(:idle, :ball, guard: (), action: :hit, to: :busy),
     R.defer(:busy, :ball),
     R.defer(:busy, :chore),
-    R.on(:working, :rest, to: :resting),
+    R.on(:working, :rest, to: :resting, via: :deep_history),
     R.defer(:resting, :ball),
-    R.after(:resting, 0s, to: :watchful),
+    R.after(:resting, 0s, to: :watchful, via: :resume),
     R.after(:watchful, 1h),
-    R.on(:watchful, :ball, action: :hit, to: :idle),
+    R.on(:watchful, :ball, action: :hit, to: :idle, via: :shallow_history),
   ],
 )
 

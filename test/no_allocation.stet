@@ -13,7 +13,7 @@ import /worker as workers { Worker }
 locked port Bus = Hub<Packet>
 
 // Makes each call that a run makes after startup. `serve` starts a machine, and runs its events,
-// deferrals and timers until the run ends.
+// deferrals, timers and ways back until the run ends.
 fn run(take worker: Worker<Relay, Still>) -> Report {
   claim never allocates
 
@@ -35,7 +35,7 @@ fn main() {
     [
       Row<Relay>.defer(:first, :first),
       Row<Relay>.after(:first, 1s, to: :second),
-      Row<Relay>.on(:second, :first, guard: 7, action: :to(:first)),
+      Row<Relay>.on(:second, :first, guard: 7, action: :to(:first), to: :second, via: :resume),
     ],
   )
 
