@@ -191,7 +191,8 @@ internal fn Machine.follow<B: Behavior, F>(edit self, at: Size, now: Now, run: f
   if transition.route is some(route) {
     via = transition.row.via
     is_resumed = via == :resume and @memories[route.target] is not none
-    @enter(@destination(route, via), if is_resumed { route.target } else { none }, now, run)
+    resumed: Size? = if is_resumed { chart.nesting.paths[route.target].size - 1 } else { none }
+    @enter(@destination(route, via), resumed, now, run)
   }
 }
 
@@ -237,7 +238,7 @@ fn Machine.leave<B: Behavior, F>(edit self, route: Route, run: fn(Step<B>) fails
   }
 }
 
-// Enters states as far in as `leaf`. From `resumed` on, their timers carry on where they stopped.
+// Enters states as far in as `leaf`. From the level `resumed` on, their timers carry on.
 fn Machine.enter<B: Behavior, F>(
   edit self,
   leaf: Size,
@@ -251,7 +252,6 @@ fn Machine.enter<B: Behavior, F>(
   chart = @chart
   kept = @depth
   entered = chart.nesting.paths[leaf][kept..]
-  var is_resuming = false
   for done, state in entered {
     invariant @depth == kept + done and @active() == chart.nesting.paths[leaf][..@depth]
     invariant every at in 0..@depth {
@@ -259,15 +259,19 @@ fn Machine.enter<B: Behavior, F>(
     }
 
     row = chart.nodes[state].row
-    if resumed == state {
-      is_resuming = true
-      run(:resume(row.state))
-    }
-
+    if resumed == @depth { run(:resume(row.state)) }
     run(:enter(row.state))
     if row.entry is some(action) { run(:act(action)) }
-    @levels[@depth] = if is_resuming { @as_it_was_left(state) } else { Level { state } }
+    @levels[@depth] = Level { state }
     @depth += 1
+  }
+
+  if resumed is some(outermost) {
+    for edit level in @levels[outermost..@depth] {
+      memory = @memories[level.state] else panic("a state is left along with those inside it")
+      level.counted = memory.counted
+      level.timers_spent = memory.timers_spent
+    }
   }
 
   // The clock is read once, after the last action, so that a slow action can neither shorten a
@@ -276,11 +280,6 @@ fn Machine.enter<B: Behavior, F>(
     time = now()
     for edit level in @levels[kept..@depth] { level.entered_at = time }
   }
-}
-
-fn Machine.as_it_was_left(self, state: Size) -> Level {
-  memory = @memories[state] else panic("a state is left along with those inside it")
-  Level { state, counted: memory.counted, timers_spent: memory.timers_spent }
 }
 
 // When an active state's next timer is due, counted from the latest time that it was entered.
