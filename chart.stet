@@ -118,6 +118,9 @@ pub type Chart<B: Behavior> {
   internal readonly choices: Choices,
 }
   claim @nesting.paths.size == @nodes.size and @start.leaf < @nodes.size
+  claim @leaves.size == @nodes.size and every state, leaf in @leaves {
+    @nesting.is_within(leaf, state) and @nodes[leaf].row.initial is none
+  }
   claim every transition in @transitions {
     is_route_from(@nesting, transition.source, transition.route)
   }
@@ -263,6 +266,9 @@ type Tree<B: Behavior> { positions: Map<B.State, Size>, nodes: List<Node<B>>, ne
 
 fn Tree.new(states: [StateRow<B>]) -> Tree<B> fails ChartError {
   claim if succeeds { has_states(result.nodes, result.nesting, states) }
+  claim if succeeds {
+    every node in result.nodes { node.timers.is_empty() }
+  }
 
   var positions = Map<B.State, Size>()
   for at, row in states {
@@ -338,12 +344,15 @@ spec fn has_states<B: Behavior>(nodes: [Node<B>], nesting: Nesting, states: [Sta
   }
 }
 
-// A route leaves its source, and only keeps states that are around both of its ends.
+// A route leaves its source and enters its target, and only keeps states that are around both of
+// its ends.
 spec fn is_route_from(nesting: Nesting, source: Size, way: Route?) -> Bool {
   from = nesting.paths.get(source) else return false
   route = way else return true
-  to = nesting.paths.get(route.leaf) else return false
-  route.kept < min(from.size, to.size) and from[..route.kept] == to[..route.kept]
+  to = nesting.paths.get(route.target) else return false
+  route.kept < min(from.size, to.size)
+    and from[..route.kept] == to[..route.kept]
+    and nesting.is_within(route.leaf, route.target)
 }
 
 // The transition starts at its row's state. If the row has a target, the transition enters that,
@@ -363,7 +372,8 @@ spec fn is_for_row<B: Behavior>(
   nodes.get(route.leaf) is some(leaf)
     and leaf.row.initial is none
     and row.to is some(target)
-    and any level in route.kept..path.size { nodes.get(path[level])?.row.state == target }
+    and nodes.get(route.target)?.row.state == target
+    and any level in route.kept..path.size { path[level] == route.target }
 }
 
 // A machine starts by entering this state, and ends up in one that has no initial state.

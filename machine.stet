@@ -52,9 +52,16 @@ internal type Machine<B: Behavior> {
     @levels[at].state < @chart.nodes.size
       and @chart.nesting.paths[@levels[at].state] == states_of(@levels[..=at])
   }
+  claim every state, entry in @memories {
+    if entry is some(memory) { @chart.nesting.is_within(memory.leaf, state) }
+  }
+  claim @expired.size == @chart.transitions.size
+    or (@memories.is_empty() and every level in @levels { level.counted == 0s })
+  claim every rank in @expired { first_round < rank.round < last_round }
 
 internal fn Machine.new(chart: Chart<B>) -> Machine<B> {
-  claim result.depth == 0
+  claim result.depth == 0 and every memory in result.memories { memory is none }
+  claim if chart.has_ways_back() { result.memories.size == chart.nodes.size }
 
   deepest = chart.nesting.paths.map(path => path.size).max() else panic("a chart has a state")
   (states, rows) = if chart.has_ways_back() {
@@ -93,13 +100,20 @@ internal fn Machine.always_defers(self, signal: Size) -> Bool {
   @chart.always_defers(@leaf(), signal)
 }
 
-// Returns the timer that's due first. In a tie, that's the innermost state's.
+// Returns the timer that goes first. In a tie, that's the innermost state's.
 internal fn Machine.next_alarm(self) -> Alarm? {
   claim if result is some(alarm) { alarm.level < @depth and @due_at(alarm.level) == alarm.due }
   claim every at in 0..@depth {
     if @due_at(at) is some(due) {
-      result is some(alarm) and (alarm.due < due or (alarm.due == due and alarm.level >= at))
+      result is some(alarm)
+        and (alarm.due < due
+          or (alarm.due == due and (alarm.level >= at or @is_urgent(alarm.level))))
     }
+  }
+
+  // A timer with no time left goes before all that are still counting.
+  claim every at in 0..@depth {
+    if @is_urgent(at) { result is some(alarm) and @is_urgent(alarm.level) }
   }
 
   // Only another 0s timer, further in, goes before one of 0s.
@@ -111,6 +125,13 @@ internal fn Machine.next_alarm(self) -> Alarm? {
 
   var first: (Rank, Size)? = none
   for at, level in @levels[..@depth] {
+    invariant if first is some((rank, chosen)) { chosen < at and @rank_at(chosen) == rank }
+    invariant every seen in 0..at {
+      if @rank_at(seen) is some(other) {
+        first is some((rank, chosen)) and (rank < other or (rank == other and chosen >= seen))
+      }
+    }
+
     timer = @chart.nodes[level.state].timers.get(level.timers_spent) else continue
     rank = @rank(level, timer)
     if first is some((other, _)) and other < rank { continue }
@@ -149,8 +170,11 @@ internal fn Machine.spend_alarm(edit self, allows: fn(B.Guard) -> Bool) -> Timer
       @levels.get(at) is some(now)
         and now.state == level.state
         and now.entered_at == level.entered_at
+        and now.counted == level.counted
         and now.timers_spent == level.timers_spent + if at == alarm.level { 1 } else { 0 }
     }
+
+  claim @memories == old @memories
 
   alarm = @next_alarm() else panic("only a machine that has a timer is woken for one")
   edit level = @levels[alarm.level]
@@ -162,8 +186,10 @@ internal fn Machine.spend_alarm(edit self, allows: fn(B.Guard) -> Bool) -> Timer
 internal fn Machine.start<B: Behavior, F>(edit self, now: Now, run: fn(Step<B>) fails F) fails F {
   require @depth == 0
   claim if succeeds {
-    @has_arrived(@chart.start.leaf, kept: 0, before: old @levels)
+    @has_arrived(@chart.start.leaf, kept: 0, resumed: none, before: old @levels)
   }
+
+  claim @memories == old @memories
 
   @enter(@chart.start.leaf, none, now, run)
 }
@@ -174,16 +200,43 @@ internal fn Machine.follow<B: Behavior, F>(edit self, at: Size, now: Now, run: f
   proved require @can_take(at)
   claim if succeeds {
     if @chart.transitions[at].route is some(route) {
-      @has_arrived(route.leaf, route.kept, old @levels)
+      via = @row(at).via
+      @depth > 0
+        and @is_end_of(route, via, @leaf())
+        and @has_arrived(@leaf(), route.kept, @resumed_level(route, via), old @levels)
     } else {
-      @levels == old @levels and @depth == old @depth
+      @levels == old @levels and @depth == old @depth and @memories == old @memories
+    }
+  }
+
+  claim if succeeds and @chart.transitions[at].route is some(route) {
+    any time: MonotonicTime { @has_remembered(old self, route.kept, time) }
+  }
+
+  // Deep history or a resume ends in just the states that were active when its target was last
+  // left, by this transition or an earlier one.
+  claim if succeeds
+      and @chart.transitions[at].route is some(route)
+      and @row(at).via is some(:deep_history | :resume) {
+    if (old self).active().has(route.target) {
+      @active() == (old self).active()
+    } else if (old self).memory_of(route.target) is some(memory) {
+      @active() == @chart.nesting.paths[memory.leaf]
+    } else {
+      @active() == @chart.nesting.paths[route.leaf]
     }
   }
 
   chart = @chart
   transition = chart.transitions[at]
+  spec var began_at = at_once
   if transition.route is some(route) {
-    if not @memories.is_empty() { @remember(route.kept, now()) }
+    if not @memories.is_empty() {
+      time = now()
+      spec began_at = time
+      @remember(route.kept, time)
+    }
+
     @leave(route, run)
   }
 
@@ -193,11 +246,14 @@ internal fn Machine.follow<B: Behavior, F>(edit self, at: Size, now: Now, run: f
     is_resumed = via == :resume and @memories[route.target] is not none
     resumed: Size? = if is_resumed { chart.nesting.paths[route.target].size - 1 } else { none }
     @enter(@destination(route, via), resumed, now, run)
+    prove @has_remembered(old self, route.kept, began_at)
   }
 }
 
 // Remembers the active states that are about to be left, which are all but the outermost `kept`.
 fn Machine.remember(edit self, kept: Size, time: MonotonicTime) {
+  claim @has_remembered(old self, kept, time)
+
   leaf = @leaf()
   @round += 1
   for level in @levels[kept..@depth] {
@@ -247,7 +303,8 @@ fn Machine.enter<B: Behavior, F>(
   run: fn(Step<B>) fails F,
 ) fails F {
   proved require leaf < @chart.nodes.size and @active().is_prefix_of(@chart.nesting.paths[leaf])
-  claim if succeeds { @has_arrived(leaf, old @depth, old @levels) }
+  proved require if resumed is some(outermost) { outermost >= @depth }
+  claim if succeeds { @has_arrived(leaf, old @depth, resumed, old @levels) }
 
   chart = @chart
   kept = @depth
@@ -266,26 +323,47 @@ fn Machine.enter<B: Behavior, F>(
     @depth += 1
   }
 
-  if resumed is some(outermost) {
-    for edit level in @levels[outermost..@depth] {
-      memory = @memories[level.state] else panic("a state is left along with those inside it")
-      level.counted = memory.counted
-      level.timers_spent = memory.timers_spent
-    }
-  }
+  if resumed is some(outermost) { @restore_timers(outermost) }
 
   // The clock is read once, after the last action, so that a slow action can neither shorten a
   // delay nor change which timer goes first.
-  if entered.any(state => not chart.nodes[state].timers.is_empty()) {
-    time = now()
-    for edit level in @levels[kept..@depth] { level.entered_at = time }
+  if entered.any(state => not chart.nodes[state].timers.is_empty()) { @start_timers(kept, now()) }
+}
+
+fn Machine.start_timers(edit self, kept: Size, time: MonotonicTime) {
+  claim @levels.size == old @levels.size and every at, level in @levels {
+    before = (old @levels)[at]
+    level == if kept <= at < @depth { Level { ..before, entered_at: time } } else { before }
   }
+
+  for edit level in @levels[kept..@depth] { level.entered_at = time }
+}
+
+fn Machine.restore_timers(edit self, outermost: Size) {
+  claim @levels.size == old @levels.size and every at, level in @levels {
+    if outermost <= at < @depth {
+      @is_restored(level, (old @levels)[at])
+    } else {
+      level == (old @levels)[at]
+    }
+  }
+
+  for edit level in @levels[outermost..@depth] {
+    memory = @memories[level.state] else panic("a state is left along with those inside it")
+    level.counted = memory.counted
+    level.timers_spent = memory.timers_spent
+  }
+}
+
+spec fn Machine.is_restored(self, level: Level, before: Level) -> Bool {
+  @memory_of(before.state) is some(memory)
+    and level == Level { ..before, counted: memory.counted, timers_spent: memory.timers_spent }
 }
 
 // When an active state's next timer is due, counted from the latest time that it was entered.
 spec fn Machine.due_at(self, at: Int) -> MonotonicTime? {
   delay = (try @next_timer(at)).delay
-  if delay == 0s { at_once } else { @levels[at].entered_at + (delay - @levels[at].counted) }
+  if @is_urgent(at) { at_once } else { @levels[at].entered_at + (delay - @levels[at].counted) }
 }
 
 spec fn Machine.next_timer(self, at: Int) -> Timer? {
@@ -293,9 +371,23 @@ spec fn Machine.next_timer(self, at: Int) -> Timer? {
   (try @chart.nodes.get(level.state)).timers.get(level.timers_spent)
 }
 
-// An active state has a 0s timer that hasn't been tried.
-internal spec fn Machine.has_instant_timer(self) -> Bool {
-  any at in 0..@depth { @next_timer(at)?.delay == 0s }
+spec fn Machine.rank_at(self, at: Int) -> Rank? {
+  timer = try @next_timer(at)
+  if timer.delay == 0s { return Rank { round: first_round, due: at_once } }
+  if @is_urgent(at) {
+    @expired.get(timer.transition)
+  } else {
+    Rank { round: last_round, due: try @due_at(at) }
+  }
+}
+
+// The state's next timer is one of 0s, or had counted its whole delay before it was resumed.
+spec fn Machine.is_urgent(self, at: Int) -> Bool {
+  @next_timer(at) is some(timer) and (timer.delay == 0s or timer.delay <= @levels[at].counted)
+}
+
+internal spec fn Machine.has_urgent_timer(self) -> Bool {
+  any at in 0..@depth { @is_urgent(at) }
 }
 
 spec fn Machine.active(self) -> [Size] { states_of(@levels[..@depth]) }
@@ -324,13 +416,64 @@ internal spec fn Machine.can_take(self, at: Int) -> Bool {
 }
 
 // The active states are `leaf` and those around it. The outermost `kept` of them have the timers
-// that they had before, and the others have all of theirs still to come, counted from one moment.
-spec fn Machine.has_arrived(self, leaf: Int, kept: Int, before: [Level]) -> Bool {
+// that they had before, and the others' count from one moment. From the level `resumed` on they're
+// as they were left, and the rest have all of theirs still to come.
+spec fn Machine.has_arrived(self, leaf: Int, kept: Int, resumed: Int?, before: [Level]) -> Bool {
   @chart.nesting.paths.get(leaf) is some(path) and @active() == path and every at in 0..@depth {
+    level = @levels[at]
     if at < kept {
-      before.get(at) == @levels[at]
+      before.get(at) == level
     } else {
-      @levels[at].timers_spent == 0 and @levels[at].entered_at == @levels[@depth - 1].entered_at
+      level.entered_at == @levels[@depth - 1].entered_at
+        and if resumed is some(outermost) and at >= outermost {
+          @memory_of(level.state) is some(memory)
+            and level.counted == memory.counted
+            and level.timers_spent == memory.timers_spent
+        } else {
+          level.counted == 0s and level.timers_spent == 0
+        }
     }
+  }
+}
+
+spec fn Machine.memory_of(self, state: Int) -> Memory? { try @memories.get(state) }
+
+// How many states are around this one.
+spec fn Machine.level_of(self, state: Int) -> Int {
+  (@chart.nesting.paths.get(state)?.size else 0) - 1
+}
+
+// Each state that was active in `before`, but for the outermost `kept`, is remembered as it was at
+// `time`. No other memory has changed.
+spec fn Machine.has_remembered(self, before: Machine<B>, kept: Int, time: MonotonicTime) -> Bool {
+  @memories.size == before.memories.size and every state, entry in @memories {
+    at = @level_of(state)
+    if kept <= at < before.depth and before.levels.get(at) is some(level) and level.state == state {
+      entry is some(memory)
+        and memory.leaf == before.levels[before.depth - 1].state
+        and memory.counted == level.counted + (time - level.entered_at)
+        and memory.timers_spent == level.timers_spent
+    } else {
+      entry == before.memories[state]
+    }
+  }
+}
+
+// A transition that goes this way may end in `leaf`.
+spec fn Machine.is_end_of(self, route: Route, via: WayBack?, leaf: Int) -> Bool {
+  way = via else return leaf == route.leaf
+  memory = @memory_of(route.target) else return leaf == route.leaf
+  if way is not :shallow_history or memory.leaf == route.target { return leaf == memory.leaf }
+  @chart.nesting.paths.get(memory.leaf) is some(path)
+    and path.get(@level_of(route.target) + 1) is some(inner)
+    and @chart.leaves.get(inner) is some(end)
+    and end == leaf
+}
+
+spec fn Machine.resumed_level(self, route: Route, via: WayBack?) -> Int? {
+  if via == :resume and @memory_of(route.target) is not none {
+    @level_of(route.target)
+  } else {
+    none
   }
 }

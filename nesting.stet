@@ -45,6 +45,11 @@ fn path_to(parents: [Size?], state: Size) -> List<Size> fails Circle {
   path
 }
 
+// The state is `outer`, or is inside it.
+internal spec fn Nesting.is_within(self, state: Int, outer: Int) -> Bool {
+  @paths.get(state) is some(path) and @paths.get(outer) is some(start) and start.is_prefix_of(path)
+}
+
 // The path goes from parent to child, from a state that has no parent to this one.
 internal spec fn leads_to(parents: [Size?], path: [Size], state: Int) -> Bool {
   path.size > 0

@@ -61,9 +61,10 @@ fn Worker.work(
   loop {
     if @platform.is_canceled() { hub.stop() }
 
-    // The hub only gives out an event that was sent before `due`, so none can pass a 0s timer.
+    // The hub only gives out an event that was sent before `due`, so none can pass a 0s timer, or
+    // one that was resumed with no time left.
     due = @machine.next_alarm()?.due
-    holds(proof_only(not @machine.has_instant_timer() or is_before_any_event(due)))
+    holds(proof_only(not @machine.has_urgent_timer() or is_before_any_event(due)))
     match hub.next(at, @held.end(), due, last_reading) {
       :start => @machine.start(
         () => time_of(hub, @platform),
