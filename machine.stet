@@ -2,6 +2,7 @@
 // nothing of threads or queues, and passes each thing that has to happen to its caller.
 
 import ./chart { Chart, Route, Row, Timer, WayBack }
+import ./nesting as nestings { Nesting }
 import ./vocabulary { Behavior, SignalOf }
 
 internal type Step<B: Behavior> = exit(B.State) | resume(B.State) | enter(B.State) | act(B.Action)
@@ -19,7 +20,7 @@ type Level {
 
 // How things stood when a state was last left. The states from there in to `leaf` were left with
 // it, and can't be left again until it has been entered, so their own memories have the rest.
-type Memory { leaf: Size, counted: Duration, timers_spent: Size }
+type Memory { leaf: Size, counted: Duration, timers_spent: Size, round: ProofOnly<Size> }
 
 // A timer's place in line. Those of 0s are in the first round, and those that are counting are in
 // the last. Each transition that leaves states opens one in between, for their timers that are due.
@@ -54,6 +55,11 @@ internal type Machine<B: Behavior> {
   }
   claim every state, entry in @memories {
     if entry is some(memory) { @chart.nesting.is_within(memory.leaf, state) }
+  }
+  // A resume never mixes timers from different visits.
+  claim every state in 0..@memories.size {
+    is_active(@chart.nesting, @levels[..@depth], state)
+      or was_left_together(@chart.nesting, @memories, state)
   }
   claim @expired.size == @chart.transitions.size
     or (@memories.is_empty() and every level in @levels { level.counted == 0s })
@@ -252,13 +258,20 @@ internal fn Machine.follow<B: Behavior, F>(edit self, at: Size, now: Now, run: f
 
 // Remembers the active states that are about to be left, which are all but the outermost `kept`.
 fn Machine.remember(edit self, kept: Size, time: MonotonicTime) {
-  claim @has_remembered(old self, kept, time)
+  claim @has_remembered(old self, kept, time) and @round > old @round
+  claim @is_ready_to_leave(kept)
 
   leaf = @leaf()
   @round += 1
   for level in @levels[kept..@depth] {
     counted = level.counted + (time - level.entered_at)
-    @memories[level.state] = Memory { leaf, counted, timers_spent: level.timers_spent }
+    @memories[level.state] = Memory {
+      leaf,
+      counted,
+      timers_spent: level.timers_spent,
+      round: proof_only(@round),
+    }
+
     for timer in @chart.nodes[level.state].timers[level.timers_spent..] {
       if timer.delay > counted { break }
       if timer.delay > level.counted {
@@ -283,6 +296,7 @@ fn Machine.destination(self, route: Route, via: WayBack?) -> Size {
 }
 
 fn Machine.leave<B: Behavior, F>(edit self, route: Route, run: fn(Step<B>) fails F) fails F {
+  proved require @is_ready_to_leave(route.kept)
   claim @levels == old @levels
   claim if succeeds { @depth == min(old @depth, route.kept) }
 
@@ -453,6 +467,7 @@ spec fn Machine.has_remembered(self, before: Machine<B>, kept: Int, time: Monoto
         and memory.leaf == before.levels[before.depth - 1].state
         and memory.counted == level.counted + (time - level.entered_at)
         and memory.timers_spent == level.timers_spent
+        and memory.round == @round
     } else {
       entry == before.memories[state]
     }
@@ -476,4 +491,26 @@ spec fn Machine.resumed_level(self, route: Route, via: WayBack?) -> Int? {
   } else {
     none
   }
+}
+
+spec fn Machine.is_ready_to_leave(self, kept: Size) -> Bool {
+  every at in kept..@depth {
+    was_left_together(@chart.nesting, @memories, @levels[at].state)
+  }
+}
+
+spec fn is_active(nesting: Nesting, levels: [Level], state: Int) -> Bool {
+  nesting.paths.get(state) is some(path)
+    and levels.get(path.size - 1) is some(level)
+    and level.state == state
+}
+
+// The states that this one remembers inside it were last left by the same transition as it was.
+spec fn was_left_together(nesting: Nesting, memories: [Memory?], state: Int) -> Bool {
+  some(some(memory)) = memories.get(state) else return true
+  nesting.paths.get(state) is some(start)
+    and nesting.paths.get(memory.leaf) is some(path)
+    and every at in start.size..path.size {
+      memories.get(path[at]) is some(some(inner)) and inner.round == memory.round
+    }
 }
