@@ -87,15 +87,41 @@ It prints a trace, which begins:
        0.000  lift  defers call in busy
        4.000  lift  times out after 4s in moving
 
+## Going back
+Whenever a state is left, the machine remembers which states were active inside it, and how far its timers
+and theirs had got. A row that has a target can go back to that, with `via`:
+```stet
+R.on(:paused, :redo_stage, to: :work, via: :shallow_history),
+R.on(:paused, :redo_step, to: :work, via: :deep_history),
+R.after(:paused, 10s, to: :work, via: :resume),
+```
+
+| `via` | Enters the target, and then | Timers | Choose it when |
+|-|-|-|-|
+| `:shallow_history` | The remembered state directly inside it, and that one's initial states | Start afresh | The stage that was interrupted has to be done again from its beginning. |
+| `:deep_history` | All the remembered states inside it | Start afresh | The step can stand but its wait has to be whole, as with a door that must stay open for 3 s on end. |
+| `:resume` | The same states as deep history | Carry on, the target's too | The time that was spent still counts, as with a car that's partway between floors. |
+
+If the target has never been left, all three enter it as a plain row does. Otherwise a resume shows in the
+trace as `resumes work`, and reaches `serve`'s watcher as the note `:resumed`. Exit and entry actions run
+as usual, and states that are entered around the target get fresh timers. Each machine has its own memory.
+
+A resumed timer hasn't counted from the start of the transition that left its state to the end of the one
+that resumed it. One that had been tried stays spent, even if its guard said no or it caused the
+interruption. One that was due but hadn't been tried has no time left, and goes after deferred events and
+0s timers, but before all queued events. Timers that are resumed together keep their order. **In real
+time, what's left of a timer depends on when the interruption came, so a near tie with another timer may
+go either way.**
+
 ## The elevator
 demo/ has five machines: a door, a drive, a call panel, a controller and the people who use them.
 [demo/morning.txt](demo/morning.txt) is their trace. Button presses have a pool of their own, so they can't
 use up the events for a halt, a resume or an obstruction. A press that's refused shows in the trace, and
-the run goes on.
+the run goes on. The drive comes back from a halt by resuming, so it keeps the time that it had traveled.
 
     stet build demo/main.stet -o tmp/elevator
     tmp/elevator                # at once, on the simulated clock
-    tmp/elevator --real-time    # in 34 s, with the threads running freely
+    tmp/elevator --real-time    # in 33 s, with the threads running freely
 
 ## The parts
 | You write | For |
@@ -103,7 +129,7 @@ the run goes on.
 | A `Message` | The program's one type of event. An event is written once, to a slot of its pool. Guards and actions call `event(field)` to read what they need from there, however many machines share it. |
 | A `Behavior` | A machine's own data, guards and actions. An action may use ports, and sends with `send(:to(name), event)` or `send(:subscribers, event)`. |
 | `StateRow`s | The states, each with an optional `parent`, `initial` state, and `entry` and `exit` action. |
-| `Row`s | The transitions: `on` a signal, `after` a delay, or `defer` a signal. Each may have a `guard`. A mistake in the tables of a `const` chart stops the build. |
+| `Row`s | The transitions: `on` a signal, `after` a delay, or `defer` a signal. Each may have a `guard`, and one with a target may have a `via`. A mistake in the tables of a `const` chart stops the build. |
 | `Member`s | The machines, each with the size of its queue and the broadcasts that it gets. There can be 255. |
 | `EventPool`s | The pools, each with its size and its signals. Give vital signals their own, so that a flood of others can't empty it. |
 
@@ -146,16 +172,27 @@ One with a target leaves its source and enters the target, and one without chang
 Just how many outer states it keeps, which initial states it follows, and the order of its exits,
 action and entries are only tested.
 
-**Timers.** A machine's next timer is the earliest of its active states', and the innermost in a tie. The
-one that fires is that one, belongs to a state that's active, and is then spent. The states that a
-transition enters have all of their timers unspent, and counting from one moment. Those that it keeps
-have theirs untouched. The hub never tells a machine to fire a timer that's due after the clock readings
-that it was given, or after the simulated time, which never goes back or jumps past a timer. An event at
-the front of the queue goes first just if it was sent before the timer was due. While a machine has a 0s
-timer left, its next timer is the innermost of those, and it gives the hub a time that no event can have
-been sent before. That the clock is read at the end of a transition, the table's order among one state's
-equal timers, passing the hub its other times, asking a timer's guard, and that a due timer does fire
-are only tested.
+**Going back.** In a chart that has a way back, a machine starts with no memories. A transition replaces
+those of just the states that it leaves, with the innermost active state, which timers were spent, and
+the time that they'd counted up to one moment. Deep history or a resume ends in exactly the states that
+were active when its target was last left. Shallow history enters the remembered state directly inside
+the target, or rests in the target if the machine did. With no memory, each ends where a plain row would.
+A resume gives its target and the states inside it their timers as they were left, all by one transition,
+so those that were spent stay spent. Each of the others is due after the rest of its delay. If none is
+left, it goes before those that are still counting, and the hub is given a time that no event can have
+been sent before. That the moment is the transition's start, the order among timers with no time left,
+and the note in the trace are only tested.
+
+**Timers.** A machine's next timer is the earliest of its active states', and the innermost in a tie,
+unless it was resumed with no time left. The one that fires is that one, belongs to a state that's
+active, and is then spent. The timers of the states that a transition enters count from one moment, and
+are all unspent unless it resumes them. The states that it keeps have theirs untouched. The hub never
+tells a machine to fire a timer that's due after the clock readings that it was given, or after the
+simulated time, which never goes back or jumps past a timer. An event at the front of the queue goes
+first just if it was sent before the timer was due. While a machine has a 0s timer left, its next timer
+is the innermost of those, and it gives the hub a time that no event can have been sent before. That the
+clock is read at the end of a transition, the table's order among one state's equal timers, passing the
+hub its other times, asking a timer's guard, and that a due timer does fire are only tested.
 
 **Sending.** A send that the hub accepts adds one event, in its signal's pool, to the back of the queue
 of each receiver that the tables name, and to no other. A send that it refuses changes nothing. An
@@ -177,14 +214,17 @@ machine, with the states and data that it now has, was offered the older one and
 only finishes when the same is true of all that are left, or their rows defer them with no guard. That
 the list is made for all of the hub's pools, and that a recall follows every transition, is only tested.
 
-**Allocating.** The compiler checks that the code that sends, dispatches, defers and runs timers never
-allocates (test/no_allocation.stet). That leaves out your own code, the trace, the wrappers in
-statecharts.stet, and the calls that read the clock, sleep and wake.
+**Allocating.** The compiler checks that the code that sends, dispatches, defers, runs timers, remembers
+and goes back never allocates (test/no_allocation.stet). That leaves out your own code, the trace, the
+wrappers in statecharts.stet, and the calls that read the clock, sleep and wake.
 
 ## What's only tested
 - **Whole runs.** One generated machine is compared with a plain model in real time. So are three on the
   simulated clock, which send to each other through small queues and several small pools, and may be
   stopped partway (runs.tests). A slow machine with 0s timers has to match that model in real time too.
+  Their rows take all three ways back.
+- **Interrupted timers.** Nested timers are left and resumed again and again, due or overdue, and each has
+  to be tried once, in its turn and after its whole delay, as a plain list says (machine.tests).
 - **Threads.** They finish one event before the next, and miss no wake. Each event that's accepted is
   finished once by each receiver, or counted in the report. Every event is back in its pool after a
   finish, a stop, a cancel or a failure. A failure on any thread stops the hub, and `run` fails with the
@@ -196,8 +236,9 @@ statecharts.stet, and the calls that read the clock, sleep and wake.
   goes on: at each thread's first wait, to start a helper thread, and to measure its memory.
 
 ## What's checked at run time
-Reading or releasing a slot that nobody holds would panic. So would deferring an event twice, or firing
-a timer in a machine that has none. The proofs are about calls that don't panic.
+Reading or releasing a slot that nobody holds would panic. So would deferring an event twice, firing a
+timer in a machine that has none, or finding no memory of a state that an outer one remembers. The proofs
+are about calls that don't panic.
 
 ## Speed
 These times are from test/stress.stet on four cores, for each event that a machine handles. The
@@ -212,6 +253,9 @@ of the cost under load.
 | 100 events going round 255 machines | 1 µs |
 | Broadcasts to 3 machines | 0.3 µs |
 | A million broadcasts to 3 machines that defer their backlog | 0.3 µs |
+
+A machine only remembers if its chart has a way back. Then each transition that has a target reads the
+hub's clock once more, and takes about 0.04 µs longer in a machine that runs alone.
 
 A backlog is only that cheap if its events return oldest first, or the state defers them all with no
 guard. Otherwise each transition looks again at those that stay deferred, so the time can grow as the

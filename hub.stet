@@ -353,7 +353,7 @@ fn Mailbox.has_job(self, now: MonotonicTime) -> Bool {
 
 // Timers and events go in the order of their times, so neither can starve the other as long as the
 // clock moves, and an event that came in time still gets to cancel a timer. The exception is a 0s
-// timer, whose time is the distant past.
+// timer, or one that was resumed with no time left, whose time is the distant past.
 fn Mailbox.is_timer_first(self) -> Bool {
   @alarm is some(due) and (@queue.size == 0 or due <= @queue.get(0).sent_at)
 }
