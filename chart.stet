@@ -306,11 +306,7 @@ fn Tree.leaf_of(self, state: Size) -> Size fails ChartError {
   claim if succeeds { @nodes[result].row.initial is none }
 
   var leaf = state
-  while @nodes[leaf].row.initial is some(inner) {
-    invariant leaf < @nodes.size and @nesting.paths[state].is_prefix_of(@nesting.paths[leaf])
-
-    leaf = position(@positions, inner)
-  }
+  while @nodes[leaf].row.initial is some(inner) { leaf = position(@positions, inner) }
 
   leaf
 }
