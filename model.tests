@@ -117,11 +117,6 @@ fn Model.defers(self, event: Event) -> Bool {
   @rule_for(event) is some(at) and @plan.rules[at].cause is :defer(_)
 }
 
-pub fn Model.pass_a_second(edit self) {
-  @count_down()
-  while @fire_a_timer() {}
-}
-
 pub fn Model.has_timers(self) -> Bool { not @countdowns.is_empty() }
 
 pub fn Model.count_down(edit self) {

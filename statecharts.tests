@@ -419,7 +419,8 @@ fn compare_with_model(plan: Plan, drawn: [Signal?]) {
   moves = drawn + [:a, :b, none, :c, :a, none, :b, :c, none]
   var model = Model.start(plan)
   for id, move in moves {
-    if move is some(kind) { model.offer(Event { kind, id }) } else { model.pass_a_second() }
+    if move is some(kind) { model.offer(Event { kind, id }) } else { model.count_down() }
+    while model.fire_a_timer() {}  // An event may have resumed one that has no time left.
   }
 
   with Clock = WholeSeconds { origin: Clock.monotonic() },
@@ -462,6 +463,18 @@ test "a machine agrees with the model after a long backlog" {
 
   plan = Plan { start: :s3, parents: [0, 1, 1, 1, 0, 0], initials: [:s0; 6], rules: rules.list() }
   compare_with_model(plan, List<Signal?>.filled(2, none) + List<Signal?>.filled(124, :a))
+}
+
+test "a machine agrees with the model when an event resumes a timer that has no time left" {
+  rules = [
+    Rule { from: :s5, cause: :after(1), guard: :yes, to: :s4 },
+    Rule { from: :s5, cause: :after(1), guard: :yes, to: :s4 },
+    Rule { from: :s4, cause: :on(:a), guard: :has_acted_evenly, to: :s5, via: :resume },
+    Rule { from: :s3, cause: :defer(:c), guard: :yes, to: none },
+  ]
+
+  plan = Plan { start: :s5, parents: [0, 0, 0, 0, 7, 73], initials: [:s0; 6], rules: rules.list() }
+  compare_with_model(plan, [])
 }
 
 type Diary { lines: List<Text> = [] }
