@@ -1,7 +1,12 @@
 # Notes
 
 ## Open questions
-None.
+- Should an urgent event pass a 0s timer? Its ticket puts it before any timer that's due, but doesn't name
+  rule 8, which puts a 0s timer before every queued event. Rule 8 stands, so that a state that a machine only
+  passes through can't swallow a halt. The price is that a halt can't get through to a state that polls with
+  a 0s timer.
+- Does an event arrive, in rule 3, when it's sent or when its machine takes it? Those now differ if an urgent
+  event passes an ordinary one and both are deferred. We go by when it's taken, so it keeps its lead.
 
 ## Rules that must always hold
 1. The innermost state with an enabled transition handles each event.
@@ -21,6 +26,8 @@ None.
 12. However often it's interrupted and resumed, a timer fires at most once, only while its state is
     active, and never before it has counted its whole delay.
 13. Remembering and going back allocate nothing after startup.
+14. A machine never takes an ordinary event from its queue while an urgent one is waiting there.
+15. A machine takes its urgent events in the order that they were sent.
 
 ## Other rules
 - A state's rows for one signal are tried in the table's order. An event that no state takes is ignored.
@@ -29,8 +36,9 @@ None.
   other. Exits come first, then its action, and then entries. One with no target only runs its action.
 - A state that has others inside it and no `initial` is one that the machine can rest in.
 - Exit and entry actions can read the event that caused their transition.
-- Deferred events are offered again after every transition, before any queued event or timer. One that
-  the new state neither handles nor defers is ignored.
+- Deferred events are offered again after every transition, before any timer or queued event, even an
+  urgent one. One that the new state neither handles nor defers is ignored.
+- Urgency plays no part among deferred events. They come back in the order that they were deferred.
 - An event that the machine is ready for may pass an older one that's still deferred.
 - Nothing but a transition makes a machine look at its deferred events. So a guard that decides a
   deferral should depend only on the machine's data and the event.
@@ -38,8 +46,12 @@ None.
 - The timers of all the states that a transition enters count from its end, after its last entry action,
   and fire once for each entry that doesn't resume them. A machine's start counts as a transition. States
   that a transition keeps have their timers untouched.
-- An event that was sent before a timer of over 0s was due is handled first, and may cancel it, unless
-  the timer was resumed with no time left. In a tie the timer goes first.
+- An ordinary event that was sent before a timer of over 0s was due is handled first, and may cancel it,
+  unless the timer was resumed with no time left. In a tie the timer goes first.
+- An urgent event goes before every timer of over 0s, even one that's overdue or was resumed with no time
+  left, and may cancel it.
+- Urgency only orders one machine's work. At one simulated time, an urgent event still waits for the other
+  machines' timers and older events, so a flood of them at one machine doesn't shut out the rest.
 - Timers that are due together go innermost first, and then in the table's order. So do a machine's 0s
   timers, whenever their states were entered.
 - Any transition that leaves a state replaces what the machine remembers of it. So one that leaves its
@@ -49,8 +61,8 @@ None.
 - A timer stops counting at the start of the transition that leaves its state, before the first exit
   action. One that had been tried stays spent after a resume, even if its guard said no.
 - A timer of over 0s that was due but untried when its state was left is resumed with no time left. It
-  goes after deferred events and 0s timers, and before all queued events. It also goes before any other
-  timer of over 0s, even an overdue one of a state that the resume keeps.
+  goes after deferred events, 0s timers and urgent events, and before all ordinary ones. It also goes
+  before any other timer of over 0s, even an overdue one of a state that the resume keeps.
 - Timers that are resumed together keep their order. Of two with no time left, the one whose state was
   first left with it due goes first.
 - A full queue or an empty pool refuses a send at once.
