@@ -113,13 +113,13 @@ internal fn Machine.next_alarm(self) -> Alarm? {
     if @due_at(at) is some(due) {
       result is some(alarm)
         and (alarm.due < due
-          or (alarm.due == due and (alarm.level >= at or @is_urgent(alarm.level))))
+          or (alarm.due == due and (alarm.level >= at or @is_due_at_once(alarm.level))))
     }
   }
 
   // A timer with no time left goes before all that are still counting.
   claim every at in 0..@depth {
-    if @is_urgent(at) { result is some(alarm) and @is_urgent(alarm.level) }
+    if @is_due_at_once(at) { result is some(alarm) and @is_due_at_once(alarm.level) }
   }
 
   // Only another 0s timer, further in, goes before one of 0s.
@@ -377,7 +377,7 @@ spec fn Machine.is_restored(self, level: Level, before: Level) -> Bool {
 // When an active state's next timer is due, counted from the latest time that it was entered.
 spec fn Machine.due_at(self, at: Int) -> MonotonicTime? {
   delay = (try @next_timer(at)).delay
-  if @is_urgent(at) { at_once } else { @levels[at].entered_at + (delay - @levels[at].counted) }
+  if @is_due_at_once(at) { at_once } else { @levels[at].entered_at + (delay - @levels[at].counted) }
 }
 
 spec fn Machine.next_timer(self, at: Int) -> Timer? {
@@ -388,7 +388,7 @@ spec fn Machine.next_timer(self, at: Int) -> Timer? {
 spec fn Machine.rank_at(self, at: Int) -> Rank? {
   timer = try @next_timer(at)
   if timer.delay == 0s { return Rank { round: first_round, due: at_once } }
-  if @is_urgent(at) {
+  if @is_due_at_once(at) {
     @expired.get(timer.transition)
   } else {
     Rank { round: last_round, due: try @due_at(at) }
@@ -396,12 +396,12 @@ spec fn Machine.rank_at(self, at: Int) -> Rank? {
 }
 
 // The state's next timer is one of 0s, or had counted its whole delay before it was resumed.
-spec fn Machine.is_urgent(self, at: Int) -> Bool {
+spec fn Machine.is_due_at_once(self, at: Int) -> Bool {
   @next_timer(at) is some(timer) and (timer.delay == 0s or timer.delay <= @levels[at].counted)
 }
 
-internal spec fn Machine.has_urgent_timer(self) -> Bool {
-  any at in 0..@depth { @is_urgent(at) }
+internal spec fn Machine.has_timer_due_at_once(self) -> Bool {
+  any at in 0..@depth { @is_due_at_once(at) }
 }
 
 spec fn Machine.active(self) -> [Size] { states_of(@levels[..@depth]) }

@@ -64,7 +64,7 @@ fn Worker.work(
     // The hub only gives out an event that was sent before `due`, so none can pass a 0s timer, or
     // one that was resumed with no time left.
     due = @machine.next_alarm()?.due
-    holds(proof_only(not @machine.has_urgent_timer() or is_before_any_event(due)))
+    holds(proof_only(not @machine.has_timer_due_at_once() or is_before_any_event(due)))
     match hub.next(at, @held.end(), due, last_reading) {
       :start => @machine.start(
         () => time_of(hub, @platform),
