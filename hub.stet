@@ -9,6 +9,7 @@ pub module  // A port type has to be in one. Programs have it as `statecharts.Hu
 
 import tasks { Notify }
 import ./pool { Pool }
+import ./queue { Queue }
 import ./ring { Ring }
 import ./routes { EventPool, Member, Routes, SetupError }
 import ./vocabulary { Address, Message, Refusal, SignalOf }
@@ -42,7 +43,7 @@ type Phase = running | finished | stopped
 
 type Mailbox<E: Message> {
   name: E.Name,
-  queue: Ring<Delivery>,
+  queue: Queue<Delivery>,
   key: Notify,
   stage: Stage = :absent,
   alarm: MonotonicTime? = none,  // When the machine's first timer is due.
@@ -134,7 +135,11 @@ internal fn Hub.new(
     pools: pools.map(pool => Pool<E>.new(pool.size)),
     mailboxes: members.map(member => Mailbox<E> {
       name: member.name,
-      queue: Ring(member.queue_size, Delivery {}),
+      queue: Queue(
+        member.queue_size,
+        takes_urgent: not member.urgent.is_empty(),
+        blank: Delivery {},
+      ),
       key: Notify.new(),
     }),
     to_wake: Ring<Size>.new(members.size, 0),
@@ -206,7 +211,7 @@ internal fn Hub.post(edit self, to: Address<E>, event: E, now: MonotonicTime) ->
         == if receivers[..done].has(other) { before + [delivery] } else { before }
     }
 
-    @mailboxes[at].queue.push(delivery)
+    @mailboxes[at].queue.push(delivery, @routes.is_urgent(at, event.signal()))
     if @simulated_now is none { rouse(edit @mailboxes, edit @to_wake, at) }
   }
 
@@ -342,20 +347,20 @@ fn Mailbox.turn(self, machine: Size, now: MonotonicTime) -> Turn? {
 
   // Without the `max`, a 0s timer would also pass other machines' starts and timers.
   if @is_timer_first() { return Turn { time: max(now, try @alarm), machine } }
-  if @queue.size == 0 { return none }
-  oldest = @queue.get(0)
-  Turn { time: oldest.sent_at, serial: oldest.serial, machine }
+  if @queue.is_empty() { return none }
+  front = @queue.front()
+  Turn { time: front.sent_at, serial: front.serial, machine }
 }
 
 fn Mailbox.has_job(self, now: MonotonicTime) -> Bool {
-  @stage is :joined or @queue.size > 0 or (@alarm is some(due) and due <= now)
+  @stage is :joined or not @queue.is_empty() or (@alarm is some(due) and due <= now)
 }
 
 // Timers and events go in the order of their times, so neither can starve the other as long as the
 // clock moves, and an event that came in time still gets to cancel a timer. The exception is a 0s
 // timer, or one that was resumed with no time left, whose time is the distant past.
 fn Mailbox.is_timer_first(self) -> Bool {
-  @alarm is some(due) and (@queue.size == 0 or due <= @queue.get(0).sent_at)
+  @alarm is some(due) and (@queue.is_empty() or due <= @queue.front().sent_at)
 }
 
 fn Hub.take_job(edit self, at: Size) -> Job<E> {
@@ -366,7 +371,7 @@ fn Hub.take_job(edit self, at: Size) -> Job<E> {
   }
 
   if mailbox.is_timer_first() { return :timer }
-  place = mailbox.queue.remove(0).place
+  place = mailbox.queue.pop().place
   @lent = proof_only(@lent + [place])
   :event(Lease { place, signal: @pools[place.pool].read(place.slot, event => event.signal()) })
 }
@@ -437,14 +442,14 @@ internal fn Hub.close(edit self) -> Report {
 
   @stop()
   for edit mailbox in @mailboxes {
-    while mailbox.queue.size > 0 {
-      place = mailbox.queue.remove(0).place
+    while not mailbox.queue.is_empty() {
+      place = mailbox.queue.pop().place
       @pools[place.pool].release(place.slot)
       @discarded += 1
     }
   }
 
-  prove every mailbox in @mailboxes { mailbox.queue.size == 0 }
+  prove every mailbox in @mailboxes { mailbox.queue.is_empty() }
   prove every place: Place { queued_count(@mailboxes, place) == 0 }
   Report { was_stopped: @phase is :stopped, discarded: @discarded, dropped: @dropped }
 }

@@ -8,6 +8,7 @@ import ./vocabulary { Address, Refusal }
 pub data Layout {
   queue_sizes: [QueueSize; 3],
   subscriptions: [List<Signal>; 3],
+  urgent: [List<Signal>; 3] = [[], [], []],
   pool_sizes: [PoolSize; 3],
   pool_by_signal: [PoolNumber; 3],
 }
@@ -21,6 +22,7 @@ pub fn Layout.members(self) -> List<Member<Event>> {
     name,
     queue_size: @queue_sizes[Int(name)],
     subscribes: @subscriptions[Int(name)],
+    urgent: @urgent[Int(name)],
   })
 }
 
@@ -67,17 +69,26 @@ pub fn Ledger.post(edit self, to: Address<Event>, event: Event) -> Refusal? {
   none
 }
 
+pub fn Ledger.oldest_urgent(self, name: Name) -> Event? {
+  @queues[Int(name)].first_where(event => @layout.urgent[Int(name)].has(event.kind))
+}
+
+fn Ledger.next_for(self, name: Name) -> Event? {
+  @oldest_urgent(name) else @queues[Int(name)].first()
+}
+
 pub fn Ledger.take_next(edit self, name: Name) -> Event {
-  event = @queues[Int(name)].remove(0)
+  event = @next_for(name) else panic("the machine has an event")
+  @queues[Int(name)].retain(other => other != event)
   @taken.push(event)
   event
 }
 
-// Returns the machine that has the oldest queued event. In a tie, that's the first one.
+// Returns the machine whose next event is the oldest. In a tie, that's the first one.
 pub fn Ledger.next_receiver(self) -> Name? {
   for event in @accepted {
     for name in Name.all {
-      if @queues[Int(name)].first() == event { return name }
+      if @next_for(name) == event { return name }
     }
   }
 

@@ -8,6 +8,7 @@ pub data Member<E: Message> {
   name: E.Name,
   queue_size: Size,
   subscribes: List<E.Signal> = [],  // The broadcasts that it gets.
+  urgent: List<E.Signal> = [],      // It takes these first, however they're sent.
 }
 
 // A line of the table of pools. Signals in separate pools can't use up each other's events.
@@ -38,6 +39,7 @@ internal type Routes<E: Message> {
   machine_by_name: List<Size?> = [],
   pool_by_signal: List<Size?> = [],
   subscribers_by_signal: List<List<Size>> = [],
+  urgency_by_machine: List<List<Bool>> = [],  // Each by signal.
   internal readonly signals: List<E.Signal> = [],  // All that have a pool.
   machines: List<Size> = [],  // 0, 1, 2 and so on, to lend a single receiver from.
 }
@@ -100,6 +102,7 @@ fn Routes.add_machine(edit self, member: Member<E>) fails SetupError {
   @machines.push(at)
   @machine_by_name.grow_to(member.name.number() + 1, none)
   @machine_by_name[member.name.number()] = at
+  @urgency_by_machine.push(flags_of(member.urgent))
   for done, signal in member.subscribes {
     invariant every other: Size {
       every number: Size {
@@ -114,10 +117,25 @@ fn Routes.add_machine(edit self, member: Member<E>) fails SetupError {
   }
 }
 
+// Returns a list that's true at the number of each of these values.
+fn flags_of<T: Numbered>(values: [T]) -> List<Bool> {
+  var flags = List<Bool>()
+  for value in values {
+    flags.grow_to(value.number() + 1, false)
+    flags[value.number()] = true
+  }
+
+  flags
+}
+
 internal fn Routes.machine(self, name: E.Name) -> Size? { try @machine_by_name.get(name.number()) }
 
 internal fn Routes.pool(self, signal: E.Signal) -> Size? {
   try @pool_by_signal.get(signal.number())
+}
+
+internal fn Routes.is_urgent(self, at: Size, signal: E.Signal) -> Bool {
+  @urgency_by_machine[at].get(signal.number()) == true
 }
 
 internal fn Routes.receivers(self, to: Address<E>, signal: E.Signal) -> [Size] fails Refusal {

@@ -1,4 +1,4 @@
-import ./samples { Event }
+import ./samples { Event, Signal }
 
 type M = Member<Event>
 type P = EventPool<Event>
@@ -17,6 +17,16 @@ test "an event goes to its named machine, or once to each subscriber" {
   expect routes.receivers(:subscribers, :b) == [0, 1]
   expect routes.receivers(:subscribers, each(:a, :c)).is_empty()
   expect routes.pool(:a) == 1 and routes.pool(:b) == 0 and routes.pool(:c) is none
+}
+
+test "a signal is only urgent for the machines that list it" {
+  routes = Routes<Event>.new(
+    [M { name: :cy, queue_size: 1 }, M { name: :ann, queue_size: 1, urgent: [:b, :b] }],
+    [],
+  )
+
+  (at, signal) = (each(0, 1), each(Signal.all))
+  expect routes.is_urgent(at, signal) == (at == 1 and signal is :b)
 }
 
 fn problem(members: [M], pools: [P] = []) -> Text {
