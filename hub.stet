@@ -47,6 +47,7 @@ type Mailbox<E: Message> {
   key: Notify,
   stage: Stage = :absent,
   alarm: MonotonicTime? = none,  // When the machine's first timer is due.
+  is_alarm_0s: Bool = false,
   is_busy: Bool = true,
   is_asleep: Bool = false,
   is_owed_a_wake: Bool = false,
@@ -251,6 +252,7 @@ internal fn Hub.next(
   take finished: Lease<E>?,
   alarm: MonotonicTime?,
   now: MonotonicTime,
+  is_alarm_0s: Bool = false,
 ) -> Job<E> {
   claim @given_back
     == if finished is some(lease) { old @given_back + [lease.place] } else { old @given_back }
@@ -296,6 +298,7 @@ internal fn Hub.next(
 
   if take finished is some(lease) { @release(lease) }
   @mailboxes[at].alarm = alarm
+  @mailboxes[at].is_alarm_0s = is_alarm_0s
   @mailboxes[at].is_asleep = false
   @set_busy(at, false)
   if @may_work(at, now) {
@@ -337,7 +340,8 @@ fn Hub.pass_turn(edit self) -> Size? {
   turn.machine
 }
 
-// Turns go by time. At one time, timers come first and then events, as they were sent.
+// Turns go by time. At one time, timers come first and then events, as they were sent. A machine's
+// turn is that of the job that it would take next, so urgency gets it no lead over the others.
 data Turn { time: MonotonicTime, serial: Int = -1, machine: Size }
 
 Turn is Ordered
@@ -348,18 +352,22 @@ fn Mailbox.turn(self, machine: Size, now: MonotonicTime) -> Turn? {
   // Without the `max`, a 0s timer would also pass other machines' starts and timers.
   if @is_timer_first() { return Turn { time: max(now, try @alarm), machine } }
   if @queue.is_empty() { return none }
-  front = @queue.front()
-  Turn { time: front.sent_at, serial: front.serial, machine }
+
+  // The simulated clock stands still while any event is queued, so this one was sent just now.
+  Turn { time: now, serial: @queue.front().serial, machine }
 }
 
 fn Mailbox.has_job(self, now: MonotonicTime) -> Bool {
   @stage is :joined or not @queue.is_empty() or (@alarm is some(due) and due <= now)
 }
 
-// Timers and events go in the order of their times, so neither can starve the other as long as the
-// clock moves, and an event that came in time still gets to cancel a timer. The exception is a 0s
-// timer, or one that was resumed with no time left, whose time is the distant past.
+// Timers and ordinary events go in the order of their times, so neither can starve the other as
+// long as the clock moves, and an event that came in time still gets to cancel a timer. The
+// exception is a 0s timer, or one that was resumed with no time left, whose time is the distant
+// past. An urgent event passes every timer but one of 0s, which no queued event may pass (NOTES.md,
+// rule 8).
 fn Mailbox.is_timer_first(self) -> Bool {
+  if @queue.urgent.size > 0 and not @is_alarm_0s { return false }
   @alarm is some(due) and (@queue.is_empty() or due <= @queue.front().sent_at)
 }
 

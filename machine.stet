@@ -35,7 +35,7 @@ const last_round = Int.max_value()
 // When a 0s timer is due, or one with no time left. No event was sent before this.
 const at_once = MonotonicTime.distant_past()
 
-internal data Alarm { due: MonotonicTime, level: Size }
+internal data Alarm { due: MonotonicTime, level: Size, is_0s: Bool }
 
 // The first `depth` levels are the active states, outermost first.
 internal type Machine<B: Behavior> {
@@ -145,7 +145,8 @@ internal fn Machine.next_alarm(self) -> Alarm? {
   }
 
   (rank, level) = try first
-  Alarm { due: if rank.round == last_round { rank.due } else { at_once }, level }
+  due = if rank.round == last_round { rank.due } else { at_once }
+  Alarm { due, level, is_0s: rank.round == first_round }
 }
 
 fn Machine.rank(self, level: Level, timer: Timer) -> Rank {

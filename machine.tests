@@ -142,7 +142,7 @@ test "a transition's timers all count from its end, however long its actions tak
   for level, layer in layers {
     for seconds in layer.delays {
       due = if seconds == 0 { dawn } else { ends[level] + 1us + 1s * seconds }
-      expected.push((Alarm { due, level }, expected.size + 1))
+      expected.push((Alarm { due, level, is_0s: seconds == 0 }, expected.size + 1))
     }
   }
 
@@ -224,6 +224,7 @@ fn compare_with_line(delays: [List<Seconds>; 6], happenings: [Happening]) {
     expect machine.next_alarm() == line.first().map(timer => Alarm {
       due: if timer.delay == 0s or timer.has_expired { dawn } else { time + timer.left },
       level: timer.level,
+      is_0s: timer.delay == 0s,
     })
   }
 

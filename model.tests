@@ -132,6 +132,10 @@ pub fn Model.fire_a_timer(edit self) -> Bool {
   true
 }
 
+pub fn Model.has_0s_timer(self) -> Bool {
+  @countdowns.any(countdown => @plan.rules[countdown.rule].cause == :after(0))
+}
+
 fn Model.due_rule(self) -> Int? {
   var due = List<Int>()
   for state in reverse @active {

@@ -164,10 +164,13 @@ fn World.after(scenario: Scenario) -> World {
 
 fn World.is_stopped(self) -> Bool { @transitions.any(count => count >= @limit) }
 
-// Timers go first, and then events as they were sent. Returns who had something to do.
+// Timers go first, and then events as they were sent. But a machine's timers of over 0s wait for
+// its urgent events. Returns who had something to do.
 fn World.take_a_turn(edit self) -> Name? {
   for name in Name.all {
-    if @machines[Int(name)].fire_a_timer() { return name }
+    edit machine = @machines[Int(name)]
+    if @ledger.oldest_urgent(name) is not none and not machine.has_0s_timer() { continue }
+    if machine.fire_a_timer() { return name }
   }
 
   name = try @ledger.next_receiver()

@@ -1,6 +1,8 @@
 // Machines that take some signals ahead of their other work.
 
-import ./samples { Event, Name, Recorder, Signal }
+import sim
+import tasks
+import ./samples { Event, Name, Recorder, Signal, State }
 import ./statecharts { Chart, EventPool, Hub, Member, Pace, Report }
 
 type S = statecharts.StateRow<Recorder>
@@ -34,7 +36,16 @@ fn hub_of(urgent: [List<Signal>], pace: Pace = :simulated, queue_size: Size = 8)
 }
 
 fn run_chart<F: Copy>(chart: Chart<Recorder>, feed: concurrent fn() fails F) {
+  run_charts(chart, chart, feed)
+}
+
+fn run_charts<F: Copy>(
+  ann: Chart<Recorder>,
+  others: Chart<Recorder>,
+  feed: concurrent fn() fails F,
+) {
   report = statecharts.run(Bus, feed, name => {
+    chart = if name is :ann { ann } else { others }
     var recorder = Recorder {}, lines = List<Text>()
     _ = statecharts.serve_traced(Bus, name, chart, edit recorder, line => {
       lines.push(line.cut_text("{name} ").1?.trim() else panic("a line has its machine's name"))
@@ -105,5 +116,123 @@ test "an urgent event is deferred, recalled, inherited and ignored like any othe
       == "defers {first} in s1, defers {second} in s1, times out after 1s in s1, exits s1, "
         + "enters s2, "
         + if urgent == work { "{inherited}, {ignored}" } else { "{ignored}, {inherited}" }
+  }
+}
+
+// Returns what ann's trace says that she did with her events and timers.
+fn deeds_of_ann() -> List<Text> {
+  Told.of(:ann).lines.filter(line => {
+    ["handles", "ignores", "defers", "recalls", "times out"].any(verb => line.starts_with(verb))
+  })
+}
+
+test "an urgent event waits for the transition that has begun, and cancels an overdue timer" {
+  sim.set_max_delay(0ms)
+  (running, halted, late) = (State.s0, State.s1, State.s2)
+  chart = Chart<Recorder>.new(
+    running,
+    [S { state: running }, S { state: halted }, S { state: late }],
+    [
+      R.on(running, work, action: :take_time(600ms)),
+      R.on(running, halt, to: halted),
+      R.after(running, 300ms, to: late),
+    ],
+  )
+
+  with Bus = hub_of([[halt]], :real_time), Told = Stories {} {
+    run_chart(chart, () => {
+      tell_ann(work, 1)
+      _ = tasks.sleep(100ms)
+      tell_ann(work, 2)
+      _ = tasks.sleep(350ms)
+      tell_ann(halt)
+    })
+
+    expect Told.of(:ann).lines.join(", ")
+      == "enters s0, handles a in s0, handles b in s0, exits s0, enters s1, ignores a"
+
+    expect statecharts.elapsed(Bus) >= 600ms
+  }
+}
+
+test "an urgent event passes a timer that's resumed with no time left, and an ordinary one doesn't" {
+  sim.set_max_delay(0ms)
+  (running, paused) = (State.s0, State.s1)
+  chart = Chart<Recorder>.new(
+    running,
+    [S { state: running }, S { state: paused, exit: :pass_on(:to(:ann), work) }],
+    [
+      R.after(running, 1s, to: paused),
+      R.after(running, 1s),
+      R.after(paused, 2s, action: :pass_on(:to(:ann), halt), to: running, via: :resume),
+    ],
+  )
+
+  with Bus = hub_of([[halt]], each(:simulated, :real_time)), Told = Stories {} {
+    run_chart(chart, () => {})
+    expect deeds_of_ann()[2..] == ["ignores b", "times out after 1s in s0", "ignores a"]
+  }
+}
+
+test "an urgent event waits for deferred events and 0s timers" {
+  sim.set_max_delay(0ms)
+  (busy, passing, ready) = (State.s0, State.s1, State.s2)
+  chart = Chart<Recorder>.new(
+    busy,
+    [S { state: busy, entry: :pass_on(:to(:ann), work) }, S { state: passing }, S { state: ready }],
+    [
+      R.defer(busy, work),
+      R.after(busy, 1s, action: :pass_on(:to(:ann), halt), to: passing),
+      R.on(passing, work),
+      R.after(passing, 0s, to: ready),
+      R.on(ready, halt),
+    ],
+  )
+
+  with Bus = hub_of([[halt]], each(:simulated, :real_time)), Told = Stories {} {
+    run_chart(chart, () => {})
+    expect deeds_of_ann()[2..]
+      == ["recalls a", "handles a in s1", "times out after 0s in s1", "handles b in s2"]
+  }
+}
+
+test "a flood of urgent events at one machine doesn't shut another out of a simulation" {
+  // ann keeps sending herself halts, ahead of older work, until bo gets to ask her to stop.
+  enough = Signal.c
+  states = [S { state: :s0 }, S { state: :s1 }]
+  flood = Chart<Recorder>.new(:s0, states, [
+    R.on(:s0, halt, action: :pass_on(:to(:ann), halt)),
+    R.on(:s0, enough, to: :s1),
+  ])
+
+  helper = Chart<Recorder>.new(:s0, states, [R.on(:s0, work, action: :pass_on(:to(:ann), enough))])
+  with Bus = hub_of([[halt, enough], []]), Told = Stories {} {
+    run_charts(flood, helper, () => {
+      tell_ann(work)
+      tell_ann(halt)
+      statecharts.send(Bus, :to(:bo), Event { kind: work })
+    })
+
+    expect deeds_of_ann()
+      == ["handles b in s0", "handles b in s0", "handles c in s0", "ignores b", "ignores a"]
+  }
+}
+
+test "however the senders' threads run, urgent events come first and as they were sent" {
+  // bo and cy broadcast while ann is busy. bo lists nothing, so he sees the order of the sends.
+  rows = [R.on(:s0, work, action: :mark(0)), R.on(:s0, halt, action: :mark(0))]
+  busy = Chart<Recorder>.new(:s0, [S { state: :s0, entry: :take_time(1h) }], rows)
+  relay = R.on(:s0, :c, action: :pass_on(:subscribers, halt))
+  sender = Chart<Recorder>.new(:s0, [S { state: :s0 }], rows + [relay])
+  with Bus = hub_of([[halt], [], [halt]], :real_time, queue_size: 16), Told = Stories {} {
+    simulate(only: [], () => run_charts(busy, sender, () => {
+      for id in 1..=4 {
+        statecharts.send(Bus, :subscribers, Event { kind: work, id: -id })
+        statecharts.send(Bus, :to(Name.all[1 + id % 2]), Event { kind: :c, id })
+      }
+    }))
+
+    halts = Told.of(:bo).ids.filter(id => id > 0)
+    expect halts.sorted() == [1, 2, 3, 4] and Told.of(:ann).ids == halts + [-1, -2, -3, -4]
   }
 }

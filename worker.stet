@@ -61,11 +61,12 @@ fn Worker.work(
   loop {
     if @platform.is_canceled() { hub.stop() }
 
-    // The hub only gives out an event that was sent before `due`, so none can pass a 0s timer, or
-    // one that was resumed with no time left.
-    due = @machine.next_alarm()?.due
+    // The hub only gives out an ordinary event that was sent before `due`, so none can pass a 0s
+    // timer, or one that was resumed with no time left. An urgent event only waits for one of 0s.
+    alarm = @machine.next_alarm()
+    (due, is_0s) = (alarm?.due, alarm?.is_0s == true)
     holds(proof_only(not @machine.has_timer_due_at_once() or is_before_any_event(due)))
-    match hub.next(at, @held.end(), due, last_reading) {
+    match hub.next(at, @held.end(), due, last_reading, is_0s) {
       :start => @machine.start(
         () => time_of(hub, @platform),
         step => run_step(hub, @platform, edit behavior, step, none, watch),
