@@ -13,12 +13,13 @@ import ./people { People, Script }
 locked port Lift = statecharts.Hub<Event>
 
 // Only the panel gets presses. Its queue has room for their whole pool, and for arrivals as well.
+// A resume is as urgent as a halt, or a later halt could pass it and then be undone by it.
 const members: List<Member<Event>> = [
   Member { name: :people, queue_size: 1 },
   Member { name: :panel, queue_size: 12, subscribes: [:press, :arrived] },
   Member { name: :controller, queue_size: 8, subscribes: [:arrived] },
-  Member { name: :drive, queue_size: 12, subscribes: [:halt, :resume] },
-  Member { name: :door, queue_size: 12, subscribes: [:obstructed] },
+  Member { name: :drive, queue_size: 12, subscribes: [:halt, :resume], urgent: [:halt, :resume] },
+  Member { name: :door, queue_size: 12, subscribes: [:obstructed], urgent: [:obstructed] },
 ]
 
 // Presses have a pool to themselves, so however busy the buttons are, there are still events for

@@ -56,6 +56,30 @@ test "twenty presses just before the halt don't lock it out" {
   expect lines.has("  25.000  drive       handles resume in halted")
 }
 
+test "an obstruction that comes just as the door would lock opens it again" {
+  lines = trace_of([(0s, :press(0)), (5s, :obstructed)], :simulated)
+  expect lines.filter(line => line.starts_with("   5.000  door")) == [
+    "   5.000  door        handles obstructed in closing",
+    "   5.000  door        exits closing",
+    "   5.000  door        enters opening",
+  ]
+
+  expect lines.filter(line => line.ends_with("enters locked"))
+    == ["   0.000  door        enters locked", "  10.000  door        enters locked"]
+}
+
+test "a halt that comes just as the car would arrive holds it, and so does one right after a resume" {
+  var script: List<(Duration, Event)> = [(0s, :press(1)), (2s, :halt), (3s, :resume)]
+  is_halted_again = each(false, true)
+  if is_halted_again { script += [(3s, :halt), (4s, :resume)] }
+
+  lines = trace_of(script, :simulated)
+  arrival = if is_halted_again { "4.000" } else { "3.000" }
+  expect lines.has("   2.000  drive       enters halted")
+  expect lines.filter(line => line.contains("broadcasts arrived"))
+    == ["   {arrival}  drive       broadcasts arrived(1)"]
+}
+
 // Checks the rules that a passenger depends on, from the trace alone.
 fn check_safety(lines: [Text]) {
   var is_unlocked = false, is_moving = false, waiting = Set<Text>()
