@@ -116,7 +116,13 @@ fn check_heap() {
 }
 
 fn main() {
-  members = Name.all.map(name => Member<Event> { name, queue_size: 256, subscribes: [:chore] })
+  members = Name.all.map(name => Member<Event> {
+    name,
+    queue_size: 256,
+    subscribes: [:chore],
+    urgent: [:chore],
+  })
+
   pools = [
     EventPool<Event> { size: 256, signals: [:ball, :chore, :rest] },
     EventPool<Event> { size: 0, signals: [:unsupplied] },

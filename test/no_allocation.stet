@@ -27,7 +27,7 @@ fn run(take worker: Worker<Relay, Still>) -> Report {
   Bus.close()
 }
 
-// The machine defers the packet, takes it up after a timer, and answers with one that it ignores.
+// The machine defers the packet, takes it up after a timer, and ignores its own urgent answer.
 fn main() {
   chart = Chart<Relay>.new(
     :first,
@@ -39,7 +39,7 @@ fn main() {
     ],
   )
 
-  members = [Member<Packet> { name: :first, queue_size: 1 }]
+  members = [Member<Packet> { name: :first, queue_size: 1, urgent: [:second] }]
   pools = [EventPool<Packet> { size: 2, signals: [:first, :second] }]
   with Bus = Hub<Packet>.new(members, pools, :simulated, Still {}.now()) {
     report = run(Worker(chart, Bus.pool_sizes(), Still {}))

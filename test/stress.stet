@@ -71,11 +71,16 @@ fn Tally.sum(self) -> Int { @total }
 
 locked port Handled = Tally { add, sum }
 
-fn new_hub<size>(machines: Size, room: Size) -> statecharts.Hub<Packet<size>> {
+fn new_hub<size>(
+  machines: Size,
+  room: Size,
+  urgent: [Signal] = [],
+) -> statecharts.Hub<Packet<size>> {
   members = List.filled_by(machines, n => Member<Packet<size>> {
     name: Id { n },
     queue_size: room,
     subscribes: [:work],
+    urgent,
   })
 
   statecharts.new_hub(members, [EventPool { size: room, signals: Signal.all.list() }])
@@ -189,6 +194,17 @@ fn main() {
   with Small = new_hub<8>(3, count + 3) {
     measure(
       "a deferred backlog in 3",
+      Small,
+      3 * count,
+      one_at_a_time,
+      () => broadcast(Small, count),
+    )
+  }
+
+  // The work now passes the tokens too, and still has to come in its order.
+  with Small = new_hub<8>(3, count + 3, urgent: [:work]) {
+    measure(
+      "an urgent backlog in 3",
       Small,
       3 * count,
       one_at_a_time,
