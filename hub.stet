@@ -101,7 +101,7 @@ pub port type Hub<E: Message> {
   claim every method except [next, take_job] { @lent == old @lent }
   claim every method except [next, release, discard] { @given_back == old @given_back }
   claim every method except [post, next, take_job, close] {
-    every at in 0..@mailboxes.size { @queued(at) == (old self).queued(at) }
+    every at in 0..@mailboxes.size { @has_same_queue(at, old self) }
   }
   claim every method except [count_dropped] { @dropped == old @dropped }
 
@@ -170,17 +170,21 @@ internal fn Hub.post(edit self, to: Address<E>, event: E, now: MonotonicTime) ->
   claim if fails { identical(self, old self) }
   claim if (old self).has_room(to, event.signal()) { succeeds }
 
-  // Each receiver gets the event once, behind those that it had, and no other machine gets it.
+  // Each receiver gets the event once, at the back of the lane that its own line of the table gives
+  // the signal. No other lane gets it.
   claim if succeeds {
     every at in 0..@mailboxes.size {
-      (before, queued) = ((old self).queued(at), @queued(at))
-      if @routes.reaches(to, event.signal(), at) {
-        queued.last() is some(last)
-          and queued == before + [last]
-          and @keeps(last.place, event)
-          and last.sent_at == (@simulated_now else now)
-      } else {
-        queued == before
+      every is_urgent: Bool {
+        (before, lane) = ((old self).lane(at, is_urgent), @lane(at, is_urgent))
+        if @routes.reaches(to, event.signal(), at)
+            and is_urgent == @routes.lists_as_urgent(at, event.signal().number()) {
+          lane.last() is some(last)
+            and lane == before + [last]
+            and @keeps(last.place, event)
+            and last.sent_at == (@simulated_now else now)
+        } else {
+          lane == before
+        }
       }
     }
   }
@@ -207,12 +211,21 @@ internal fn Hub.post(edit self, to: Address<E>, event: E, now: MonotonicTime) ->
     }
 
     invariant every other, mailbox in @mailboxes {
-      before = (old @mailboxes)[other].queue.contents()
-      mailbox.queue.contents()
-        == if receivers[..done].has(other) { before + [delivery] } else { before }
+      (before, queue) = ((old @mailboxes)[other].queue, mailbox.queue)
+      if receivers[..done].has(other) {
+        queue.has_gained(delivery, @routes.lists_as_urgent(other, event.signal().number()), before)
+      } else {
+        identical(queue, before)
+      }
     }
 
+    spec queue_before = @mailboxes[at].queue
     @mailboxes[at].queue.push(delivery, @routes.is_urgent(at, event.signal()))
+    prove every place: Place {
+      count_in(@mailboxes[at].queue, place)
+        == count_in(queue_before, place) + if place == delivery.place { 1 } else { 0 }
+    }
+
     if @simulated_now is none { rouse(edit @mailboxes, edit @to_wake, at) }
   }
 
@@ -257,18 +270,20 @@ internal fn Hub.next(
   claim @given_back
     == if finished is some(lease) { old @given_back + [lease.place] } else { old @given_back }
 
-  // An event only leaves a queue from its front, as a lease for that queue's machine.
+  spec has_urgent = not (old self).lane(at, is_urgent: true).is_empty()
+
+  // An event only leaves a lane from its front, as a lease for that lane's machine. It's only an
+  // ordinary one if no urgent one is waiting.
   claim if result is :event(lease) {
-    (old self).queued(at).first()?.place == lease.place
-      and @queued(at) == (old self).queued(at)[1..]
+    (old self).lane(at, has_urgent).first()?.place == lease.place
+      and @lane(at, has_urgent) == (old self).lane(at, has_urgent)[1..]
+      and @lane(at, not has_urgent) == (old self).lane(at, not has_urgent)
       and @lent == old @lent + [lease.place]
   } else {
-    @queued(at) == (old self).queued(at) and @lent == old @lent
+    @has_same_queue(at, old self) and @lent == old @lent
   }
 
-  claim every other in 0..@mailboxes.size {
-    other == at or @queued(other) == (old self).queued(other)
-  }
+  claim every other in 0..@mailboxes.size { other == at or @has_same_queue(other, old self) }
 
   claim if result is :event(lease) {
     @event_at(lease.place) is some(event) and event.signal() == lease.signal
@@ -284,12 +299,18 @@ internal fn Hub.next(
       }
   }
 
-  // An event that was sent before the timer was due goes first, and any other waits for the timer.
+  // An ordinary event that was sent before the timer was due goes first, and any other waits for
+  // the timer. An urgent one doesn't have to be in time, unless the timer is one of 0s.
   claim if result is :timer | :event(_)
       and alarm is some(due)
       and (old self).queued(at).first() is some(oldest) {
-    (result is :timer) == (due <= oldest.sent_at)
+    (result is :timer) == (due <= oldest.sent_at and (is_alarm_0s or not has_urgent))
   }
+
+  // No longer timer can take a machine out of its state while a halt is waiting for it. Nor can a
+  // state that it only passes through swallow one.
+  claim if result is :timer and has_urgent { is_alarm_0s }
+  claim if is_alarm_0s and alarm == MonotonicTime.distant_past() { result is not :event(_) }
 
   // In real time, a running machine only waits if it has nothing to do, and only until its timer.
   claim if result is :wait(until) and @simulated_now is none and @absent_count == 0 {
@@ -451,7 +472,13 @@ internal fn Hub.close(edit self) -> Report {
   @stop()
   for edit mailbox in @mailboxes {
     while not mailbox.queue.is_empty() {
+      spec queue_before = mailbox.queue
       place = mailbox.queue.pop().place
+      prove every other: Place {
+        count_in(mailbox.queue, other)
+          == count_in(queue_before, other) - if other == place { 1 } else { 0 }
+      }
+
       @pools[place.pool].release(place.slot)
       @discarded += 1
     }
@@ -491,7 +518,12 @@ spec fn holder_count<E: Message>(pools: [Pool<E>], place: Place) -> Int {
 }
 
 spec fn queued_count<E: Message>(mailboxes: [Mailbox<E>], place: Place) -> Int {
-  mailboxes.sum(mailbox => mailbox.queue.contents().count(delivery => delivery.place == place))
+  mailboxes.sum(mailbox => count_in(mailbox.queue, place))
+}
+
+spec fn count_in(queue: Queue<Delivery>, place: Place) -> Int {
+  queue.urgent.contents().count(delivery => delivery.place == place)
+    + queue.ordinary.contents().count(delivery => delivery.place == place)
 }
 
 // Says that there's no reason to refuse such an event.
@@ -513,6 +545,14 @@ spec fn Hub.keeps(self, place: Place, event: E) -> Bool {
 
 spec fn Hub.event_at(self, place: Place) -> E? {
   if place.pool < @pools.size { @pools[place.pool].event_in(place.slot) } else { none }
+}
+
+spec fn Hub.lane(self, at: Int, is_urgent: Bool) -> [Delivery] {
+  if 0 <= at < @mailboxes.size { @mailboxes[at].queue.lane(is_urgent) } else { [] }
+}
+
+spec fn Hub.has_same_queue(self, at: Int, before: Hub<E>) -> Bool {
+  @lane(at, true) == before.lane(at, true) and @lane(at, false) == before.lane(at, false)
 }
 
 spec fn Hub.queued(self, at: Int) -> [Delivery] {

@@ -129,6 +129,8 @@ internal fn Machine.next_alarm(self) -> Alarm? {
     }
   }
 
+  claim if result is some(alarm) { alarm.is_0s == (@next_timer(alarm.level)?.delay == 0s) }
+
   var first: (Rank, Size)? = none
   for at, level in @levels[..@depth] {
     invariant if first is some((rank, chosen)) { chosen < at and @rank_at(chosen) == rank }
@@ -399,6 +401,10 @@ spec fn Machine.rank_at(self, at: Int) -> Rank? {
 // The state's next timer is one of 0s, or had counted its whole delay before it was resumed.
 spec fn Machine.is_due_at_once(self, at: Int) -> Bool {
   @next_timer(at) is some(timer) and (timer.delay == 0s or timer.delay <= @levels[at].counted)
+}
+
+internal spec fn Machine.has_0s_timer(self) -> Bool {
+  any at in 0..@depth { @next_timer(at)?.delay == 0s }
 }
 
 internal spec fn Machine.has_timer_due_at_once(self) -> Bool {

@@ -43,5 +43,15 @@ internal fn Queue.pop(edit self) -> T {
   if @urgent.size > 0 { @urgent.remove(0) } else { @ordinary.remove(0) }
 }
 
+// The urgent items or the ordinary ones, oldest first.
+internal spec fn Queue.lane(self, is_urgent: Bool) -> [T] {
+  if is_urgent { @urgent.contents() } else { @ordinary.contents() }
+}
+
+internal spec fn Queue.has_gained(self, item: T, is_urgent: Bool, before: Queue<T>) -> Bool {
+  identical(@lane(is_urgent), before.lane(is_urgent) + [item])
+    and identical(@lane(not is_urgent), before.lane(not is_urgent))
+}
+
 // The items, in the order that they'll be taken.
 internal spec fn Queue.contents(self) -> [T] { @urgent.contents() + @ordinary.contents() }

@@ -44,6 +44,7 @@ internal type Routes<E: Message> {
   machines: List<Size> = [],  // 0, 1, 2 and so on, to lend a single receiver from.
 }
   claim every at, machine in @machines { machine == at }
+  claim @urgency_by_machine.size == @machines.size
   claim every subscribers in @subscribers_by_signal { has_no_repeats(subscribers) }
 
 internal fn Routes.new(members: [Member<E>], pools: [EventPool<E>]) -> Routes<E> fails SetupError {
@@ -95,6 +96,16 @@ fn Routes.add_machine(edit self, member: Member<E>) fails SetupError {
     }
   }
 
+  claim if succeeds {
+    every other: Size {
+      every number: Size {
+        @lists_as_urgent(other, number)
+          == ((old self).lists_as_urgent(other, number)
+            or (other == added and lists(member.urgent, number)))
+      }
+    }
+  }
+
   if @machine(member.name) is not none { fail :listed_twice("{member.name}") }
   if member.queue_size == 0 { fail :no_queue("{member.name}") }
 
@@ -119,8 +130,12 @@ fn Routes.add_machine(edit self, member: Member<E>) fails SetupError {
 
 // Returns a list that's true at the number of each of these values.
 fn flags_of<T: Numbered>(values: [T]) -> List<Bool> {
+  claim every number: Size { is_set(result, number) == lists(values, number) }
+
   var flags = List<Bool>()
-  for value in values {
+  for done, value in values {
+    invariant every number: Size { is_set(flags, number) == lists(values[..done], number) }
+
     flags.grow_to(value.number() + 1, false)
     flags[value.number()] = true
   }
@@ -135,6 +150,8 @@ internal fn Routes.pool(self, signal: E.Signal) -> Size? {
 }
 
 internal fn Routes.is_urgent(self, at: Size, signal: E.Signal) -> Bool {
+  claim result == @lists_as_urgent(at, signal.number())
+
   @urgency_by_machine[at].get(signal.number()) == true
 }
 
@@ -176,16 +193,24 @@ spec fn Routes.subscribes(self, at: Int, signal: Int) -> Bool {
     and any other in @subscribers_by_signal[signal] { other == at }
 }
 
+internal spec fn Routes.lists_as_urgent(self, at: Int, signal: Int) -> Bool {
+  0 <= at < @urgency_by_machine.size and is_set(@urgency_by_machine[at], signal)
+}
+
+spec fn is_set(flags: [Bool], at: Int) -> Bool { 0 <= at < flags.size and flags[at] }
+
 spec fn Routes.is_pool_of(self, pool: Int, signal: Int) -> Bool {
   0 <= signal < @pool_by_signal.size and @pool_by_signal[signal] is some(owner) and owner == pool
 }
 
-// Each machine has just the name and the subscriptions that the table gives it.
+// Each machine has just the name, the subscriptions and the urgent signals that the table gives it.
 internal spec fn Routes.has_members(self, members: [Member<E>]) -> Bool {
   @machines.size == members.size and every at: Size {
     every number: Size {
       @is_named(at, number) == (at < members.size and members[at].name.number() == number)
         and @subscribes(at, number) == (at < members.size and lists(members[at].subscribes, number))
+        and @lists_as_urgent(at, number)
+          == (at < members.size and lists(members[at].urgent, number))
     }
   }
 }

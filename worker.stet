@@ -66,6 +66,7 @@ fn Worker.work(
     alarm = @machine.next_alarm()
     (due, is_0s) = (alarm?.due, alarm?.is_0s == true)
     holds(proof_only(not @machine.has_timer_due_at_once() or is_before_any_event(due)))
+    holds(proof_only(is_0s == @machine.has_0s_timer()))
     match hub.next(at, @held.end(), due, last_reading, is_0s) {
       :start => @machine.start(
         () => time_of(hub, @platform),
