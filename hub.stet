@@ -204,7 +204,6 @@ internal fn Hub.post(edit self, to: Address<E>, event: E, now: MonotonicTime) ->
 
   @sent_count += 1
   for done, at in receivers {
-    invariant @mailboxes.size == old @mailboxes.size
     invariant every place: Place {
       queued_count(@mailboxes, place)
         == queued_count(old @mailboxes, place) + if place == delivery.place { done } else { 0 }

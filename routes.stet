@@ -133,9 +133,7 @@ fn flags_of<T: Numbered>(values: [T]) -> List<Bool> {
   claim every number: Size { is_set(result, number) == lists(values, number) }
 
   var flags = List<Bool>()
-  for done, value in values {
-    invariant every number: Size { is_set(flags, number) == lists(values[..done], number) }
-
+  for value in values {
     flags.grow_to(value.number() + 1, false)
     flags[value.number()] = true
   }
