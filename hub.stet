@@ -349,6 +349,11 @@ fn Hub.pass_turn(edit self) -> Size? {
       if seen.alarm is some(due) { first is some(earliest) and earliest.time <= max(now, due) }
     }
 
+    // The turn that's chosen is its machine's own, so the clock will have reached a timer's time.
+    invariant if first is some(earliest) {
+      earliest.machine < at and @mailboxes[earliest.machine].turn(earliest.machine, now) == earliest
+    }
+
     turn = mailbox.turn(at, now) else continue
     if first is some(other) and other <= turn { continue }
     first = turn
