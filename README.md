@@ -109,15 +109,34 @@ as usual, and states that are entered around the target get fresh timers. Each m
 A resumed timer hasn't counted from the start of the transition that left its state to the end of the one
 that resumed it. One that had been tried stays spent, even if its guard said no or it caused the
 interruption. One that was due but hadn't been tried has no time left, and goes after deferred events and
-0s timers, but before all queued events. Timers that are resumed together keep their order. **In real
-time, what's left of a timer depends on when the interruption came, so a near tie with another timer may
-go either way.**
+0s timers, but before all queued events that aren't urgent. Timers that are resumed together keep their
+order. **In real time, what's left of a timer depends on when the interruption came, so a near tie with
+another timer may go either way.**
+
+## Urgent signals
+A line of the table of machines can list the signals that are urgent for that machine, whoever sends them
+and whether or not they're broadcast:
+```stet
+Member { name: :drive, queue_size: 12, subscribes: [:halt, :resume], urgent: [:halt, :resume] },
+```
+The machine takes an urgent event before all the ordinary ones in its queue, and each kind in the order
+that they were sent. An urgent event also goes before a timer that's due, overdue or resumed with no time
+left, and so may cancel it. It does wait for a transition that has begun, for the deferred events that
+this releases, and for **0s timers, which no queued event passes.** In all else it's like any other event.
+It needs room in the queue and in its pool, and it's handled, inherited, deferred or ignored as the tables
+say. A machine that lists any takes twice the memory for its queue.
+
+- **A flood of urgent events holds up other work.** The machine's ordinary events and its timers wait for
+  as long as it lasts.
+- **List signals that undo each other together.** If only `halt` were urgent, then `halt`, `resume`, `halt`
+  could be taken as `halt`, `halt`, `resume`, and the car would move off after its last halt.
 
 ## The elevator
 demo/ has five machines: a door, a drive, a call panel, a controller and the people who use them.
 [demo/morning.txt](demo/morning.txt) is their trace. Button presses have a pool of their own, so they can't
 use up the events for a halt, a resume or an obstruction. A press that's refused shows in the trace, and
 the run goes on. The drive comes back from a halt by resuming, so it keeps the time that it had traveled.
+Halts and resumes are urgent for the drive, and obstructions are for the door.
 
     stet build demo/main.stet -o tmp/elevator
     tmp/elevator                # at once, on the simulated clock
@@ -130,7 +149,7 @@ the run goes on. The drive comes back from a halt by resuming, so it keeps the t
 | A `Behavior` | A machine's own data, guards and actions. An action may use ports, and sends with `send(:to(name), event)` or `send(:subscribers, event)`. |
 | `StateRow`s | The states, each with an optional `parent`, `initial` state, and `entry` and `exit` action. |
 | `Row`s | The transitions: `on` a signal, `after` a delay, or `defer` a signal. Each may have a `guard`, and one with a target may have a `via`. A mistake in the tables of a `const` chart stops the build. |
-| `Member`s | The machines, each with the size of its queue and the broadcasts that it gets. There can be 255. |
+| `Member`s | The machines, each with the size of its queue, the broadcasts that it gets and the signals that are `urgent` for it. There can be 255. |
 | `EventPool`s | The pools, each with its size and its signals. Give vital signals their own, so that a flood of others can't empty it. |
 
 | You call | To |
@@ -149,10 +168,10 @@ During a stop, an action's send reaches nobody but doesn't fail, so that its tra
 `Report` that `run` returns counts those sends as `dropped`, and the events that were left queued or
 deferred as `discarded`.
 
-On both clocks, a machine's 0s timers go before all of its queued events, however old, and before its
-longer timers, even overdue ones. Only its deferred events are offered first. So a state that polls
-with a 0s timer takes no queued event, and holds a simulated clock still, though a stop still ends the
-run. **Poll with a longer delay,** such as 1ms.
+On both clocks, a machine's 0s timers go before all of its queued events, however old or urgent, and
+before its longer timers, even overdue ones. Only its deferred events are offered first. So a state that
+polls with a 0s timer takes no queued event, not even an urgent halt, and holds a simulated clock still,
+though a stop still ends the run. **Poll with a longer delay,** such as 1ms.
 
 NOTES.md has the finer rules.
 
@@ -188,19 +207,26 @@ unless it was resumed with no time left. The one that fires is that one, belongs
 active, and is then spent. The timers of the states that a transition enters count from one moment, and
 are all unspent unless it resumes them. The states that it keeps have theirs untouched. The hub never
 tells a machine to fire a timer that's due after the clock readings that it was given, or after the
-simulated time, which never goes back or jumps past a timer. An event at the front of the queue goes
-first just if it was sent before the timer was due. While a machine has a 0s timer left, its next timer
-is the innermost of those, and it gives the hub a time that no event can have been sent before. That the
-clock is read at the end of a transition, the table's order among one state's equal timers, passing the
-hub its other times, asking a timer's guard, and that a due timer does fire are only tested.
+simulated time, which never goes back or jumps past a timer. An ordinary event at the front of the queue
+goes first just if it was sent before the timer was due. While a machine has a 0s timer left, its next
+timer is the innermost of those, and it gives the hub a time that no event can have been sent before. That
+the clock is read at the end of a transition, the table's order among one state's equal timers, passing
+the hub its other times, asking a timer's guard, and that a due timer does fire are only tested.
 
-**Sending.** A send that the hub accepts adds one event, in its signal's pool, to the back of the queue
-of each receiver that the tables name, and to no other. A send that it refuses changes nothing. An
+**Sending.** A send that the hub accepts adds one event, in its signal's pool, to the queue of each
+receiver that the tables name, and to no other. A send that it refuses changes nothing. An
 action isn't told of a refusal that's due to a stop, so there a send can succeed and reach nobody. The
 report's `dropped` is the number of times that the hub was told of one. That it's told once for each is
 only tested. While the hub is running, a send to machines that it has isn't refused if their queues and
-the pool have room. A machine takes events from the front of its queue. An event doesn't change while
-anybody holds it, and the hub gives out that event's own signal and fields.
+the pool have room. An event doesn't change while anybody holds it, and the hub gives out that event's own
+signal and fields.
+
+**Urgent signals.** An event joins the back of its receiver's urgent events if that machine's line lists
+its signal, and otherwise the back of its ordinary ones. The machine is given the first of its urgent
+events, and only if there are none the first of its ordinary ones. Nothing else changes their order. While
+an urgent event is waiting, the machine isn't told to fire a timer unless it has one of 0s, and while it
+has one of those it's given no event. That a queue has the memory to fill up with urgent events, and the
+order of different machines' turns in a simulation, are only tested.
 
 **Pools.** In every pool, a slot's count of holders is the number of times that it's in a queue, plus the
 times that a machine has taken it and not given it back. A slot that's held is never written over, and
@@ -222,7 +248,7 @@ wrappers in statecharts.stet, and the calls that read the clock, sleep and wake.
 - **Whole runs.** One generated machine is compared with a plain model in real time. So are three on the
   simulated clock, which send to each other through small queues and several small pools, and may be
   stopped partway (runs.tests). A slow machine with 0s timers has to match that model in real time too.
-  Their rows take all three ways back.
+  Their rows take all three ways back, and those three and the slow one list urgent signals at random.
 - **Interrupted timers.** Nested timers are left and resumed again and again, due or overdue, and each has
   to be tried once, in its turn and after its whole delay, as a plain list says (machine.tests).
 - **Threads.** They finish one event before the next, and miss no wake. Each event that's accepted is
