@@ -224,9 +224,10 @@ signal and fields.
 **Urgent signals.** An event joins the back of its receiver's urgent events if that machine's line lists
 its signal, and otherwise the back of its ordinary ones. The machine is given the first of its urgent
 events, and only if there are none the first of its ordinary ones. Nothing else changes their order. While
-an urgent event is waiting, the machine isn't told to fire a timer unless it has one of 0s, and while it
-has one of those it's given no event. That a queue has the memory to fill up with urgent events, and the
-order of different machines' turns in a simulation, are only tested.
+an urgent event is waiting, the hub doesn't tell the machine to fire a timer, unless it was told that the
+timer is one of 0s, and then it gives out no event. The machine works out rightly whether it has such a
+timer. That it passes this on, that a queue has the memory to fill up with urgent events, and the order of
+different machines' turns in a simulation are only tested.
 
 **Pools.** In every pool, a slot's count of holders is the number of times that it's in a queue, plus the
 times that a machine has taken it and not given it back. A slot that's held is never written over, and

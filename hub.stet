@@ -306,8 +306,8 @@ internal fn Hub.next(
     (result is :timer) == (due <= oldest.sent_at and (is_alarm_0s or not has_urgent))
   }
 
-  // No longer timer can take a machine out of its state while a halt is waiting for it. Nor can a
-  // state that it only passes through swallow one.
+  // A timer of over 0s can't take a machine out of its state while a halt is waiting for it. Nor
+  // can a state that it only passes through swallow one.
   claim if result is :timer and has_urgent { is_alarm_0s }
   claim if is_alarm_0s and alarm == MonotonicTime.distant_past() { result is not :event(_) }
 
