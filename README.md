@@ -176,70 +176,72 @@ though a stop still ends the run. **Poll with a longer delay,** such as 1ms.
 NOTES.md has the finer rules.
 
 ## What's proved
-Most of the code is generic, and its proofs are for the types and closures in this repository. They're
-about one call at a time, so each rule says where its proof stops.
+Most of the code is generic, and its proofs are for the types and closures in this repository. Each is
+about one call, to a machine or to the hub that keeps the queues and pools. So for all of the rules below,
+these things are only tested:
+- **The right values are passed along.** That covers what you give to `send` or to a row such as
+  `Row.after`, when the clock is read, what a machine tells the hub of its next timer, and which event a
+  guard or an action is shown.
+- **Your code is called.** The machine asks its own guards, runs its exit, transition and entry actions in
+  that order, and shows what it does in the trace.
+- **The work gets done.** A due timer does fire, a queued event is handled, and a run doesn't end early.
 
-**Choosing a transition.** The row that's chosen is for the event's signal, belongs to an active state,
-and has no guard or one that said yes. Every such row of a state further in, and every earlier one of
-the same state, had a guard that said no. No row is chosen only if they all said no. That the guards
-are the machine's own and are shown the right event, and that it then runs the row's actions, is only
-tested.
+**Choosing a transition.** An event gets the first enabled row for its signal, from the innermost active
+state that has one. A row is enabled if it has no guard, or its guard says yes. No row is chosen only if
+none is enabled.
 
-**Active states.** They're always one state and all of those around it, as the table's parents have
-them. A machine starts in its chart's initial state, and only takes a transition of an active state.
-One with a target leaves its source and enters the target, and one without changes no state or timer.
-Just how many outer states it keeps, which initial states it follows, and the order of its exits,
-action and entries are only tested.
+**Active states.** They're always one state and all of those around it. A machine starts in its chart's
+initial state, and only takes a transition of an active state. One with a target leaves its source and
+enters the target, and one without changes no state or timer. Just how many outer states it keeps, and
+which initial states it follows, are only tested.
 
-**Going back.** In a chart that has a way back, a machine starts with no memories. A transition replaces
-those of just the states that it leaves, with the innermost active state, which timers were spent, and
-the time that they'd counted up to one moment. Deep history or a resume ends in exactly the states that
-were active when its target was last left. Shallow history enters the remembered state directly inside
-the target, or rests in the target if the machine did. With no memory, each ends where a plain row would.
-A resume gives its target and the states inside it their timers as they were left, all by one transition,
-so those that were spent stay spent. Each of the others is due after the rest of its delay. If none is
-left, it goes before those that are still counting, and the hub is given a time that no event can have
-been sent before. That the moment is the transition's start, the order among timers with no time left,
-and the note in the trace are only tested.
+**Going back.** In a chart that has a way back:
+- A machine starts with no memories, and a transition replaces those of just the states that it leaves.
+- Deep history or a resume ends in exactly the states that were active when its target was last left.
+- Shallow history enters the remembered state directly inside the target, or rests in the target if the
+  machine did. With no memory, all three ways end where a plain row would.
+- After a resume, the timers of the target and the states inside it are as they were when the target was
+  left. Spent ones stay spent, and each of the others is due after the rest of its delay.
+- A timer with no time left goes before ordinary events, and before timers that are still counting. The
+  order among those with no time left is only tested.
 
-**Timers.** A machine's next timer is the earliest of its active states', and the innermost in a tie,
-unless it was resumed with no time left. The one that fires is that one, belongs to a state that's
-active, and is then spent. The timers of the states that a transition enters count from one moment, and
-are all unspent unless it resumes them. The states that it keeps have theirs untouched. The hub never
-tells a machine to fire a timer that's due after the clock readings that it was given, or after the
-simulated time, which never goes back or jumps past a timer. An ordinary event at the front of the queue
-goes first just if it was sent before the timer was due. While a machine has a 0s timer left, its next
-timer is the innermost of those, and it gives the hub a time that no event can have been sent before. That
-the clock is read at the end of a transition, the table's order among one state's equal timers, passing
-the hub its other times, asking a timer's guard, and that a due timer does fire are only tested.
+**Timers.**
+- A timer only fires while its state is active, and never before it's due. It's then spent.
+- The timers of the states that a transition enters count from one moment, and start afresh unless it
+  resumes them. The states that it keeps have theirs untouched.
+- 0s timers go before all other timers and all queued events, innermost first.
+- Of the timers that are still counting, the earliest goes first, and the innermost in a tie. That one
+  state's equal timers go in the table's order is only tested.
+- An ordinary event at the front of the queue goes before such a timer if it was sent before the timer was
+  due, and otherwise after it.
+- The simulated clock never goes back. It never jumps past a timer that the hub has on record, but that
+  the hub keeps each machine's next timer on record is only tested.
 
-**Sending.** A send that the hub accepts adds one event, in its signal's pool, to the queue of each
-receiver that the tables name, and to no other. A send that it refuses changes nothing. An
-action isn't told of a refusal that's due to a stop, so there a send can succeed and reach nobody. The
-report's `dropped` is the number of times that the hub was told of one. That it's told once for each is
-only tested. While the hub is running, a send to machines that it has isn't refused if their queues and
-the pool have room. An event doesn't change while anybody holds it, and the hub gives out that event's own
-signal and fields.
+**Sending.**
+- A send that the hub accepts adds one event to the queue of each receiver that the tables name, and to no
+  other. A send that it refuses changes nothing.
+- An event doesn't change while any machine holds it, and reading it gives its own signal and fields.
+- A running hub accepts a send if it finds the receivers and the pool, and finds room in them. That it
+  looks them up rightly, and that a queue has room for just `queue_size` events of either kind, is only
+  tested.
+- The report's `dropped` is the number of dropped sends that the machines told the hub of. That they tell
+  it once for each, and that an action hears of every refusal except a stop's, is only tested.
 
-**Urgent signals.** An event joins the back of its receiver's urgent events if that machine's line lists
-its signal, and otherwise the back of its ordinary ones. The machine is given the first of its urgent
-events, and only if there are none the first of its ordinary ones. Nothing else changes their order. While
-an urgent event is waiting, the hub doesn't tell the machine to fire a timer, unless it was told that the
-timer is one of 0s, and then it gives out no event. The machine works out rightly whether it has such a
-timer. That it passes this on, that a queue has the memory to fill up with urgent events, and the order of
-different machines' turns in a simulation are only tested.
+**Urgent signals.** A machine takes no ordinary event from its queue while one that it lists as urgent is
+waiting there, and it takes each kind in the order that they were sent. Only a 0s timer goes before a
+waiting urgent event. The order of different machines' turns in a simulation is only tested.
 
-**Pools.** In every pool, a slot's count of holders is the number of times that it's in a queue, plus the
-times that a machine has taken it and not given it back. A slot that's held is never written over, and
-it's free just when that count is 0. `events_in_use` counts the held slots of all the pools. Closing
-the hub leaves no slot held, if the machines have given back what they took. The compiler doesn't let
-them copy or drop that. That `run` closes the hub however it ends is only tested.
+**Pools.** An event's slot is free just when no queue has the event and each machine that took it has given
+it back. Until then it's never written over, and `events_in_use` counts it. The compiler doesn't let a
+machine give an event back twice, or forget to. Once the machines have given theirs back, closing the hub
+frees every slot. That a machine keeps an event until it has finished with it, and that `run` closes the
+hub however it ends, are only tested.
 
-**Deferring.** The list of deferred events keeps the order in which they were deferred, and has room for
-one from every slot of the pools that it's made for. One only returns ahead of an older one if the
-machine, with the states and data that it now has, was offered the older one and deferred it. A recall
-only finishes when the same is true of all that are left, or their rows defer them with no guard. That
-the list is made for all of the hub's pools, and that a recall follows every transition, is only tested.
+**Deferring.** A machine's list of deferred events keeps the order in which they were deferred. One only
+returns ahead of an older one if the machine, as it is now, still defers the older one. A recall only ends
+when the machine still defers all that are left. The list has room for every event of the pools that it's
+made for. It's only tested that it's made for all the pools, that each deferred event is put on it, that a
+recall follows every transition, and that a recalled event is then handled.
 
 **Allocating.** The compiler checks that the code that sends, dispatches, defers, runs timers, remembers
 and goes back never allocates (test/no_allocation.stet). That leaves out your own code, the trace, the
