@@ -202,8 +202,8 @@ which initial states it follows, are only tested.
   machine did. With no memory, all three ways end where a plain row would.
 - After a resume, the timers of the target and the states inside it are as they were when the target was
   left. Spent ones stay spent, and each of the others is due after the rest of its delay.
-- A timer with no time left goes before ordinary events, and before timers that are still counting. The
-  order among those with no time left is only tested.
+- A timer with no time left goes before the ordinary events in the queue, and before timers that are still
+  counting. The order among those with no time left is only tested.
 
 **Timers.**
 - A timer only fires while its state is active, and never before it's due. It's then spent.
@@ -228,8 +228,8 @@ which initial states it follows, are only tested.
   it once for each, and that an action hears of every refusal except a stop's, is only tested.
 
 **Urgent signals.** A machine takes no ordinary event from its queue while one that it lists as urgent is
-waiting there, and it takes each kind in the order that they were sent. Only a 0s timer goes before a
-waiting urgent event. The order of different machines' turns in a simulation is only tested.
+waiting there, and it takes each kind in the order that they were sent. No timer of over 0s fires while an
+urgent event is waiting. The order of different machines' turns in a simulation is only tested.
 
 **Pools.** An event's slot is free just when no queue has the event and each machine that took it has given
 it back. Until then it's never written over, and `events_in_use` counts it. The compiler doesn't let a
