@@ -14,9 +14,9 @@ Built callers on real threads, and tests that aren't committed:
 - Five million mixed events in one queue, a million over 255 machines, and events of 2 MB.
 - 80,000 runs that stop as they begin, and a feed that's asleep, busy, sending or reading.
 - Fourteen deliberate slips in a copy of the code, to see what the claims permit. Eleven left every claim
-  proved, and the tests caught all eleven. Three made a sentence under "What's proved" false at its
-  source: a queue that's "full" with one urgent event, looking up the wrong signal's pool, and telling an
-  action of a stop's refusal in place of a full queue's.
+  proved, and the tests caught all eleven. These four broke what the README then called proved: a queue
+  that's "full" with one urgent event, looking up the wrong signal's pool, telling an action of a stop's
+  refusal in place of a full queue's, and a hub that forgets a sleeping machine's timer.
 
 ### Bug
 **A backlog behind a guarded deferral takes minutes, though its events return oldest first.**
