@@ -55,3 +55,64 @@ Each of these was seen. They follow the notes or could be meant, but could hurt 
    that timer. Otherwise the timer fires first. The demo lists its people first.
 7. **Deferred events may not return in the order that they were sent** (the other open question). `work`
    and then an urgent `halt` are queued together and both deferred. `halt` returns first.
+
+## 2027-01-08, a second review, at 4e6e0c8
+Two more minor bugs: a failure that gets lost, and another slow backlog. The code is as it was for the
+review above, so its findings stand.
+
+### What I tried
+Built callers on real threads, which aren't committed:
+- 20,000 random simulations against a new model, in Python. They had up to 6 machines of 12 states, with
+  guards, deferrals, tied timers, all three ways back, urgent signals, small queues and pools, and stops.
+  Every trace line, final state and report matched.
+- A failure while others send, a failure during a stop, a deadline during a recall, and sends and a stop
+  from a task beside `run`.
+- 300,000 stops that race with a sleeping feed's start, some on one core and most under load. None hung.
+- The order of two machines' piped trace, on both clocks, with and without flushes. The demo, frozen for
+  20 s in real time.
+- Charts of 100,000 states, 100,000 timers and 10,000 levels, a `const` one of 2,000 rows, and signals with
+  large numbers. Memory stayed flat over ten million simulated timers.
+
+### Bugs
+**1. `run` can lose an action's failure, and report a full queue that the failure caused.**
+- Input: one machine in real time, with a queue of 4 and a pool of 1,000,000. Its rows are
+  `on(idle, work, action: jam)` and `defer(busy, work)`, and it never leaves `idle`. After 100 ms, the feed
+  sends `work` once a millisecond. The action fails with `Jam` on the 21st, and the machine's function
+  passes that straight on.
+- Right answer: `run` fails with `Jam`. The README says that it fails with the first failure, and if the
+  action doesn't fail then no send is refused (20 runs of 1,000 sends).
+- What it did: in 20 of 20 runs it failed with "a receiver's queue is full", and never showed `Jam`. With a
+  pool of 500,000 that happened once in 20 runs, and with 300,000 or fewer it didn't.
+
+**2. Deferring takes minutes if a signal has a large number, such as a 16-bit code from a bus.**
+- Input: the README's first example, with `serve` in place of `serve_traced`, a queue and a pool of
+  1,000,000, and calls for floors 1 to 1,000,000. The `number` of `call` is 65,265.
+- Right answer: about a second. These events return oldest first and are deferred with no guard, which the
+  README's "Speed" gives as cheap. `Numbered` allows any number, and only warns of longer tables.
+- What it did: it took 111 s, against 0.7 s with the number 0. It needs no backlog, either. While just one
+  event of signal 65,535 is deferred, 200,000 others take 6.6 s, against 0.07 s while none is.
+
+### For the owner to decide
+Each of these was seen, and follows the notes or could be meant. They're numbered on from the list above.
+
+8. **A stop, a deadline or a failure doesn't end a recall.** A machine is recalling 100 events, whose
+   action waits 20 ms. A stop takes 2 s to end the run. After another machine fails, it still begins 95
+   actions. At a deadline, 96 actions have their waits cut short, and the report has `discarded` 0. If
+   those events were queued in place of deferred, one is cut short and `discarded` is 95.
+9. **A state that a machine only passes through can still swallow a halt.** One state defers an urgent
+   halt, the next has only a 0s timer, and the third handles halts. The halt is recalled and ignored in the
+   second. NOTES.md's first open question keeps rule 8 to prevent this, but that only saves a queued halt.
+10. **A pool that's large enough in a simulation can run out in real time.** Two machines pass one event
+    back and forth 1,000 times, with a pool of 2. All 100 simulations succeed, and 85 of 100 real-time runs
+    fail with `:pool_empty`. None fails with a pool of 3. The README says how to size a queue, but not a pool.
+11. **`new_hub` accepts a halt that can't arrive.** If a machine lists it as urgent but doesn't subscribe,
+    its broadcast succeeds and reaches nobody. If it's urgent and subscribed to but in no pool, nothing says
+    so until the first halt fails with `:no_pool`.
+12. **Two more ways to lose an action's failure.** If the machine's function in bug 1 takes 10 ms to tidy
+    up before passing `Jam` on, it's lost even with a pool of 8. And if an action fails during a stop, after
+    the feed's send was refused, `run` only says "the machines have stopped". Catching a failure and
+    serving the machine again panics, which the README's list of panics leaves out.
+13. **A timer of under 1 ms takes over 1 ms in real time.** A thousand 50 µs timers in a row take 1.1 s,
+    where as many calls of `tasks.sleep(50us)` take 0.11 s.
+14. **One `defer` row costs memory for every pool,** even those that the machine can't defer from. With an
+    unrelated pool of 100,000, 255 machines take 900 MB, against 28 MB without that row.
