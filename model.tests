@@ -85,6 +85,7 @@ pub type Effect = began_transition | sent(Address<Event>, Event) | finished_with
 pub type Model {
   plan: Plan,
   first_id: Int,
+  transitions_left: Int?,  // It stops the run as it begins the last of these.
   countdowns: List<Countdown> = [],
   when_left: Map<State, Snapshot> = Map(),
   pub deferred: List<Event> = [],
@@ -93,8 +94,8 @@ pub type Model {
   pub effects: List<Effect> = [],
 }
 
-pub fn Model.start(plan: Plan, first_id: Int = 0) -> Model {
-  var model = Model { plan, first_id }
+pub fn Model.start(plan: Plan, first_id: Int = 0, limit: Int? = none) -> Model {
+  var model = Model { plan, first_id, transitions_left: limit }
   model.go_to(plan.start, none)
   model
 }
@@ -104,9 +105,11 @@ pub fn Model.offer(edit self, event: Event) {
   @settle()
 }
 
-// Deals with the oldest waiting event that isn't deferred, for as long as there is one.
+// Deals with the oldest waiting event that isn't deferred, until there's none or the run is
+// stopped.
 fn Model.settle(edit self) {
-  while @deferred.find_where(event => not @defers(event)) is some(oldest) {
+  while @transitions_left != 0
+      and @deferred.find_where(event => not @defers(event)) is some(oldest) {
     event = @deferred.remove(oldest)
     if @rule_for(event) is some(at) { @apply(at, event.id) }
     @effects.push(:finished_with(event))
@@ -172,6 +175,7 @@ fn Model.allows(self, guard: Guard, id: Int?) -> Bool {
 fn Model.apply(edit self, at: Int, id: Int?) {
   rule = @plan.rules[at]
   @effects.push(:began_transition)
+  if edit @transitions_left is some(left) { left -= 1 }
   if rule.to is some(target) {
     before = Snapshot { active: @active, countdowns: @countdowns }
     while @active.last() is some(state)

@@ -143,7 +143,9 @@ type World {
 fn World.after(scenario: Scenario) -> World {
   var world = World {
     ledger: Ledger { layout: scenario.layout },
-    machines: Name.all.map(name => Model.start(scenario.plans[Int(name)], first_id(name))),
+    machines: Name.all.map(
+      name => Model.start(scenario.plans[Int(name)], first_id(name), scenario.limit)
+    ),
     limit: scenario.limit,
   }
 

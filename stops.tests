@@ -2,8 +2,10 @@
 
 import sim
 import tasks
-import ./samples { Event, Name, Signal, State }
-import ./statecharts { Address, Behavior, Chart, EventPool, Hub, Member, Refusal, Report, StateRow }
+import ./samples { Event, GaveUp, Name, Recorder, Signal, State }
+import ./statecharts {
+  Address, Behavior, Chart, EventPool, Hub, Member, Refusal, Report, Row, StateRow,
+}
 
 locked port Bus = Hub<Event>
 
@@ -50,9 +52,9 @@ fn quit_and_send(sends: List<(Address<Event>, Signal)>) -> Report {
     Bus,
     () => {},
     name => {
-      var rows = List<statecharts.Row<Quitter>>()
+      var rows = List<Row<Quitter>>()
       if name is :ann {
-        rows.push(statecharts.Row<Quitter>.after(:s0, 1s, action: :stop_and_send, to: :s1))
+        rows.push(Row<Quitter>.after(:s0, 1s, action: :stop_and_send, to: :s1))
       }
 
       chart = Chart<Quitter>.new(
@@ -98,7 +100,7 @@ fn Recalls.all(self) -> Recalls { self }
 
 locked port Seen = Recalls { save, all }
 
-type R = statecharts.Row<Quitter>
+type R = Row<Quitter>
 
 // ann defers `count` events for a second, and then handles each with `action`.
 fn recall_backlog(count: Size, action: Action, pace: statecharts.Pace) -> (Report, Recalls) {
@@ -142,4 +144,75 @@ test "a deadline ends a recall, and only cuts one wait short" {
 
   expect recalls.waits == [:woke, :woke, :woke, :woke, :timed_out]
   expect report == Report { was_stopped: true, discarded: 95 }
+}
+
+type Ending = stop | cancel | deadline | feed_fails | action_fails
+type Seconds = Int where 0 <= it <= 8
+type Backlog = List<Signal> where it.size <= 12
+
+// ann takes a second over each timer and event but b, which she ignores. She starts by deferring a
+// and b. bo's timer fails if it fires.
+fn work_until(ending: Ending, time: Duration, name: Name) {
+  rows: List<Row<Recorder>> = if name is :ann {
+    [
+      Row<Recorder>.defer(:s0, :a),
+      Row<Recorder>.defer(:s0, :b),
+      Row<Recorder>.on(:s0, :c, action: :take_time(1s), to: :s1),
+      Row<Recorder>.after(:s0, 1s, action: :take_time(1s), to: :s1),
+      Row<Recorder>.on(:s1, :a, action: :take_time(1s)),
+      Row<Recorder>.on(:s1, :c, action: :take_time(1s), to: :s0),
+      Row<Recorder>.after(:s1, 1s, action: :take_time(1s), to: :s0),
+    ]
+  } else {
+    [Row<Recorder>.after(:s0, if ending is :action_fails { time } else { 1h }, action: :give_up)]
+  }
+
+  chart = Chart<Recorder>.new(:s0, [StateRow { state: :s0 }, StateRow { state: :s1 }], rows)
+  var recorder = Recorder {}
+  _ = statecharts.serve(Bus, name, chart, edit recorder, note => {
+    if name is :ann and note is not :entered(_) | :exited(_) {
+      expect statecharts.elapsed(Bus) < time
+    }
+  })
+}
+
+fn run_until(ending: Ending, time: Duration) -> Report {
+  statecharts.run(
+    Bus,
+    () => {
+      _ = tasks.sleep(time)
+      if ending is :stop { statecharts.stop(Bus) }
+      if ending is :feed_fails { fail GaveUp {} }
+    },
+    name => work_until(ending, time, name),
+  )
+}
+
+test "however a run is stopped, no machine then takes an event or a timer" (
+  ending: Ending,
+  seconds: Seconds,
+  backlog: Backlog,
+  urgent: List<Signal>,
+) {
+  sim.set_max_delay(0ms)
+  time = 1s * seconds + 500ms
+  members = [Name.ann, :bo].map(name => Member<Event> { name, queue_size: 12, urgent })
+  with Bus = statecharts.new_hub(members, [EventPool { size: 12, signals: Signal.all.list() }]) {
+    for kind in backlog { statecharts.send(Bus, :to(:ann), Event { kind }) }
+    match ending {
+      :stop => { expect run_until(ending, time).was_stopped }
+      :cancel => {
+        expect tasks.cancel_when(
+          () => run_until(ending, time),
+          () => _ = tasks.sleep(time),
+        ).was_stopped
+      }
+      :deadline => {
+        expect tasks.limit_waits(time, () => run_until(ending, time)).was_stopped
+      }
+      :feed_fails | :action_fails => { expect run_until(ending, time) fails GaveUp {} }
+    }
+
+    expect Bus.events_in_use() == 0
+  }
 }
