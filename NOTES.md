@@ -28,6 +28,7 @@
 13. Remembering and going back allocate nothing after startup.
 14. A machine never takes an ordinary event from its queue while an urgent one is waiting there.
 15. A machine takes its urgent events in the order that they were sent.
+16. Once a run is stopped, no machine takes another event, whether queued or deferred.
 
 ## Other rules
 - A state's rows for one signal are tried in the table's order. An event that no state takes is ignored.
@@ -72,10 +73,11 @@
   shows that by number, as in `sends call to #2`. Making its text then would allocate.
 - No machine starts until every thread has called `serve`. A thread that returns without doing so stops
   the run.
-- At a stop, a machine finishes its transition and the deferred events that this releases. It runs no
-  exit actions. What it sends meanwhile is dropped, with a note in its trace, and doesn't fail the
-  action. The report's `dropped` has one for each such send, whatever its address. A send from outside
-  fails with `:stopped`, and isn't counted.
+- At a stop, a cancel, a deadline or a failure, a machine finishes the transition that it's in, and recalls
+  nothing more, though it may still ask the guards of its deferred events. It runs no exit actions. What it
+  sends meanwhile is dropped, with a note in its trace, and doesn't fail the action. The report's `dropped`
+  has one for each such send, whatever its address. A send from outside fails with `:stopped`, and isn't
+  counted.
 - A failure in an action, or in the feed, stops the run once it has left the function that `run` was
   given. It also cancels the waits of the other machines' actions. `run` fails with the first failure.
 - Events that are still queued or deferred when a run ends go back to their pools, and its report

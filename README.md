@@ -239,9 +239,12 @@ hub however it ends, are only tested.
 
 **Deferring.** A machine's list of deferred events keeps the order in which they were deferred. One only
 returns ahead of an older one if the machine, as it is now, still defers the older one. A recall only ends
-when the machine still defers all that are left. The list has room for every event of the pools that it's
-made for. It's only tested that it's made for all the pools, that each deferred event is put on it, that a
-recall follows every transition, and that a recalled event is then handled.
+when the machine still defers all that are left, or the hub refuses it. The list has room for every event
+of the pools that it's made for. It's only tested that it's made for all the pools, that each deferred event
+is put on it, that a recall follows every transition, and that a recalled event is then handled.
+
+**Stopping.** A hub that's stopped stays so. It gives out no event or timer, and refuses every recall. That
+a machine asks before each recall, and that a cancel or a deadline stops the hub, are only tested.
 
 **Allocating.** The compiler checks that the code that sends, dispatches, defers, runs timers, remembers
 and goes back never allocates (test/no_allocation.stet). That leaves out your own code, the trace, the

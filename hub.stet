@@ -97,9 +97,14 @@ pub port type Hub<E: Message> {
       }
     }
   }
+  claim every method {
+    if (old self).has_ended() { @phase == old @phase }
+  }
   // Only these methods move events.
   claim every method except [next, take_job] { @lent == old @lent }
-  claim every method except [next, release, discard] { @given_back == old @given_back }
+  claim every method except [next, ask_to_recall, release, discard] {
+    @given_back == old @given_back
+  }
   claim every method except [post, next, take_job, close] {
     every at in 0..@mailboxes.size { @has_same_queue(at, old self) }
   }
@@ -269,6 +274,8 @@ internal fn Hub.next(
   claim @given_back
     == if finished is some(lease) { old @given_back + [lease.place] } else { old @given_back }
 
+  claim if (old self).has_ended() { result is :end }
+
   spec has_urgent = not (old self).lane(at, is_urgent: true).is_empty()
 
   // An event only leaves a lane from its front, as a lease for that lane's machine. It's only an
@@ -330,6 +337,17 @@ internal fn Hub.next(
   if @phase is not :running { return :end }
   @mailboxes[at].is_asleep = true
   :wait(if @simulated_now is none { alarm } else { none })
+}
+
+// Takes back the event that a machine has finished with, and says whether it may recall another.
+internal fn Hub.ask_to_recall(edit self, take finished: Lease<E>?) -> Bool {
+  claim @given_back
+    == if finished is some(lease) { old @given_back + [lease.place] } else { old @given_back }
+
+  claim result == not (old self).has_ended()
+
+  if take finished is some(lease) { @release(lease) }
+  @phase is :running
 }
 
 fn Hub.may_work(edit self, at: Size, now: MonotonicTime) -> Bool {
@@ -427,7 +445,11 @@ fn Hub.finish_if_quiet(edit self) {
   @end(:finished)
 }
 
-internal fn Hub.stop(edit self) { @end(:stopped) }
+internal fn Hub.stop(edit self) {
+  claim @has_ended()
+
+  @end(:stopped)
+}
 
 // Stops the hub because a thread has failed, and returns whether it's the first that has.
 internal fn Hub.stop_for_failure(edit self) -> Bool {

@@ -110,7 +110,8 @@ fn Worker.offer(
   }
 }
 
-// Offers the deferred events again, oldest first, until all that are left are still deferred.
+// Offers the deferred events again, oldest first, until all that are left are still deferred or the
+// run is stopped.
 fn Worker.recall(edit self, hub: port Hub<B.Event>, edit behavior: B, watch: fn(Note<B>))
     fails B.Failure {
   // Without a claim of its own, this would leave each `holds` below for its callers to prove.
@@ -137,7 +138,8 @@ fn Worker.recall(edit self, hub: port Hub<B.Event>, edit behavior: B, watch: fn(
       continue
     }
 
-    if @held.end() is some(finished) { hub.release(finished) }
+    if @platform.is_canceled() { hub.stop() }
+    if not hub.ask_to_recall(@held.end()) { return }
 
     // An event only returns ahead of older ones if the machine, as it is now, defers them all.
     spec (before, older) = (@held.places(), @held.places()[..passed])
