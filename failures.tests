@@ -1,8 +1,9 @@
 // Runs in which any threads fail, whatever the others are doing.
 
+import sim
 import tasks
-import ./samples { Action, Event, GaveUp, Name, Recorder }
-import ./statecharts { Chart, EventPool, Hub, Member, Row, StateRow }
+import ./samples { Action, Event, GaveUp, Name, Recorder, State }
+import ./statecharts { Behavior, Chart, EventPool, Hub, Member, Report, Row, StateRow }
 
 // What a thread does, once a second has passed.
 type Part =
@@ -66,6 +67,113 @@ test "a failure on any thread stops the hub, and is the one that the run fails w
     expect simulate(only: [], () => {
       statecharts.run(Bus, () => play_feed(feed), name => play_machine(name, machines[Int(name)]))
     }) fails GaveUp {}
+
+    expect Bus.events_in_use() == 0
+  }
+}
+
+data Jam { name: Name }
+
+// Its action waits, and then fails if it has been run `jams_on` times.
+data Jammer { name: Name, jams_on: Int? = 1, action_count: Int = 0 }
+
+Jammer is Behavior {
+  Event = Event
+  State = State
+
+  fn allows(self, _guard: (), _event: statecharts.Read<Event>) -> Bool { true }
+
+  fn perform(
+    edit self,
+    wait: Duration,
+    _event: statecharts.Read<Event>,
+    _send: statecharts.Send<Event>,
+  ) fails Jam {
+    _ = tasks.uncanceled(1m, () => tasks.sleep(wait))
+    @action_count += 1
+    if @action_count == @jams_on { fail Jam { name: @name } }
+  }
+}
+
+type R = Row<Jammer>
+
+fn Jammer.serve(take self, rows: [R]) {
+  chart = Chart<Jammer>.new(:s0, [StateRow { state: :s0 }, StateRow { state: :s1 }], rows)
+  var jammer = take self
+  _ = statecharts.serve(Bus, jammer.name, chart, edit jammer, _ => {})
+}
+
+fn hub_of(names: [Name], pool_size: Size = 8) -> Hub<Event> {
+  members = names.map(name => Member<Event> { name, queue_size: 4 })
+  statecharts.new_hub(members, [EventPool { size: pool_size, signals: [:a] }])
+}
+
+fn tell_ann() { statecharts.send(Bus, :to(:ann), Event { kind: :a }) }
+
+test "an action's failure isn't hidden by a feed that fails while its machine tidies up" {
+  sim.set_max_delay(0ms)
+  with Bus = hub_of([:ann]) {
+    expect statecharts.run(
+      Bus,
+      () => {
+        while tasks.sleep(10ms) is :woke { tell_ann() }
+      },
+      name => Jammer { name, jams_on: 21 }.serve([R.on(:s0, :a, action: 0s)]) catch e {
+        expect tasks.sleep(200ms) is :woke
+        fail e
+      },
+    ) fails Jam { name: :ann }
+
+    expect Bus.events_in_use() == 0
+  }
+}
+
+fn jam_before_a_timer(is_passed_on: Bool) -> Report {
+  statecharts.run(
+    Bus,
+    () => {},
+    name => {
+      delay = if name is :ann { 100ms } else { 300ms }
+      Jammer { name }.serve([R.after(:s0, delay, action: 0s)]) catch e {
+        expect name is :ann and tasks.sleep(500ms) is :woke
+        if is_passed_on { fail e }
+      }
+    },
+  )
+}
+
+test "an action's failure stops the other machines at once, even if it's never passed on" {
+  sim.set_max_delay(0ms)
+  with Bus = hub_of([:ann, :bo]) {
+    if each(true, false) {
+      expect jam_before_a_timer(is_passed_on: true) fails Jam { name: :ann }
+    } else {
+      expect jam_before_a_timer(is_passed_on: false) == Report { was_stopped: true, discarded: 0 }
+    }
+  }
+}
+
+fn send_after_a_stop(jams_on: Int?) -> Report {
+  statecharts.run(
+    Bus,
+    () => {
+      tell_ann()
+      _ = tasks.sleep(100ms)
+      statecharts.stop(Bus)
+      tell_ann()
+    },
+    name => Jammer { name, jams_on }.serve([R.on(:s0, :a, action: 300ms)]),
+  )
+}
+
+test "an action's failure during a stop wins over the feed's refusal" {
+  sim.set_max_delay(0ms)
+  with Bus = hub_of([:ann]) {
+    if each(true, false) {
+      expect send_after_a_stop(jams_on: 1) fails Jam { name: :ann }
+    } else {
+      expect send_after_a_stop(jams_on: none) fails :stopped
+    }
 
     expect Bus.events_in_use() == 0
   }

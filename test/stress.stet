@@ -26,7 +26,8 @@ Packet<size> is Message {
   fn get(self, _field: ()) -> Int { @serial }
 }
 
-type Action = pass_to(Id) | expect_next | expect_next_and_send(Id)
+type Action = pass_to(Id) | expect_next | expect_next_and_send(Id) | jam_on(Int)
+data Jam {}
 data Node<size> { handled: Int = 0 }
 
 Node<size> is Behavior {
@@ -40,7 +41,7 @@ Node<size> is Behavior {
     action: Action,
     event: statecharts.Read<Packet<size>>,
     send: statecharts.Send<Packet<size>>,
-  ) fails Refusal {
+  ) fails Refusal | Jam {
     serial = event(()) else panic("these actions are for events")
     match action {
       :pass_to(next) => if serial > 1 {
@@ -51,6 +52,7 @@ Node<size> is Behavior {
         @check_order(serial)
         send(:to(to), Packet { kind: :token, serial, body: [0; size] })
       }
+      :jam_on(last) => if serial == last { fail Jam {} }
     }
 
     @handled += 1
@@ -161,9 +163,50 @@ fn one_at_a_time(id: Id) -> List<R> {
   ]
 }
 
+// A machine that can defer takes a while to let go of so large a pool. The feed mustn't get to fill
+// its queue meanwhile, and fail the run with that.
+fn jam_with_a_large_pool() {
+  states = State.all.map(state => statecharts.StateRow<Node<8>> { state })
+  rows = [R.on(:idle, :work, action: :jam_on(20)), R.defer(:busy, :work)]
+  members = [Member<Packet<8>> { name: Id { n: 0 }, queue_size: 4, subscribes: [:work] }]
+  with Small = statecharts.new_hub(members, [EventPool { size: 1_000_000, signals: [:work] }]),
+      Handled = Tally {} {
+    _ = statecharts.run(
+      Small,
+      () => {
+        for serial in 0..100 {
+          statecharts.send(Small, :subscribers, Packet { kind: :work, serial, body: [0; 8] })
+          _ = tasks.sleep(1ms)
+
+          // A busy computer may hold the machine up, so the feed lets it get as far as the jam.
+          while Handled.sum() <= min(serial, 20) and tasks.sleep(1ms) is :woke {}
+        }
+      },
+      id => {
+        var node = Node<8> {}
+        _ = statecharts.serve(
+          Small,
+          id,
+          Chart<Node<8>>.new(:idle, states, rows),
+          edit node,
+          note => {
+            if note is :handled(_, _) { Handled.add(1) }
+          },
+        )
+      },
+    ) catch Jam(_) {
+      if Small.events_in_use() != 0 { panic("a jam left events out of their pool") }
+      return
+    }
+  }
+
+  panic("a jam didn't fail the run")
+}
+
 fn main() {
   scale = if Env.args() is [word] { word.to_int() else panic("the scale is a number") } else { 1 }
   count = 100_000 * scale
+  jam_with_a_large_pool()
   relay(machines: 1, tokens: 1, hops: count)
   relay(machines: 2, tokens: 1, hops: count / 10)
   relay(machines: 4, tokens: 100, hops: count / 100)
