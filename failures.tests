@@ -74,6 +74,8 @@ test "a failure on any thread stops the hub, and is the one that the run fails w
 
 data Jam { name: Name }
 
+fn wait_out(time: Duration) { _ = tasks.uncanceled(1m, () => tasks.sleep(time)) }
+
 // Its action waits, and then fails if it has been run `jams_on` times.
 data Jammer { name: Name, jams_on: Int? = 1, action_count: Int = 0 }
 
@@ -89,7 +91,7 @@ Jammer is Behavior {
     _event: statecharts.Read<Event>,
     _send: statecharts.Send<Event>,
   ) fails Jam {
-    _ = tasks.uncanceled(1m, () => tasks.sleep(wait))
+    wait_out(wait)
     @action_count += 1
     if @action_count == @jams_on { fail Jam { name: @name } }
   }
@@ -177,4 +179,81 @@ test "an action's failure during a stop wins over the feed's refusal" {
 
     expect Bus.events_in_use() == 0
   }
+}
+
+type Seconds = Int where 0 <= it <= 4
+
+// A machine's one action begins with the run. Its function then tidies up, and may fail, with the
+// action's failure if there was one. A cancel doesn't shorten these times.
+data Shift { acts_for: Seconds, jams: Bool, tidies_for: Seconds, function_fails: Bool }
+
+// The feed ends by stopping the run, failing, or both.
+data Timetable { shifts: [Shift; 3], feeds_for: Seconds, feed_stops: Bool, feed_fails: Bool }
+
+// Each thread has its own part of a second, so no two fail together.
+fn Timetable.action_time(self, name: Name) -> Duration {
+  1s * @shifts[Int(name)].acts_for + 100ms * (Int(name) + 1)
+}
+
+fn Timetable.tidying_time(self, name: Name) -> Duration {
+  1s * @shifts[Int(name)].tidies_for + 10ms * (Int(name) + 1)
+}
+
+fn Timetable.feed_time(self) -> Duration { 1s * @feeds_for + 500ms }
+
+// Returns the thread whose failure the run should fail with.
+fn Timetable.culprit(self) -> Text {
+  jammed = Name.all.filter(name => @shifts[Int(name)].jams)
+  var stop_time = @feed_time()
+  for name in jammed { stop_time = min(stop_time, @action_time(name)) }
+
+  failures = Name.all.filter(name => @shifts[Int(name)].function_fails).map(name => {
+    function_end = max(stop_time, @action_time(name)) + @tidying_time(name)
+    (if jammed.has(name) { @action_time(name) } else { function_end }, name)
+  })
+
+  follows_a_stop = @feed_stops or stop_time < @feed_time()
+  for (time, name) in failures.sorted_by(failure => failure.0) {
+    if not @feed_fails or time < @feed_time() or (follows_a_stop and jammed.has(name)) {
+      return "{name}"
+    }
+  }
+
+  if @feed_fails { "the feed" } else { "nobody" }
+}
+
+fn Timetable.feed(self) {
+  wait_out(@feed_time())
+  if @feed_stops or not @feed_fails { statecharts.stop(Bus) }
+  if @feed_fails { fail GaveUp {} }
+}
+
+fn Timetable.work(self, name: Name) {
+  shift = @shifts[Int(name)]
+  jammer = Jammer { name, jams_on: if shift.jams { 1 } else { none } }
+  jammer.serve([R.after(:s0, 0s, action: @action_time(name))]) catch _ {
+    expect tell_ann() fails :stopped
+  }
+
+  wait_out(@tidying_time(name))
+  if shift.function_fails { fail Jam { name } }
+}
+
+fn Timetable.run(self) -> Text {
+  report = statecharts.run(Bus, () => @feed(), name => @work(name)) catch e {
+    return match e {
+      Jam(jam) => "{jam.name}"
+      GaveUp(_) => "the feed"
+    }
+  }
+
+  expect report.was_stopped
+  "nobody"
+}
+
+test "whenever threads fail and however long they tidy up, the run reports the cause" (
+  timetable: Timetable,
+) {
+  sim.set_max_delay(0ms)
+  with Bus = hub_of(Name.all) { expect timetable.run() == timetable.culprit() }
 }
