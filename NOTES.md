@@ -29,6 +29,7 @@
 14. A machine never takes an ordinary event from its queue while an urgent one is waiting there.
 15. A machine takes its urgent events in the order that they were sent.
 16. Once a run is stopped, no machine takes another event, whether queued or deferred.
+17. An action's failure that's passed on is never hidden by a later failure.
 
 ## Other rules
 - A state's rows for one signal are tried in the table's order. An event that no state takes is ignored.
@@ -78,9 +79,15 @@
   sends meanwhile is dropped, with a note in its trace, and doesn't fail the action. The report's `dropped`
   has one for each such send, whatever its address. A send from outside fails with `:stopped`, and isn't
   counted.
-- A failure in an action, or in the feed, stops the run once it has left the function that `run` was
-  given. It also cancels the waits of the other machines' actions. `run` fails with the first failure.
+- An action's failure stops the run before `serve` fails. Any other failure stops it on leaving the function
+  that `run` was given.
+- `run` fails with the first failure that's passed on. If an action has failed, whatever its machine's
+  function fails with counts from that moment. If the function returns, the run ends as after a stop, so a
+  feed that doesn't catch `:stopped` still fails it.
+- A failure of the feed that follows a stop, a cancel or a deadline gives way to any action's.
+- The failure that's in the lead cancels the other threads' waits once it's passed on. So a later failure
+  doesn't cut a machine's tidying short.
 - Events that are still queued or deferred when a run ends go back to their pools, and its report
-  counts them as `discarded`.
+  counts them as `discarded`. So does an event whose action failed.
 - A hub is for one run. A second `run` returns the first one's report at once.
 - In the demo, eight halts, resumes and obstructions can be waiting at once. A ninth fails the run.

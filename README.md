@@ -163,6 +163,11 @@ A send never waits. If a queue is full or the pool is empty, it fails with a `Re
 nobody. An action that doesn't catch that ends the run with it. A queue that's as large as all the
 pools that feed it has room for any event they can supply.
 
+An action's failure stops the run at once, before `serve` fails with it. The machine's function can then take
+as long as it needs to tidy up, and `run` fails with what it passes on, whatever has failed since. If it
+passes nothing on, the run ends as after a stop.
+
+However a run is stopped, each machine finishes the transition that it's in, and takes no more events.
 During a stop, an action's send reaches nobody but doesn't fail, so that its transition can finish. So
 **an action mustn't keep sending until it's refused:** after a stop, that loop would never end. The
 `Report` that `run` returns counts those sends as `dropped`, and the events that were left queued or
@@ -246,6 +251,10 @@ is put on it, that a recall follows every transition, and that a recalled event 
 **Stopping.** A hub that's stopped stays so. It gives out no event or timer, and refuses every recall. That
 a machine asks before each recall, and that a cancel or a deadline stops the hub, are only tested.
 
+**Failing.** Of the failures that the hub has on record, it never picks one that came after an action's, nor
+the feed's after a stop in place of an action's. Once every thread has ended, it does pick one if there's
+any. That the record is right, and that `run` fails with the one that's picked, are only tested.
+
 **Allocating.** The compiler checks that the code that sends, dispatches, defers, runs timers, remembers
 and goes back never allocates (test/no_allocation.stet). That leaves out your own code, the trace, the
 wrappers in statecharts.stet, and the calls that read the clock, sleep and wake.
@@ -260,7 +269,8 @@ wrappers in statecharts.stet, and the calls that read the clock, sleep and wake.
 - **Threads.** They finish one event before the next, and miss no wake. Each event that's accepted is
   finished once by each receiver, or counted in the report. Every event is back in its pool after a
   finish, a stop, a cancel or a failure. A failure on any thread stops the hub, and `run` fails with the
-  first one. Simulations vary the threads' order, and test/stress.stet loads real ones.
+  right one, however long the machines take to tidy up. Simulations vary the threads' order, and
+  test/stress.stet loads real ones.
 - **`serve`, `serve_traced` and `send` don't allocate.** test/heap.sh takes them round 150,000 times on
   real threads, and the heap's log mustn't grow. That log is a sample, so it would miss a rare, small
   allocation. Writing each kind of trace line is tested exactly. A line that's longer than

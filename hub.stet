@@ -8,6 +8,7 @@
 pub module  // A port type has to be in one. Programs have it as `statecharts.Hub`.
 
 import tasks { Notify }
+import ./blame { Blame }
 import ./pool { Pool }
 import ./queue { Queue }
 import ./ring { Ring }
@@ -62,8 +63,8 @@ pub port type Hub<E: Message> {
   busy_count: Size,  // The machines that are at work or yet to ask for any, and the feed.
   origin: MonotonicTime,
   simulated_now: MonotonicTime?,
+  blame: Blame,  // Its threads are the machines', and then the feed's.
   phase: Phase = :running,
-  has_failed: Bool = false,
   sent_count: Int = 0,
   discarded: Int = 0,
   dropped: Int = 0,
@@ -153,6 +154,7 @@ internal fn Hub.new(
     busy_count: members.size + 1,
     origin: now,
     simulated_now: if pace is :simulated { now } else { none },
+    blame: Blame(members.size + 1),
   }
 }
 
@@ -451,11 +453,28 @@ internal fn Hub.stop(edit self) {
   @end(:stopped)
 }
 
-// Stops the hub because a thread has failed, and returns whether it's the first that has.
-internal fn Hub.stop_for_failure(edit self) -> Bool {
+// Stops the hub because one of this machine's actions has failed.
+internal fn Hub.stop_for_action(edit self, at: Size) {
+  claim @has_ended()
+
+  @blame.add(at, :action)
   @stop()
-  not replace(edit @has_failed, true)
 }
+
+// Says that a machine's function, or the feed, has returned or failed.
+internal fn Hub.end_thread(edit self, thread: Size, has_failed: Bool) {
+  claim if has_failed { @has_ended() }
+
+  if has_failed {
+    is_feed = thread == @mailboxes.size
+    @blame.add(thread, if is_feed and @has_ended() { :feed_after_a_stop } else { :function })
+    @stop()
+  }
+
+  @blame.end(thread, has_failed)
+}
+
+internal fn Hub.culprit(self) -> Size? { @blame.culprit() }
 
 fn Hub.end(edit self, phase: Phase) {
   if @phase is not :running { return }

@@ -4,6 +4,7 @@ pub module
 
 import cores
 import tasks
+import ./blame { FailureList, Failures }
 import ./chart
 import ./hub as hubs
 import ./platform { Threads }
@@ -49,6 +50,9 @@ pub fn new_hub<E: Message>(
 //
 // The run ends when `feed` has returned and no queued event or timer is left. It ends early at a
 // `stop`, a cancel or a failure. However it ends, every event is then back in its pool.
+//
+// It fails with the first failure that `feed` or `machine` passes on, and an action's counts from
+// when the action failed. An action's also wins over a failure of `feed` that followed a stop.
 pub fn run<E: Message, F: Copy>(
   hub: port Hub<E>,
   feed: concurrent fn() fails F,
@@ -58,33 +62,44 @@ pub fn run<E: Message, F: Copy>(
   names = hub.names()
   ended = tasks.Notify.new()
 
-  // A failure stops the hub and cancels the other threads. Only the first one is passed on, since
-  // the stop may make a send fail on another thread, which could then get to `cores.each` sooner.
-  cores.each(names.size + 1, thread => {
-    if names.get(thread) is some(name) {
-      machine(name) catch e {
-        if hub.stop_for_failure() { fail e }
+  with Failures<F> = FailureList<F>.new(names.size + 1) {
+    cores.each(names.size + 1, thread => {
+      if names.get(thread) is some(name) {
+        keep_failure(hub, thread, () => machine(name))
+        stop(hub)  // If `machine` didn't serve, the others are waiting for it.
+        ended.wake_all()
+      } else {
+        keep_failure(hub, thread, () => {
+          if not hub.has_ended() { tasks.cancel_on_wake(ended, feed) }
+        })
+
+        hub.end_feed()
+        worker.wake_sleepers(hub, Threads {})
       }
 
-      stop(hub)  // This only matters if `machine` didn't serve, and the others are waiting for it.
-      ended.wake_all()
-    } else {
-      if not hub.has_ended() {
-        tasks.cancel_on_wake(ended, feed) catch e {
-          if hub.stop_for_failure() { fail e }
-        }
-      }
+      if hub.culprit() is not none { fail CancelTheOthers {} }
+    }) catch CancelTheOthers(_) {}
 
-      if tasks.is_canceled() { hub.stop() }  // The feed may have been cut short.
-      hub.end_feed()
-      worker.wake_sleepers(hub, Threads {})
-    }
-  }) catch e {
-    _ = hub.close()
-    fail e
+    report = hub.close()
+    culprit = hub.culprit() else return report
+    fail Failures<F>.hand_over(culprit) else panic("a thread that fails keeps its failure")
+  }
+}
+
+// A thread fails with this to have `cores.each` cancel the others. None does so while a machine
+// that failed sooner is still tidying up, since that would cut its waits short.
+data CancelTheOthers {}
+
+// Calls the function that a thread is for, and tells the hub how it ended.
+fn keep_failure<E: Message, F: Copy>(hub: port Hub<E>, thread: Size, function: fn() fails F) {
+  var has_failed = false
+  function() catch e {
+    Failures<F>.keep(thread, e)
+    has_failed = true
   }
 
-  hub.close()
+  if tasks.is_canceled() { hub.stop() }  // The function may have been cut short.
+  hub.end_thread(thread, has_failed)
 }
 
 // Runs one machine on this thread, and tells `watch` all that it does. Returns the innermost state

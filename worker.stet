@@ -35,6 +35,9 @@ internal fn Worker.serve(
   (at, key) = hub.join(name)
   wake_sleepers(hub, worker.platform)
   worker.work(hub, at, key, edit behavior, watch) catch e {
+    // This comes first, since it takes a while to look through a large pool.
+    hub.stop_for_action(at)
+    wake_sleepers(hub, worker.platform)
     _ = worker.finish(hub)
     fail e
   }

@@ -24,6 +24,8 @@ fn run(take worker: Worker<Relay, Still>) -> Report {
 
   Bus.end_feed()
   _ = worker.serve(Bus, :first, edit relay, _ => {})
+  Bus.end_thread(0, false)
+  _ = Bus.culprit()
   Bus.close()
 }
 
