@@ -84,3 +84,46 @@ test "in real time, a timer that never fires keeps the run going" {
     expect story.firings.is_empty() and story.ended_at > forever
   }
 }
+
+// A length of time that's close to 0s, to `forever`, or to a multiple of it.
+data Length { forevers: Forevers, micros: Micros }
+type Forevers = zero | one | two | thousand
+type Micros = Int where -2 <= it <= 2
+
+fn Length.duration(self) -> Duration {
+  (forever * [0, 1, 2, 1000][Int(@forevers)] + 1us * @micros).abs()
+}
+
+// Another timer interrupts those that have `delays`, and one more resumes them after `pause`. The
+// clock can count as far as `room`.
+data Trial { delays: List<Length>, interruption: Length, pause: Length, room: Length }
+
+fn Trial.firings(self) -> List<Duration> {
+  (interruption, pause) = (@interruption.duration(), @pause.duration())
+  var times = List<Duration>()
+  for delay in @delays.map(length => length.duration()).filter(delay => delay < forever) {
+    if delay <= interruption {
+      times.push(delay)
+    } else if pause < forever {
+      times.push(delay + pause)
+    }
+  }
+
+  if interruption < forever { times.push(interruption) }
+  if interruption < forever and pause < forever { times.push(interruption + pause) }
+  times.filter(time => time <= @room.duration()).sorted()
+}
+
+test "a timer fires just on time, unless it's turned off or the clock can't count that far" (
+  trial: Trial,
+) {
+  rows = trial.delays.map(length => R.after(waiting, length.duration())) + [
+    R.after(waiting, trial.interruption.duration(), to: paused),
+    R.after(paused, trial.pause.duration(), to: waiting, via: :resume),
+  ]
+
+  with Bus = lone_hub(:simulated, MonotonicTime.distant_future() - trial.room.duration()) {
+    story = story_of(rows)
+    expect story.firings == trial.firings() and story.ended_at == (story.firings.last() else 0s)
+  }
+}

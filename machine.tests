@@ -241,3 +241,12 @@ test "however it's interrupted, a timer is tried once, in its turn, after its wh
 test "a timer with no time left passes a kept one that's overdue, and stays ahead if both are resumed" {
   compare_with_line([[1], [2], [], [], [], []], [:pass(3), :resume(:s1, 0), :resume(:s0, 0)])
 }
+
+test "a timer of forever isn't due when it's resumed after counting for longer than that" {
+  rows = [R.on(:s2, :a, to: :s2, via: :resume), R.after(:s2, forever)]
+  chart = Chart<Recorder>.new(:s0, family, rows)
+  var machine = Machine(chart)
+  machine.start(() => dawn, _ => {})
+  machine.follow(0, () => dawn + forever * 2, _ => {})
+  expect machine.next_alarm()?.due is none
+}
