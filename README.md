@@ -178,6 +178,12 @@ before its longer timers, even overdue ones. Only its deferred events are offere
 polls with a 0s timer takes no queued event, not even an urgent halt, and holds a simulated clock still,
 though a stop still ends the run. **Poll with a longer delay,** such as 1ms.
 
+**A timer of `forever` (1,000,000,000 s, or about 31 years) or longer never fires,** even after a resume, so
+that's how to turn a timeout off. Nor does one that would be due after the last time that the clock can
+count. That's 2⁵⁹ µs (about 576,460,752,303 s, or 18,000 years) on the system's monotonic clock, from whose
+reading a simulation also starts. A simulation that has only such timers left ends. In real time they keep
+the run going until it's stopped.
+
 NOTES.md has the finer rules.
 
 ## What's proved
@@ -206,12 +212,14 @@ which initial states it follows, are only tested.
 - Shallow history enters the remembered state directly inside the target, or rests in the target if the
   machine did. With no memory, all three ways end where a plain row would.
 - After a resume, the timers of the target and the states inside it are as they were when the target was
-  left. Spent ones stay spent, and each of the others is due after the rest of its delay.
+  left. Spent ones stay spent, and each of the others has the rest of its delay to count.
 - A timer with no time left goes before the ordinary events in the queue, and before timers that are still
   counting. The order among those with no time left is only tested.
 
 **Timers.**
 - A timer only fires while its state is active, and never before it's due. It's then spent.
+- A timer of `forever` or longer is never due, and the clock's end never shortens a delay. Whether such
+  timers keep a run going is only tested.
 - The timers of the states that a transition enters count from one moment, and start afresh unless it
   resumes them. The states that it keeps have theirs untouched.
 - 0s timers go before all other timers and all queued events, innermost first.

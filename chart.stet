@@ -50,7 +50,8 @@ pub fn Row.on(
 // A transition on a timer, which starts at the end of each transition that enters `from`, and ends
 // when that's left. It fires once, and if the guard says no then nothing happens. A timer of 0s
 // goes before every queued event and longer timer, so a state that polls needs a longer delay.
-// If `from` is resumed, its timer carries on in place of starting again.
+// If `from` is resumed, its timer carries on in place of starting again. A timer of `forever` or
+// longer never fires, and nor does one that would be due after the clock's end.
 pub fn Row.after(
   from: B.State,
   delay: Duration,

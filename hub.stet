@@ -49,6 +49,7 @@ type Mailbox<E: Message> {
   stage: Stage = :absent,
   alarm: MonotonicTime? = none,  // When the machine's first timer is due.
   is_alarm_0s: Bool = false,
+  has_endless_timer: Bool = false,  // It has timers, but none of them will fire.
   is_busy: Bool = true,
   is_asleep: Bool = false,
   is_owed_a_wake: Bool = false,
@@ -272,6 +273,7 @@ internal fn Hub.next(
   alarm: MonotonicTime?,
   now: MonotonicTime,
   is_alarm_0s: Bool = false,
+  has_endless_timer: Bool = false,
 ) -> Job<E> {
   claim @given_back
     == if finished is some(lease) { old @given_back + [lease.place] } else { old @given_back }
@@ -322,12 +324,15 @@ internal fn Hub.next(
 
   // In real time, a running machine only waits if it has nothing to do, and only until its timer.
   claim if result is :wait(until) and @simulated_now is none and @absent_count == 0 {
-    @queued(at).is_empty() and until == alarm and not (alarm is some(due) and due <= now)
+    @queued(at).is_empty()
+      and until == (if has_endless_timer { some(MonotonicTime.distant_future()) } else { alarm })
+      and not (alarm is some(due) and due <= now)
   }
 
   if take finished is some(lease) { @release(lease) }
   @mailboxes[at].alarm = alarm
   @mailboxes[at].is_alarm_0s = is_alarm_0s
+  @mailboxes[at].has_endless_timer = has_endless_timer
   @mailboxes[at].is_asleep = false
   @set_busy(at, false)
   if @may_work(at, now) {
@@ -338,7 +343,8 @@ internal fn Hub.next(
   @finish_if_quiet()
   if @phase is not :running { return :end }
   @mailboxes[at].is_asleep = true
-  :wait(if @simulated_now is none { alarm } else { none })
+  if @simulated_now is not none { return :wait(none) }
+  :wait(if has_endless_timer { MonotonicTime.distant_future() } else { alarm })
 }
 
 // Takes back the event that a machine has finished with, and says whether it may recall another.
@@ -444,6 +450,7 @@ internal fn Hub.end_feed(edit self) {
 fn Hub.finish_if_quiet(edit self) {
   if @busy_count > 0 { return }
   if @mailboxes.any(mailbox => mailbox.has_job(MonotonicTime.distant_future())) { return }
+  if @simulated_now is none and @mailboxes.any(mailbox => mailbox.has_endless_timer) { return }
   @end(:finished)
 }
 

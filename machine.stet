@@ -30,12 +30,16 @@ data Rank { round: Int, due: MonotonicTime }
 Rank is Ordered
 
 const first_round = -1
-const last_round = Int.max_value()
+const last_round = Int.max_value() - 1
 
 // When a 0s timer is due, or one with no time left. No event was sent before this.
 const at_once = MonotonicTime.distant_past()
 
-internal data Alarm { due: MonotonicTime, level: Size, is_0s: Bool }
+const end_of_clock = MonotonicTime.distant_future()
+const never_due = Rank { round: last_round + 1, due: end_of_clock }
+
+// `due` is none for a timer that will never fire.
+internal data Alarm { due: MonotonicTime?, level: Size, is_0s: Bool }
 
 // The first `depth` levels are the active states, outermost first.
 internal type Machine<B: Behavior> {
@@ -112,9 +116,18 @@ internal fn Machine.next_alarm(self) -> Alarm? {
   claim every at in 0..@depth {
     if @due_at(at) is some(due) {
       result is some(alarm)
-        and (alarm.due < due
-          or (alarm.due == due and (alarm.level >= at or @is_due_at_once(alarm.level))))
+        and alarm.due is some(time)
+        and (time < due or (time == due and (alarm.level >= at or @is_due_at_once(alarm.level))))
     }
+  }
+
+  // A timer that's turned off is never due, and the clock's end never shortens a delay. A sum of
+  // times is clamped, but their difference is exact.
+  claim if result is some(alarm) and alarm.due is some(due) {
+    level = @levels[alarm.level]
+    @next_timer(alarm.level) is some(timer)
+      and timer.delay < forever
+      and (@is_due_at_once(alarm.level) or due - level.entered_at == timer.delay - level.counted)
   }
 
   // A timer with no time left goes before all that are still counting.
@@ -147,13 +160,16 @@ internal fn Machine.next_alarm(self) -> Alarm? {
   }
 
   (rank, level) = try first
+  if rank.round > last_round { return Alarm { due: none, level, is_0s: false } }
   due = if rank.round == last_round { rank.due } else { at_once }
   Alarm { due, level, is_0s: rank.round == first_round }
 }
 
 fn Machine.rank(self, level: Level, timer: Timer) -> Rank {
   if timer.delay == 0s { return Rank { round: first_round, due: at_once } }
+  if timer.delay >= forever { return never_due }
   if timer.delay <= level.counted { return @expired[timer.transition] }
+  if timer.delay - level.counted > end_of_clock - level.entered_at { return never_due }
   Rank { round: last_round, due: level.due(timer) }
 }
 
@@ -380,7 +396,9 @@ spec fn Machine.is_restored(self, level: Level, before: Level) -> Bool {
 // When an active state's next timer is due, counted from the latest time that it was entered.
 spec fn Machine.due_at(self, at: Int) -> MonotonicTime? {
   delay = (try @next_timer(at)).delay
-  if @is_due_at_once(at) { at_once } else { @levels[at].entered_at + (delay - @levels[at].counted) }
+  if @is_due_at_once(at) { return at_once }
+  (start, rest) = (@levels[at].entered_at, delay - @levels[at].counted)
+  if delay < forever and rest <= end_of_clock - start { start + rest } else { none }
 }
 
 spec fn Machine.next_timer(self, at: Int) -> Timer? {
@@ -393,14 +411,18 @@ spec fn Machine.rank_at(self, at: Int) -> Rank? {
   if timer.delay == 0s { return Rank { round: first_round, due: at_once } }
   if @is_due_at_once(at) {
     @expired.get(timer.transition)
+  } else if @due_at(at) is some(due) {
+    Rank { round: last_round, due }
   } else {
-    Rank { round: last_round, due: try @due_at(at) }
+    never_due
   }
 }
 
 // The state's next timer is one of 0s, or had counted its whole delay before it was resumed.
 spec fn Machine.is_due_at_once(self, at: Int) -> Bool {
-  @next_timer(at) is some(timer) and (timer.delay == 0s or timer.delay <= @levels[at].counted)
+  @next_timer(at) is some(timer)
+    and timer.delay < forever
+    and (timer.delay == 0s or timer.delay <= @levels[at].counted)
 }
 
 internal spec fn Machine.has_0s_timer(self) -> Bool {

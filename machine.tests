@@ -146,7 +146,9 @@ test "a transition's timers all count from its end, however long its actions tak
     }
   }
 
-  for (alarm, row) in expected.sorted_by(((alarm, row)) => (alarm.due, -alarm.level, row)) {
+  for (alarm, row) in expected.sorted_by(
+    ((alarm, row)) => (alarm.due else panic("each is due"), -alarm.level, row)
+  ) {
     expect machine.next_alarm() == alarm
     expect machine.spend_alarm(_ => true)?.transition == row
   }

@@ -20,7 +20,8 @@ pub Threads is Platform {
   // `is_roused` catches a wake that came before the wait began. However this ends, the caller asks
   // `is_canceled` and then asks the hub again.
   fn sleep(self, key: Notify, until: MonotonicTime?, is_roused: nonblocking fn() -> Bool) {
-    timeout = if until is some(due) { due - Clock.monotonic() } else { forever }
+    // If every thread waited `forever`, Stet would end the program as deadlocked.
+    timeout = if until is some(due) { min(due - Clock.monotonic(), forever - 1s) } else { forever }
     if timeout > 0s { _ = key.wait_until(timeout, is_roused) }
   }
 

@@ -70,7 +70,8 @@ fn Worker.work(
     (due, is_0s) = (alarm?.due, alarm?.is_0s == true)
     holds(proof_only(not @machine.has_timer_due_at_once() or is_before_any_event(due)))
     holds(proof_only(is_0s == @machine.has_0s_timer()))
-    match hub.next(at, @held.end(), due, last_reading, is_0s) {
+    is_endless = alarm is not none and due is none
+    match hub.next(at, @held.end(), due, last_reading, is_0s, is_endless) {
       :start => @machine.start(
         () => time_of(hub, @platform),
         step => run_step(hub, @platform, edit behavior, step, none, watch),
