@@ -1,0 +1,104 @@
+// Times simulated runs that defer many events, against runs that should take about as long.
+
+import statecharts { Behavior, Chart, EventPool, Member, Message, Numbered, Report, StateRow }
+
+data Code { n: Size }
+type State = idle | busy
+
+Code is Numbered {
+  fn number(self) -> Size { @n }
+}
+
+// An event's turn says how many others its machine should have handled before it.
+data Event { kind: Code, turn: Int = 0 }
+
+Event is Message {
+  Name = Code
+
+  fn signal(self) -> Code { @kind }
+  fn get(self, _field: ()) -> Int { @turn }
+}
+
+data Counter { handled: Int = 0 }
+
+Counter is Behavior {
+  Event = Event
+  State = State
+
+  fn allows(self, answer: Bool, _event: statecharts.Read<Event>) -> Bool { answer }
+
+  fn perform(
+    edit self,
+    _action: (),
+    event: statecharts.Read<Event>,
+    _send: statecharts.Send<Event>,
+  ) {
+    if event(()) != @handled { panic("an event came out of turn, after {@handled} others") }
+    @handled += 1
+  }
+}
+
+type R = statecharts.Row<Counter>
+
+locked port Bus = statecharts.Hub<Event>
+
+data Load { rows: List<R>, events: List<Event>, urgent: List<Code> = [], discarded: Int = 0 }
+
+fn Load.time(self) -> Duration {
+  chart = Chart<Counter>.new(:idle, State.all.map(state => StateRow<Counter> { state }), @rows)
+  signals = Set.of(@events.map(event => event.kind)).keys()
+  member = Member<Event> {
+    name: Code { n: 0 },
+    queue_size: @events.size,
+    subscribes: signals,
+    urgent: @urgent,
+  }
+
+  with Bus =
+      statecharts.new_hub([member], [EventPool { size: @events.size, signals }], :simulated) {
+    began = Clock.monotonic()
+    for event in @events { statecharts.send(Bus, :subscribers, event) }
+    report = statecharts.run(
+      Bus,
+      () => {},
+      name => {
+        var counter = Counter {}
+        _ = statecharts.serve(Bus, name, chart, edit counter, _ => {})
+        if counter.handled != @events.size - @discarded { panic("{counter.handled} were handled") }
+      },
+    )
+
+    if report != Report { was_stopped: false, discarded: @discarded } {
+      panic("it ended as {report}")
+    }
+
+    if Bus.events_in_use() != 0 { panic("events were left out of their pool") }
+    Clock.monotonic() - began
+  }
+}
+
+// The margin allows for a busy computer. The mistakes that this looks for take seconds.
+fn compare(title: Str, load: Load, easy: Load) {
+  (time, easy_time) = (load.time(), easy.time())
+  Console.print("{title}: {time}, against {easy_time}")
+  if time > easy_time * 5 + 500ms { panic("{title} was too slow") }
+}
+
+const count = 200_000
+
+fn events_of(kind: Code) -> List<Event> { List.filled_by(count, turn => Event { kind, turn }) }
+
+fn one_at_a_time(work: Code) -> Load {
+  Load {
+    rows: [
+      R.on(:idle, work, action: (), to: :busy),
+      R.defer(:busy, work),
+      R.after(:busy, 1s, to: :idle),
+    ],
+    events: events_of(work),
+  }
+}
+
+fn main() {
+  compare("a backlog of 65265", one_at_a_time(Code { n: 65_265 }), one_at_a_time(Code { n: 0 }))
+}
