@@ -42,7 +42,13 @@ type R = statecharts.Row<Counter>
 
 locked port Bus = statecharts.Hub<Event>
 
-data Load { rows: List<R>, events: List<Event>, urgent: List<Code> = [], discarded: Int = 0 }
+data Load {
+  rows: List<R>,
+  events: List<Event>,
+  urgent: List<Code> = [],
+  ignored: Int = 0,
+  discarded: Int = 0,
+}
 
 fn Load.time(self) -> Duration {
   chart = Chart<Counter>.new(:idle, State.all.map(state => StateRow<Counter> { state }), @rows)
@@ -64,7 +70,9 @@ fn Load.time(self) -> Duration {
       name => {
         var counter = Counter {}
         _ = statecharts.serve(Bus, name, chart, edit counter, _ => {})
-        if counter.handled != @events.size - @discarded { panic("{counter.handled} were handled") }
+        if counter.handled != @events.size - @ignored - @discarded {
+          panic("{counter.handled} were handled")
+        }
       },
     )
 
@@ -99,6 +107,42 @@ fn one_at_a_time(work: Code) -> Load {
   }
 }
 
+// One event stays deferred throughout. The others are deferred and recalled, or urgent and ignored.
+fn mixed(numbers: [Size; 3], guard: Bool?) -> Load {
+  (parked, work, noise) = (Code { n: numbers[0] }, Code { n: numbers[1] }, Code { n: numbers[2] })
+  load = one_at_a_time(work)
+  Load {
+    rows: load.rows
+      + [R.defer(:idle, parked, guard), R.defer(:busy, parked), R.on(:idle, noise, false)],
+    events: [Event { kind: parked }].list() + load.events + events_of(noise),
+    urgent: [noise],
+    ignored: count,
+    discarded: 1,
+  }
+}
+
+// The others pass the one that's deferred, and never are themselves.
+fn beside_one(numbers: [Size; 3]) -> Load {
+  (parked, work) = (Code { n: numbers[0] }, Code { n: numbers[1] })
+  Load {
+    rows: [R.defer(:idle, parked), R.on(:idle, work, action: ())],
+    events: [Event { kind: parked }].list() + events_of(work),
+    discarded: 1,
+  }
+}
+
+fn compare_numberings() {
+  small: [Size; 3] = [0, 1, 2]
+  for at in 0..3 {
+    var numbers = copy small
+    numbers[at] = 65_535
+    compare("{numbers} beside one", beside_one(numbers), beside_one(small))
+    compare("{numbers} mixed", mixed(numbers, none), mixed(small, none))
+    compare("{numbers} with a guard", mixed(numbers, true), mixed(small, true))
+  }
+}
+
 fn main() {
+  compare_numberings()
   compare("a backlog of 65265", one_at_a_time(Code { n: 65_265 }), one_at_a_time(Code { n: 0 }))
 }
