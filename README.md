@@ -304,6 +304,8 @@ of the cost under load.
 | Broadcasts to 3 machines | 0.3 µs |
 | A million broadcasts to 3 machines that defer their backlog | 0.3 µs |
 
+After startup, the time for an event doesn't depend on how the signals are numbered (test/backlogs.stet).
+
 A machine only remembers if its chart has a way back. Then each transition that has a target reads the
 hub's clock once more, and takes about 0.04 µs longer in a machine that runs alone.
 

@@ -222,8 +222,8 @@ internal fn Chart.always_defers(self, leaf: Size, signal: Size) -> Bool {
   row.is_deferral and row.guard is none
 }
 
-internal fn Chart.has_deferrals(self) -> Bool {
-  @transitions.any(transition => transition.row.is_deferral)
+internal fn Chart.deferral_count(self) -> Size {
+  @transitions.count(transition => transition.row.is_deferral)
 }
 
 internal fn Chart.has_ways_back(self) -> Bool {

@@ -4,6 +4,7 @@
 import ./facts { holds }
 import ./hub { Lease, Place }
 import ./ring { Ring }
+import ./tally { Tally }
 import ./vocabulary { Message }
 
 // There's room to defer every event of every pool, so deferring can't fail.
@@ -11,7 +12,7 @@ internal type Held<E: Message> {
   current: Lease<E>?,
   deferred: List<List<Lease<E>?>>,  // By pool and slot.
   order: Ring<Place>,
-  count_by_signal: List<Size>,
+  internal readonly tally: Tally,
   // The number of each signal in `order`.
   internal readonly signals: ProofOnly<List<Size>> = proof_only([]),
 }
@@ -28,11 +29,10 @@ internal type Held<E: Message> {
       and lease.place == place
       and lease.signal.number() == @signals[at]
   }
-  claim every signal: Size {
-    (@count_by_signal.get(signal) else 0) == @signals.count_of(signal)
-  }
+  claim every signal: Size { @tally.count(signal) == @signals.count_of(signal) }
 
-internal fn Held.new(pool_sizes: [Size], signal_count: Size) -> Held<E> {
+// It can defer as many as `deferrable_count` signals, whose numbers are below `signal_count`.
+internal fn Held.new(pool_sizes: [Size], deferrable_count: Size, signal_count: Size) -> Held<E> {
   claim result.deferred.map(slots => slots.size) == pool_sizes and result.places().is_empty()
 
   var deferred = List<List<Lease<E>?>>()
@@ -50,7 +50,7 @@ internal fn Held.new(pool_sizes: [Size], signal_count: Size) -> Held<E> {
     current: none,
     deferred,
     order: Ring(max(pool_sizes.sum(), 1), Place {}),
-    count_by_signal: List<Size>.filled(signal_count, 0),
+    tally: Tally(deferrable_count, signal_count),
   }
 }
 
@@ -70,7 +70,7 @@ internal fn Held.defer(edit self) {
   // However many events are deferred already, there's room for this one.
   holds(proof_only(not @order.is_full()))
   @order.push(place)
-  @count_by_signal[signal] += 1
+  @tally.add(signal)
   @signals = proof_only(@signals + [signal])
 }
 
@@ -94,18 +94,9 @@ internal fn Held.recall(edit self, at: Size) {
   lease =
     replace(edit @deferred[place.pool][place.slot], none) else panic("a deferred event has a lease")
 
-  @count_by_signal[lease.signal.number()] -= 1
+  @tally.remove(lease.signal.number())
   @signals = proof_only(@signals.without(at))
   @begin(lease)
-}
-
-// Says whether `test` holds for the number of any deferred event's signal.
-internal fn Held.any_signal(self, test: fn(Size) -> Bool) -> Bool {
-  for signal, count in @count_by_signal {
-    if count > 0 and test(signal) { return true }
-  }
-
-  false
 }
 
 internal fn Held.finish(take self, give_back: fn(take Lease<E>)) {

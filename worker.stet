@@ -18,8 +18,13 @@ internal type Worker<B: Behavior, P: Platform> {
 
 // Allocates all that the machine will need.
 internal fn Worker.new(chart: Chart<B>, pool_sizes: [Size], platform: P) -> Worker<B, P> {
-  deferrable = if chart.has_deferrals() { pool_sizes } else { pool_sizes[..0] }
-  Worker { machine: Machine(chart), held: Held(deferrable, chart.choices.signal_count), platform }
+  deferrals = chart.deferral_count()
+  deferrable = if deferrals > 0 { pool_sizes } else { pool_sizes[..0] }
+  Worker {
+    machine: Machine(chart),
+    held: Held(deferrable, deferrals, chart.choices.signal_count),
+    platform,
+  }
 }
 
 // Runs the machine until the run ends, and returns the state that it ended in, or none if it never
@@ -129,7 +134,7 @@ fn Worker.recall(edit self, hub: port Hub<B.Event>, edit behavior: B, watch: fn(
       and @still_defers(@held.places()[..passed], behavior, deferrals)
 
     // Without this, a busy state would look through a long backlog each time that it's entered.
-    if passed == 0 and not @held.any_signal(signal => not @machine.always_defers(signal)) {
+    if passed == 0 and @held.tally.all(signal => @machine.always_defers(signal)) {
       holds(proof_only(every signal in @held.signals { @machine.must_defer(signal) }))
       return
     }

@@ -1,0 +1,24 @@
+type Pick = Int where 0 <= it <= 3
+type Move = add(Pick) | remove(u8)
+
+test "a tally looks once at each signal that has an event, and at no other" (moves: List<Move>) {
+  numbers: [Size; 4] = [0, 1, 7, 65_535]
+  var tally = Tally(4, 65_536), events = List<Size>()
+  for move in moves {
+    match move {
+      :add(pick) => {
+        tally.add(numbers[pick])
+        events.push(numbers[pick])
+      }
+      :remove(at) => if events.size > 0 { tally.remove(events.remove(Int(at) % events.size)) }
+    }
+
+    var seen = List<Size>()
+    expect tally.all(signal => {
+      seen.push(signal)
+      true
+    })
+
+    expect seen.sorted() == numbers.filter(number => events.has(number))
+  }
+}
