@@ -110,12 +110,9 @@ test "an urgent event is deferred, recalled, inherited and ignored like any othe
       tell_ann(halt)
     })
 
-    inherited = "recalls a, handles a, inherited from s0"
-    ignored = "recalls b, ignores b"
     expect Told.of(:ann).lines[2..].join(", ")
       == "defers {first} in s1, defers {second} in s1, times out after 1s in s1, exits s1, "
-        + "enters s2, "
-        + if urgent == work { "{inherited}, {ignored}" } else { "{ignored}, {inherited}" }
+        + "enters s2, recalls a, handles a, inherited from s0, recalls b, ignores b"
   }
 }
 
@@ -124,6 +121,31 @@ fn deeds_of_ann() -> List<Text> {
   Told.of(:ann).lines.filter(line => {
     ["handles", "ignores", "defers", "recalls", "times out"].any(verb => line.starts_with(verb))
   })
+}
+
+test "deferred events come back as they were sent, urgent or not, but pass one that stays deferred" {
+  is_work_held = each(false, true)
+  rows = [
+    R.defer(:s0, work),
+    R.defer(:s0, halt),
+    R.after(:s0, 1s, to: :s1),
+    if is_work_held { R.defer(:s1, work) } else { R.on(:s1, work, action: :mark(0)) },
+    R.on(:s1, halt, action: :mark(0)),
+    R.after(:s1, 1s, to: :s2),
+    R.on(:s2, work, action: :mark(0)),
+  ]
+
+  with Bus = hub_of([[halt]]), Told = Stories {} {
+    run_chart(Chart<Recorder>.new(:s0, State.all.map(state => S { state }), rows), () => {
+      for at, kind in [work, halt, work, halt] { tell_ann(kind, at + 1) }
+    })
+
+    expect deeds_of_ann()[..4].join(", ")
+      == "defers b in s0, defers b in s0, defers a in s0, defers a in s0"
+    expect Told.of(:ann).ids == if is_work_held { [2, 4, 1, 3] } else { [1, 2, 3, 4] }
+    expect deeds_of_ann().count(deed => deed == "handles a in s2")
+      == if is_work_held { 2 } else { 0 }
+  }
 }
 
 test "an urgent event waits for the transition that has begun, and cancels an overdue timer" {
