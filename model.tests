@@ -20,6 +20,10 @@ pub data Rule {
 pub type Cause = on(Signal) | defer(Signal) | after(Seconds)
 pub type Seconds = Int where 0 <= it <= 3
 
+fn Cause.signal(self) -> Signal? {
+  if self is :on(signal) | :defer(signal) { signal } else { none }
+}
+
 fn Plan.parent(self, state: State) -> State? {
   pick = Int(@parents[Int(state)]) % (Int(state) + 1)
   if pick == Int(state) { none } else { State.all[Int(state) - 1 - pick] }
@@ -55,7 +59,9 @@ pub fn Plan.chart(self) -> Chart<Recorder> {
   var rows = List<Row<Recorder>>()
   for at, rule in @rules {
     // A row can only go without its guard if it's the last of its kind.
-    is_last = not @rules[at + 1..].any(later => later.from == rule.from)
+    is_last = not @rules[at + 1..].any(
+      later => later.from == rule.from and later.cause.signal() == rule.cause.signal()
+    )
     guard: Guard? = if rule.guard is :yes and is_last { none } else { rule.guard }
     action: Action = if rule.sends is some((to, kind)) {
       :mark_and_send(100 + at, to, kind)
@@ -88,6 +94,7 @@ pub type Model {
   transitions_left: Int?,  // It stops the run as it begins the last of these.
   countdowns: List<Countdown> = [],
   when_left: Map<State, Snapshot> = Map(),
+  arrivals: Map<Event, Int> = Map(),
   pub deferred: List<Event> = [],
   pub active: List<State> = [],
   pub marks: List<(Int, Int?)> = [],
@@ -100,8 +107,11 @@ pub fn Model.start(plan: Plan, first_id: Int = 0, limit: Int? = none) -> Model {
   model
 }
 
-pub fn Model.offer(edit self, event: Event) {
-  @deferred.push(event)
+// `arrival` orders the events as they were put in the machine's queue.
+pub fn Model.offer(edit self, event: Event, arrival: Int) {
+  @arrivals[event] = arrival
+  @deferred =
+    (@deferred + [event]).sorted_by(waiting => @arrivals.get(waiting) else panic("it was offered"))
   @settle()
 }
 

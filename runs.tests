@@ -3,7 +3,7 @@
 import tasks
 import ./ledger as ledgers { Layout, Ledger }
 import ./model as models { Model, Plan, Rule }
-import ./samples { Event, Name, Recorder, Signal, State }
+import ./samples { Event, Guard, Name, Recorder, Signal, State }
 import ./statecharts { Address, Hub, Note, Refusal, Report, WayBack }
 
 data Scenario {
@@ -61,6 +61,45 @@ fn Scenario.interrupted(self, via: WayBack) -> Scenario {
           sends: (:subscribers, :a),
         },
       ]
+    }
+  }
+
+  scenario
+}
+
+// What a state does with one signal.
+data Response { is_deferred: Guard?, to: State? }
+
+// Few drawn machines defer urgent and ordinary events together. Here ann is sent the whole feed and
+// more, and goes round her states, each of which defers what `responses` say.
+fn Scenario.backlogged(self, urgent: Signal, responses: [[Response; 3]; 6]) -> Scenario {
+  var scenario = Scenario { ..self, limit: 41 - @limit }
+  scenario.layout.urgent[0].push(urgent)
+  scenario.layout.queue_sizes[0] = 3
+  scenario.layout.pool_sizes = [5, 5, 5]
+  for edit sent in scenario.feed { sent.0 = :to(:ann) }
+  for at, kind in Signal.all {
+    from = scenario.plans[1].start
+    scenario.plans[1].rules.push(Rule {
+      from,
+      cause: :after(1),
+      guard: :yes,
+      to: if at == 2 { from } else { none },
+      sends: (:to(:ann), kind),
+    })
+  }
+
+  edit rules = scenario.plans[0].rules
+  rules.clear()
+  for n, from in State.all {
+    rules.push(Rule { from, cause: :after(2), guard: :yes, to: State.all[(n + 1) % 6] })
+    for at, kind in Signal.all {
+      Response { is_deferred, to } = responses[n][at]
+      if is_deferred is some(guard) {
+        rules.push(Rule { from, cause: :defer(kind), guard, to: none })
+      }
+
+      if is_deferred != :yes { rules.push(Rule { from, cause: :on(kind), guard: :yes, to }) }
     }
   }
 
@@ -176,7 +215,8 @@ fn World.take_a_turn(edit self) -> Name? {
   }
 
   name = try @ledger.next_receiver()
-  @machines[Int(name)].offer(@ledger.take_next(name))
+  event = @ledger.take_next(name)
+  @machines[Int(name)].offer(event, @ledger.accepted.find(event) else panic("it was sent"))
   name
 }
 
@@ -230,6 +270,14 @@ test "a simulated run that's often interrupted agrees with the model" (
   via: WayBack,
 ) {
   compare_simulation(drawn.interrupted(via))
+}
+
+test "a simulated run with a mixed backlog agrees with the model" (
+  drawn: Scenario,
+  urgent: Signal,
+  responses: [[Response; 3]; 6],
+) {
+  compare_simulation(drawn.backlogged(urgent, responses))
 }
 
 // Only ann has anything to do, and all of her timers are 0s, so nothing is left to a race.

@@ -419,7 +419,7 @@ fn compare_with_model(plan: Plan, drawn: [Signal?]) {
   moves = drawn + [:a, :b, none, :c, :a, none, :b, :c, none]
   var model = Model.start(plan)
   for id, move in moves {
-    if move is some(kind) { model.offer(Event { kind, id }) } else { model.count_down() }
+    if move is some(kind) { model.offer(Event { kind, id }, id) } else { model.count_down() }
     while model.fire_a_timer() {}  // An event may have resumed one that has no time left.
   }
 

@@ -3,7 +3,7 @@
 import statecharts { Behavior, Chart, EventPool, Member, Message, Numbered, Report, StateRow }
 
 data Code { n: Size }
-type State = idle | busy
+type State = idle | busy | ready
 
 Code is Numbered {
   fn number(self) -> Size { @n }
@@ -142,7 +142,40 @@ fn compare_numberings() {
   }
 }
 
+// 40,000 pairs of work and a halt are deferred, and then a last event. If `is_work_held`, the
+// others get to pass the work.
+fn pairs(is_halt_urgent: Bool, is_work_held: Bool) -> Load {
+  (work, halt, last, size) = (Code { n: 0 }, Code { n: 1 }, Code { n: 2 }, 40_000)
+  var events = List<Event>()
+  for n in 0..size {
+    events.push(Event { kind: work, turn: if is_work_held { size + 1 + n } else { 2 * n } })
+    events.push(Event { kind: halt, turn: if is_work_held { n } else { 2 * n + 1 } })
+  }
+
+  events.push(Event { kind: last, turn: if is_work_held { size } else { 2 * size } })
+  var rows: List<R> = [
+    R.after(:idle, 1s, to: :busy),
+    R.after(:busy, 1s, to: :ready),
+    R.on(:ready, work, action: ()),
+  ]
+  for kind in [work, halt, last] {
+    rows.push(R.defer(:idle, kind))
+    rows.push(
+      if kind == work and is_work_held {
+        R.defer(:busy, kind)
+      } else {
+        R.on(:busy, kind, action: ())
+      }
+    )
+  }
+
+  Load { rows, events, urgent: if is_halt_urgent { [halt] } else { [] } }
+}
+
 fn main() {
+  plain = pairs(is_halt_urgent: false, is_work_held: false)
+  compare("urgent pairs", pairs(is_halt_urgent: true, is_work_held: false), plain)
+  compare("halts that pass work", pairs(is_halt_urgent: true, is_work_held: true), plain)
   compare_numberings()
   compare("a backlog of 65265", one_at_a_time(Code { n: 65_265 }), one_at_a_time(Code { n: 0 }))
 }
