@@ -1,23 +1,20 @@
 # Notes
 
 ## Open questions
-- Should an urgent event pass a 0s timer? Its ticket puts it before any timer that's due, but doesn't name
-  rule 8, which puts a 0s timer before every queued event. Rule 8 stands, so that a state that a machine only
-  passes through can't swallow a halt. The price is that a halt can't get through to a state that polls with
-  a 0s timer.
-- Does an event arrive, in rule 3, when it's sent or when its machine takes it? Those now differ if an urgent
-  event passes an ordinary one and both are deferred. We go by when it's taken, so it keeps its lead.
+- Is a cancel or a deadline a stop, when the feed fails after it and then an action does? We say so, since
+  the report does, and the run fails with the action's failure.
 
 ## Rules that must always hold
 1. The innermost state with an enabled transition handles each event.
 2. A machine finishes one event before it begins the next.
-3. Deferred events come back in the order that they arrived, and deferring never drops one.
+3. Deferred events come back in the order that they were put in the machine's queue, except to pass one
+   that's still deferred. Deferring never drops one.
 4. A timer never fires after its state has been left, or before its time.
 5. Each event returns to its pool exactly once, and not while a machine can still read it.
 6. A broadcast reaches every subscriber or none, and they all read the same one event.
 7. Nothing allocates after startup. That leaves out Stet's own runtime, and a trace line over `line_size`.
-8. A machine never begins a queued event or a longer timer while an active state has a 0s timer that
-   hasn't been tried.
+8. A machine never begins a queued event, even an urgent one, or a longer timer while an active state has
+   a 0s timer that hasn't been tried.
 9. Timers that one transition starts afresh go in the same order on both clocks, however long its actions
    take.
 10. Every send by an action that a stop drops is counted in the report, once.
@@ -40,7 +37,8 @@
 - Exit and entry actions can read the event that caused their transition.
 - Deferred events are offered again after every transition, before any timer or queued event, even an
   urgent one. One that the new state neither handles nor defers is ignored.
-- Urgency plays no part among deferred events. They come back in the order that they were deferred.
+- Urgency plays no part among deferred events. But an urgent one that's deferred can come back while an older,
+  ordinary one is still in the queue.
 - An event that the machine is ready for may pass an older one that's still deferred.
 - Nothing but a transition makes a machine look at its deferred events. So a guard that decides a
   deferral should depend only on the machine's data and the event.

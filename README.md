@@ -124,7 +124,8 @@ that they were sent. An urgent event also goes before a timer that's due, overdu
 left, and so may cancel it. It does wait for a transition that has begun, for the deferred events that
 this releases, and for **0s timers, which no queued event passes.** In all else it's like any other event.
 It needs room in the queue and in its pool, and it's handled, inherited, deferred or ignored as the tables
-say. A machine that lists any takes twice the memory for its queue.
+say. Once it's deferred it loses its lead, since deferred events come back in the order that they were put
+in the queue. A machine that lists any takes twice the memory for its queue and its list of deferred events.
 
 - **A flood of urgent events holds up other work.** The machine's ordinary events and its timers wait for
   as long as it lasts.
@@ -250,11 +251,12 @@ machine give an event back twice, or forget to. Once the machines have given the
 frees every slot. That a machine keeps an event until it has finished with it, and that `run` closes the
 hub however it ends, are only tested.
 
-**Deferring.** A machine's list of deferred events keeps the order in which they were deferred. One only
-returns ahead of an older one if the machine, as it is now, still defers the older one. A recall only ends
-when the machine still defers all that are left, or the hub refuses it. The list has room for every event
-of the pools that it's made for. It's only tested that it's made for all the pools, that each deferred event
-is put on it, that a recall follows every transition, and that a recalled event is then handled.
+**Deferring.** A deferred event only returns ahead of one with an earlier serial number, urgent or not, if the
+machine, as it is now, still defers that one. A recall only ends when the machine still defers all that are
+left, or the hub refuses it. A machine's list of deferred events has room for every event of the pools that
+it's made for. It's only tested that the serial numbers follow the order of queueing, that the list is made
+for all the pools and for any urgent events, that each deferred event is put on it, that a recall follows
+every transition, and that a recalled event is then handled.
 
 **Stopping.** A hub that's stopped stays so. It gives out no event or timer, and refuses every recall. That
 a machine asks before each recall, and that a cancel or a deadline stops the hub, are only tested.
@@ -286,9 +288,9 @@ wrappers in statecharts.stet, and the calls that read the clock, sleep and wake.
   goes on: at each thread's first wait, to start a helper thread, and to measure its memory.
 
 ## What's checked at run time
-Reading or releasing a slot that nobody holds would panic. So would deferring an event twice, firing a
-timer in a machine that has none, or finding no memory of a state that an outer one remembers. The proofs
-are about calls that don't panic.
+Reading or releasing a slot that nobody holds would panic. So would deferring an event twice, deferring
+one after a newer one that's as urgent, firing a timer in a machine that has none, or finding no memory of a
+state that an outer one remembers. The proofs are about calls that don't panic.
 
 ## Speed
 These times are from test/stress.stet on four cores, for each event that a machine handles. The
@@ -309,7 +311,7 @@ After startup, the time for an event doesn't depend on how the signals are numbe
 A machine only remembers if its chart has a way back. Then each transition that has a target reads the
 hub's clock once more, and takes about 0.04 µs longer in a machine that runs alone.
 
-A backlog is only that cheap if its events return oldest first, or the state defers them all with no
-guard. Otherwise each transition looks again at those that stay deferred, so the time can grow as the
-square of a pool's size. Releasing 10,000 events from behind 10,000 others takes 0.4 s, and 40,000 from
-behind 40,000 takes 6 s.
+A backlog is that cheap if no guard defers its events, and the urgent and the ordinary ones each return
+oldest first. Otherwise the time can grow as the square of a pool's size. Each transition asks the guards
+again, so handling 10,000 events one at a time, while a guard defers the rest, takes 0.4 s. Releasing 10,000
+from behind 10,000 others takes 0.14 s.

@@ -2,38 +2,45 @@
 // handling, and those that it has deferred.
 
 import ./facts { holds }
-import ./hub { Lease, Place }
-import ./ring { Ring }
-import ./tally { Tally }
+import ./hub { Arrival, Lease, Place }
+import ./lane as lanes { Entry, Lane }
 import ./vocabulary { Message }
 
 // There's room to defer every event of every pool, so deferring can't fail.
 internal type Held<E: Message> {
   current: Lease<E>?,
   deferred: List<List<Lease<E>?>>,  // By pool and slot.
-  order: Ring<Place>,
-  internal readonly tally: Tally,
-  // The number of each signal in `order`.
-  internal readonly signals: ProofOnly<List<Size>> = proof_only([]),
+  urgent: Lane,
+  ordinary: Lane,
+  takes_urgent: ProofOnly<Bool>,
 }
-  // `order` lists each deferred event once, and has room for one from every slot.
-  claim @order.size == @deferred.sum(slots => slots.count(slot => slot is not none))
-  claim @order.capacity() >= @deferred.sum(slots => slots.size)
-  claim every i in 0..@order.size {
-    every j in 0..i { @order.contents()[i] != @order.contents()[j] }
+  // The lanes list each deferred event once, and each that's in use has room for one from every
+  // slot.
+  claim @urgent.ring.size + @ordinary.ring.size
+    == @deferred.sum(slots => slots.count(slot => slot is not none))
+  claim @ordinary.ring.capacity() >= @deferred.sum(slots => slots.size)
+  claim if @takes_urgent {
+    @urgent.ring.capacity() >= @deferred.sum(slots => slots.size)
   }
-  claim @signals.size == @order.size and every at, place in @order.contents() {
-    place.pool < @deferred.size
-      and place.slot < @deferred[place.pool].size
-      and @deferred[place.pool][place.slot] is some(lease)
-      and lease.place == place
-      and lease.signal.number() == @signals[at]
+  claim has_no_repeats(@urgent.entries()) and has_no_repeats(@ordinary.entries())
+  claim every entry in @urgent.entries() {
+    every other in @ordinary.entries() { entry.place != other.place }
   }
-  claim every signal: Size { @tally.count(signal) == @signals.count_of(signal) }
+  claim every entry in @urgent.entries() { has_lease(@deferred, entry) }
+  claim every entry in @ordinary.entries() { has_lease(@deferred, entry) }
+
+// The deferred event that's next to be offered again.
+internal data Candidate<E: Message> { place: Place, signal: E.Signal, is_urgent: Bool }
 
 // It can defer as many as `deferrable_count` signals, whose numbers are below `signal_count`.
-internal fn Held.new(pool_sizes: [Size], deferrable_count: Size, signal_count: Size) -> Held<E> {
-  claim result.deferred.map(slots => slots.size) == pool_sizes and result.places().is_empty()
+internal fn Held.new(
+  pool_sizes: [Size],
+  takes_urgent: Bool,
+  deferrable_count: Size,
+  signal_count: Size,
+) -> Held<E> {
+  claim result.deferred.map(slots => slots.size) == pool_sizes and result.count() == 0
+  claim result.takes_urgent == takes_urgent
 
   var deferred = List<List<Lease<E>?>>()
   for done, size in pool_sizes {
@@ -46,11 +53,13 @@ internal fn Held.new(pool_sizes: [Size], deferrable_count: Size, signal_count: S
     deferred.push(slots)
   }
 
+  room = pool_sizes.sum()
   Held {
     current: none,
     deferred,
-    order: Ring(max(pool_sizes.sum(), 1), Place {}),
-    tally: Tally(deferrable_count, signal_count),
+    urgent: if takes_urgent { Lane(room, deferrable_count, signal_count) } else { Lane(0, 0, 0) },
+    ordinary: Lane(room, deferrable_count, signal_count),
+    takes_urgent: proof_only(takes_urgent),
   }
 }
 
@@ -59,44 +68,84 @@ internal fn Held.begin(edit self, take lease: Lease<E>) { put(edit @current, lea
 // Gives up the current event, if there is one.
 internal fn Held.end(edit self) -> Lease<E>? { replace(edit @current, none) }
 
-// Sets the current event aside, behind those that were deferred before it.
-internal fn Held.defer(edit self) {
-  claim old @current is some(lease) and @places() == (old self).places() + [lease.place]
+// Sets the current event aside.
+internal fn Held.defer(edit self, arrival: Arrival) {
+  claim old @current is some(lease)
+    and @lane(arrival.is_urgent).entries().last() is some(last)
+    and last.place == lease.place
+    and last.serial == arrival.serial
+    and @lane(arrival.is_urgent).entries() == (old self).lane(arrival.is_urgent).entries() + [last]
+
+  claim identical(@lane(not arrival.is_urgent), (old self).lane(not arrival.is_urgent))
 
   lease = @end() else panic("only the current event is deferred")
   (place, signal) = (lease.place, lease.signal.number())
   put(edit @deferred[place.pool][place.slot], lease)
 
   // However many events are deferred already, there's room for this one.
-  holds(proof_only(not @order.is_full()))
-  @order.push(place)
-  @tally.add(signal)
-  @signals = proof_only(@signals + [signal])
+  holds(proof_only(not @ordinary.ring.is_full() and not (@takes_urgent and @urgent.ring.is_full())))
+  edit lane = if arrival.is_urgent { @urgent } else { @ordinary }
+  lane.push(place, arrival.serial, signal)
 }
 
-internal fn Held.deferred_count(self) -> Size { @order.size }
+// Returns the event that was queued first, of those that haven't been passed.
+internal fn Held.peek(self) -> Candidate<E>? {
+  claim if result is some(next) { @is_next(next) }
+  claim every is_urgent: Bool {
+    every at, entry in @lane(is_urgent).entries() {
+      at < @lane(is_urgent).passed or (result is some(next) and @serial_of(next) <= entry.serial)
+    }
+  }
 
-// Returns the deferred event that has `at` older ones before it.
-internal fn Held.peek(self, at: Size) -> (Place, E.Signal) {
-  claim @places().get(at) == result.0 and @signals[at] == result.1.number()
+  var (first, is_urgent) = (@ordinary.next(), false)
+  if @urgent.next() is some(entry) and not (first is some(other) and other.serial < entry.serial) {
+    (first, is_urgent) = (entry, true)
+  }
 
-  place = @order.get(at)
+  place = (try first).place
   some(lease) = @deferred[place.pool][place.slot] else panic("a deferred event has a lease")
-  (place, lease.signal)
+  Candidate { place, signal: lease.signal, is_urgent }
+}
+
+// Leaves that event deferred, and moves on.
+internal fn Held.pass(edit self, next: Candidate<E>) {
+  proved require @is_next(next)
+  claim every is_urgent: Bool {
+    (before, lane) = ((old self).lane(is_urgent), @lane(is_urgent))
+    identical(lane.ring, before.ring)
+      and lane.passed == before.passed + Int(is_urgent == next.is_urgent)
+  }
+
+  signal = next.signal.number()
+  if next.is_urgent { @urgent.pass_next(signal) } else { @ordinary.pass_next(signal) }
 }
 
 // Makes that event the current one.
-internal fn Held.recall(edit self, at: Size) {
-  claim @current is some(lease) and (old self).places().get(at) == lease.place
-  claim @places() == (old self).places().without(at)
+internal fn Held.recall(edit self, next: Candidate<E>) {
+  proved require @is_next(next)
+  spec before = (old self).lane(next.is_urgent)
 
-  place = @order.remove(at)
-  lease =
-    replace(edit @deferred[place.pool][place.slot], none) else panic("a deferred event has a lease")
+  claim @current is some(lease) and lease.place == next.place
+  claim @lane(next.is_urgent).entries() == before.entries().without(before.passed)
+    and @lane(next.is_urgent).passed == before.passed
+  claim identical(@lane(not next.is_urgent), (old self).lane(not next.is_urgent))
 
-  @tally.remove(lease.signal.number())
-  @signals = proof_only(@signals.without(at))
+  edit lane = if next.is_urgent { @urgent } else { @ordinary }
+  lane.remove_next(next.signal.number())
+  Place { pool, slot } = next.place
+  lease = replace(edit @deferred[pool][slot], none) else panic("a deferred event has a lease")
   @begin(lease)
+}
+
+// Says whether `test` holds for the number of every deferred event's signal.
+internal fn Held.all_signals(self, test: fn(Size) -> Bool) -> Bool {
+  @ordinary.all_signals(test) and @urgent.all_signals(test)
+}
+
+// Has `peek` start again from the oldest event, though it may leave out signals that meet `test`.
+internal fn Held.rewind_unless(edit self, test: fn(Size) -> Bool) {
+  @ordinary.rewind_unless(test)
+  @urgent.rewind_unless(test)
 }
 
 internal fn Held.finish(take self, give_back: fn(take Lease<E>)) {
@@ -109,8 +158,36 @@ internal fn Held.finish(take self, give_back: fn(take Lease<E>)) {
   }
 }
 
-// Where the deferred events are kept, oldest first.
-internal spec fn Held.places(self) -> [Place] { @order.contents() }
+internal spec fn Held.lane(self, is_urgent: Bool) -> Lane {
+  if is_urgent { @urgent } else { @ordinary }
+}
+
+internal spec fn Held.count(self) -> Int { @urgent.ring.size + @ordinary.ring.size }
+
+// It's the first in its lane that hasn't been passed.
+internal spec fn Held.is_next(self, next: Candidate<E>) -> Bool {
+  lane = @lane(next.is_urgent)
+  lane.is_next(next.signal.number()) and lane.entries()[lane.passed].place == next.place
+}
+
+internal spec fn Held.serial_of(self, next: Candidate<E>) -> Int {
+  lane = @lane(next.is_urgent)
+  lane.entries().get(lane.passed)?.serial else 0
+}
+
+spec fn has_no_repeats(entries: [Entry]) -> Bool {
+  every i in 0..entries.size {
+    every j in 0..i { entries[i].place != entries[j].place }
+  }
+}
+
+spec fn has_lease<E: Message>(deferred: [List<Lease<E>?>], entry: Entry) -> Bool {
+  entry.place.pool < deferred.size
+    and entry.place.slot < deferred[entry.place.pool].size
+    and deferred[entry.place.pool][entry.place.slot] is some(lease)
+    and lease.place == entry.place
+    and lease.signal.number() == entry.signal
+}
 
 fn put<E: Message>(edit place: Lease<E>?, take lease: Lease<E>) {
   if replace(edit place, lease) is not none { panic("a machine has one lease in each place") }

@@ -28,8 +28,11 @@ internal unique type Lease<E: Message> {
 data Delivery {
   place: Place = Place {},
   sent_at: MonotonicTime = MonotonicTime.distant_past(),
-  serial: Int = 0,  // Orders the events that are sent at one simulated time.
+  serial: Int = 0,  // Orders all events as they were queued, even at one time.
 }
+
+// Where an event stood in its machine's queue.
+internal data Arrival { serial: Int, is_urgent: Bool }
 
 // In a simulation the machines take turns, in an order that's the same in every run, once the feed
 // has returned. Their work takes no time, and when they're all idle the clock jumps to the next
@@ -37,7 +40,12 @@ data Delivery {
 pub type Pace = real_time | simulated
 
 // What a machine is to do next. It waits until it's woken, or until the time that's given.
-internal type Job<E: Message> = start | event(Lease<E>) | timer | wait(MonotonicTime?) | end
+internal type Job<E: Message> =
+  | start
+  | event(Lease<E>, Arrival)
+  | timer
+  | wait(MonotonicTime?)
+  | end
 
 type Stage = absent | joined | started
 type Phase = running | finished | stopped
@@ -284,8 +292,10 @@ internal fn Hub.next(
 
   // An event only leaves a lane from its front, as a lease for that lane's machine. It's only an
   // ordinary one if no urgent one is waiting.
-  claim if result is :event(lease) {
-    (old self).lane(at, has_urgent).first()?.place == lease.place
+  claim if result is :event(lease, arrival) {
+    (old self).lane(at, has_urgent).first() is some(first)
+      and first.place == lease.place
+      and arrival == Arrival { serial: first.serial, is_urgent: has_urgent }
       and @lane(at, has_urgent) == (old self).lane(at, has_urgent)[1..]
       and @lane(at, not has_urgent) == (old self).lane(at, not has_urgent)
       and @lent == old @lent + [lease.place]
@@ -295,7 +305,7 @@ internal fn Hub.next(
 
   claim every other in 0..@mailboxes.size { other == at or @has_same_queue(other, old self) }
 
-  claim if result is :event(lease) {
+  claim if result is :event(lease, _) {
     @event_at(lease.place) is some(event) and event.signal() == lease.signal
   }
 
@@ -311,7 +321,7 @@ internal fn Hub.next(
 
   // An ordinary event that was sent before the timer was due goes first, and any other waits for
   // the timer. An urgent one doesn't have to be in time, unless the timer is one of 0s.
-  claim if result is :timer | :event(_)
+  claim if result is :timer | :event(_, _)
       and alarm is some(due)
       and (old self).queued(at).first() is some(oldest) {
     (result is :timer) == (due <= oldest.sent_at and (is_alarm_0s or not has_urgent))
@@ -320,7 +330,7 @@ internal fn Hub.next(
   // A timer of over 0s can't take a machine out of its state while a halt is waiting for it. Nor
   // can a state that it only passes through swallow one.
   claim if result is :timer and has_urgent { is_alarm_0s }
-  claim if is_alarm_0s and alarm == MonotonicTime.distant_past() { result is not :event(_) }
+  claim if is_alarm_0s and alarm == MonotonicTime.distant_past() { result is not :event(_, _) }
 
   // In real time, a running machine only waits if it has nothing to do, and only until its timer.
   claim if result is :wait(until) and @simulated_now is none and @absent_count == 0 {
@@ -430,9 +440,11 @@ fn Hub.take_job(edit self, at: Size) -> Job<E> {
   }
 
   if mailbox.is_timer_first() { return :timer }
-  place = mailbox.queue.pop().place
+  is_urgent = mailbox.queue.urgent.size > 0
+  Delivery { place, serial, .. } = mailbox.queue.pop()
   @lent = proof_only(@lent + [place])
-  :event(Lease { place, signal: @pools[place.pool].read(place.slot, event => event.signal()) })
+  signal = @pools[place.pool].read(place.slot, event => event.signal())
+  :event(Lease { place, signal }, Arrival { serial, is_urgent })
 }
 
 fn Hub.set_busy(edit self, at: Size, is_busy: Bool) {
@@ -492,6 +504,8 @@ fn Hub.end(edit self, phase: Phase) {
 internal fn Hub.has_ended(self) -> Bool { @phase is not :running }
 
 internal fn Hub.pool_sizes(self) -> List<Size> { @pools.map(pool => pool.size()) }
+
+internal fn Hub.takes_urgent(self, name: E.Name) -> Bool { @routes.takes_urgent(name) }
 
 internal fn Hub.signals(self) -> List<E.Signal> { @routes.signals }
 

@@ -32,7 +32,7 @@ fn do_next(
     :timer => "timer"
     :wait(_) => "wait"
     :end => "end"
-    :event(lease) => {
+    :event(lease, _) => {
       text = "{lease.signal}{hub.read(lease.place, ())}"
       hub.release(lease)
       text
@@ -154,7 +154,7 @@ fn compare_with_ledger(layout: Layout, deals: [Deal]) {
         expect hub.refusal_of(to, Event { kind, id }) == ledger.post(to, Event { kind, id })
       }
       :take_next(name) => match hub.next(Int(name), none, none, dawn) {
-        :event(lease) => {
+        :event(lease, _) => {
           leases.push(lease)
           _ = ledger.take_next(name)
         }

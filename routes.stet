@@ -153,6 +153,10 @@ internal fn Routes.is_urgent(self, at: Size, signal: E.Signal) -> Bool {
   @urgency_by_machine[at].get(signal.number()) == true
 }
 
+internal fn Routes.takes_urgent(self, name: E.Name) -> Bool {
+  @machine(name) is some(at) and not @urgency_by_machine[at].is_empty()
+}
+
 internal fn Routes.receivers(self, to: Address<E>, signal: E.Signal) -> [Size] fails Refusal {
   claim if succeeds { has_no_repeats(result) }
   claim if succeeds {

@@ -111,7 +111,8 @@ pub fn serve<B: Behavior + Owned>(
   edit behavior: B,
   watch: fn(Note<B>),
 ) -> B.State? fails B.Failure uses tasks, Clock {
-  Worker(tables, hub.pool_sizes(), Threads {}).serve(hub, name, edit behavior, watch)
+  Worker(tables, hub.pool_sizes(), hub.takes_urgent(name), Threads {})
+    .serve(hub, name, edit behavior, watch)
 }
 
 // Does what `serve` does, and passes `print` a line for each note, with the time and the machine's

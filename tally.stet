@@ -51,6 +51,8 @@ internal fn Tally.remove(edit self, signal: Size) {
   }
 }
 
+internal fn Tally.clear(edit self) { @size = 0 }
+
 // Says whether `test` holds for every signal that has an event.
 internal fn Tally.all(self, test: fn(Size) -> Bool) -> Bool {
   for at in 0..@size {

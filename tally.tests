@@ -1,5 +1,5 @@
 type Pick = Int where 0 <= it <= 3
-type Move = add(Pick) | remove(u8)
+type Move = add(Pick) | remove(u8) | clear
 
 test "a tally looks once at each signal that has an event, and at no other" (moves: List<Move>) {
   numbers: [Size; 4] = [0, 1, 7, 65_535]
@@ -11,6 +11,10 @@ test "a tally looks once at each signal that has an event, and at no other" (mov
         events.push(numbers[pick])
       }
       :remove(at) => if events.size > 0 { tally.remove(events.remove(Int(at) % events.size)) }
+      :clear => {
+        tally.clear()
+        events.clear()
+      }
     }
 
     var seen = List<Size>()

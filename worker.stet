@@ -4,7 +4,8 @@ import tasks { Notify }
 import ./chart { Chart }
 import ./facts { holds }
 import ./held { Held }
-import ./hub { Hub, Lease, Place }
+import ./hub { Arrival, Hub, Lease, Place }
+import ./lane as lanes { Entry }
 import ./machine { Machine, Step }
 import ./platform { Platform }
 import ./trace { Note }
@@ -17,14 +18,20 @@ internal type Worker<B: Behavior, P: Platform> {
 }
 
 // Allocates all that the machine will need.
-internal fn Worker.new(chart: Chart<B>, pool_sizes: [Size], platform: P) -> Worker<B, P> {
+internal fn Worker.new(
+  chart: Chart<B>,
+  pool_sizes: [Size],
+  takes_urgent: Bool,
+  platform: P,
+) -> Worker<B, P> {
   deferrals = chart.deferral_count()
-  deferrable = if deferrals > 0 { pool_sizes } else { pool_sizes[..0] }
-  Worker {
-    machine: Machine(chart),
-    held: Held(deferrable, deferrals, chart.choices.signal_count),
-    platform,
+  held = if deferrals > 0 {
+    Held<B.Event>.new(pool_sizes, takes_urgent, deferrals, chart.choices.signal_count)
+  } else {
+    Held<B.Event>.new([], false, 0, 0)
   }
+
+  Worker { machine: Machine(chart), held, platform }
 }
 
 // Runs the machine until the run ends, and returns the state that it ended in, or none if it never
@@ -81,7 +88,7 @@ fn Worker.work(
         () => time_of(hub, @platform),
         step => run_step(hub, @platform, edit behavior, step, none, watch),
       )
-      :event(lease) => @offer(hub, lease, edit behavior, watch)
+      :event(lease, arrival) => @offer(hub, lease, arrival, edit behavior, watch)
       :timer => @fire_timer(hub, edit behavior, watch)
       :wait(until) => {
         wake_sleepers(hub, @platform)
@@ -104,6 +111,7 @@ fn Worker.offer(
   edit self,
   hub: port Hub<B.Event>,
   take lease: Lease<B.Event>,
+  arrival: Arrival,
   edit behavior: B,
   watch: fn(Note<B>),
 ) fails B.Failure {
@@ -111,7 +119,7 @@ fn Worker.offer(
   @held.begin(lease)
   at = @select(hub, place, signal, behavior) else return watch(:ignored(signal))
   if @machine.row(at).is_deferral {
-    @held.defer()
+    @held.defer(arrival)
     watch(:deferred(signal, @machine.row(at).from))
   } else {
     @handle(hub, at, place, signal, edit behavior, watch)
@@ -124,26 +132,28 @@ fn Worker.offer(
 fn Worker.recall(edit self, hub: port Hub<B.Event>, edit behavior: B, watch: fn(Note<B>))
     fails B.Failure {
   // Without a claim of its own, this would leave each `holds` below for its callers to prove.
-  claim @held.places().size <= (old @held).places().size
+  claim @held.count() <= (old @held).count()
 
   spec var deferrals = List<Deferral<B>>()
-  var passed = 0
-  while passed < @held.deferred_count() {
-    // Those that have been passed were deferred by the machine as it is now.
-    invariant 0 <= passed <= @held.places().size
-      and @still_defers(@held.places()[..passed], behavior, deferrals)
-
-    // Without this, a busy state would look through a long backlog each time that it's entered.
-    if passed == 0 and @held.tally.all(signal => @machine.always_defers(signal)) {
-      holds(proof_only(every signal in @held.signals { @machine.must_defer(signal) }))
-      return
+  var is_passing = false
+  @rewind()
+  while @held.peek() is some(next) {
+    // Those that have been passed are deferred by the machine as it is now.
+    invariant every is_urgent: Bool {
+      every at, entry in @held.lane(is_urgent).entries() {
+        at >= @held.lane(is_urgent).passed or @still_defers(entry, behavior, deferrals)
+      }
     }
 
-    (place, signal) = @held.peek(passed)
-    choice = @select(hub, place, signal, behavior)
+    // Without this, a busy state would look through a long backlog each time that it's entered.
+    if not is_passing and @always_defers_all() { return }
+
+    choice = @select(hub, next.place, next.signal, behavior)
     if choice is some(at) and @machine.row(at).is_deferral {
-      spec deferrals = deferrals + [Deferral { place, machine: @machine, behavior, row: at }]
-      passed += 1
+      spec deferrals =
+        deferrals + [Deferral { place: next.place, machine: @machine, behavior, row: at }]
+      @held.pass(next)
+      is_passing = true
       continue
     }
 
@@ -151,36 +161,71 @@ fn Worker.recall(edit self, hub: port Hub<B.Event>, edit behavior: B, watch: fn(
     if not hub.ask_to_recall(@held.end()) { return }
 
     // An event only returns ahead of older ones if the machine, as it is now, defers them all.
-    spec (before, older) = (@held.places(), @held.places()[..passed])
-    @held.recall(passed)
-    holds(proof_only(before[passed] == place and @held.places() == before.without(passed)))
-    holds(proof_only(@still_defers(older, behavior, deferrals)))
+    holds(
+      proof_only(
+        every is_urgent: Bool {
+          every entry in @held.lane(is_urgent).entries() {
+            entry.serial >= @held.serial_of(next) or @still_defers(entry, behavior, deferrals)
+          }
+        }
+      )
+    )
 
-    watch(:recalled(signal))
+    @held.recall(next)
+    is_passing = false
+    watch(:recalled(next.signal))
     if choice is some(at) {
-      @handle(hub, at, place, signal, edit behavior, watch)
-      passed = 0  // The machine may now be ready for an older event.
+      @handle(hub, at, next.place, next.signal, edit behavior, watch)
+      @rewind()
     } else {
-      watch(:ignored(signal))
+      watch(:ignored(next.signal))
     }
   }
 
   // No event that the machine is ready for is left to be overtaken by a newer one.
-  holds(proof_only(@still_defers(@held.places(), behavior, deferrals)))
+  holds(
+    proof_only(
+      every is_urgent: Bool {
+        every entry in @held.lane(is_urgent).entries() { @still_defers(entry, behavior, deferrals) }
+      }
+    )
+  )
+}
+
+// After a transition, the machine may be ready for an event that it has passed. If no guard is
+// needed to tell that it isn't, this keeps its place, or each halt would look through all the work
+// before it.
+fn Worker.rewind(edit self) {
+  claim @held.count() == (old @held).count()
+  claim every is_urgent: Bool {
+    every at, entry in @held.lane(is_urgent).entries() {
+      at >= @held.lane(is_urgent).passed or @machine.must_defer(entry.signal)
+    }
+  }
+
+  @held.rewind_unless(signal => @machine.always_defers(signal))
+}
+
+fn Worker.always_defers_all(self) -> Bool {
+  claim if result {
+    every is_urgent: Bool {
+      every entry in @held.lane(is_urgent).entries() { @machine.must_defer(entry.signal) }
+    }
+  }
+
+  @held.all_signals(signal => @machine.always_defers(signal))
 }
 
 // A machine with these states and this data was offered the event at this place, and chose this
 // row.
 spec data Deferral<B: Behavior> { place: Place, machine: Machine<B>, behavior: B, row: Size }
 
-spec fn Worker.still_defers(self, places: [Place], behavior: B, deferrals: [Deferral<B>]) -> Bool {
-  every place in places {
-    any deferral in deferrals {
-      deferral.place == place
-        and identical(deferral.machine, @machine)
-        and identical(deferral.behavior, behavior)
-        and @machine.is_deferral(deferral.row)
-    }
+spec fn Worker.still_defers(self, entry: Entry, behavior: B, deferrals: [Deferral<B>]) -> Bool {
+  @machine.must_defer(entry.signal) or any deferral in deferrals {
+    deferral.place == entry.place
+      and identical(deferral.machine, @machine)
+      and identical(deferral.behavior, behavior)
+      and @machine.is_deferral(deferral.row)
   }
 }
 

@@ -44,7 +44,7 @@ fn main() {
   members = [Member<Packet> { name: :first, queue_size: 1, urgent: [:second] }]
   pools = [EventPool<Packet> { size: 2, signals: [:first, :second] }]
   with Bus = Hub<Packet>.new(members, pools, :simulated, Still {}.now()) {
-    report = run(Worker(chart, Bus.pool_sizes(), Still {}))
+    report = run(Worker(chart, Bus.pool_sizes(), Bus.takes_urgent(:first), Still {}))
     if report != Report { was_stopped: false, discarded: 0 } { panic("the run ended as {report}") }
   }
 }
