@@ -29,8 +29,11 @@ internal type Held<E: Message> {
   claim every entry in @urgent.entries() { has_lease(@deferred, entry) }
   claim every entry in @ordinary.entries() { has_lease(@deferred, entry) }
 
-// The deferred event that's next to be offered again.
-internal data Candidate<E: Message> { place: Place, signal: E.Signal, is_urgent: Bool }
+// How many events a recall has passed in each lane.
+internal data Passed { urgent: Size = 0, ordinary: Size = 0 }
+
+// The deferred event that's next to be offered again, and its position in its lane.
+internal data Candidate<E: Message> { place: Place, signal: E.Signal, is_urgent: Bool, at: Size }
 
 // It can defer as many as `deferrable_count` signals, whose numbers are below `signal_count`.
 internal fn Held.new(
@@ -71,12 +74,12 @@ internal fn Held.end(edit self) -> Lease<E>? { replace(edit @current, none) }
 // Sets the current event aside.
 internal fn Held.defer(edit self, arrival: Arrival) {
   claim old @current is some(lease)
-    and @lane(arrival.is_urgent).entries().last() is some(last)
+    and @entries(arrival.is_urgent).last() is some(last)
     and last.place == lease.place
     and last.serial == arrival.serial
-    and @lane(arrival.is_urgent).entries() == (old self).lane(arrival.is_urgent).entries() + [last]
+    and @entries(arrival.is_urgent) == (old self).entries(arrival.is_urgent) + [last]
 
-  claim identical(@lane(not arrival.is_urgent), (old self).lane(not arrival.is_urgent))
+  claim @entries(not arrival.is_urgent) == (old self).entries(not arrival.is_urgent)
 
   lease = @end() else panic("only the current event is deferred")
   (place, signal) = (lease.place, lease.signal.number())
@@ -89,63 +92,45 @@ internal fn Held.defer(edit self, arrival: Arrival) {
 }
 
 // Returns the event that was queued first, of those that haven't been passed.
-internal fn Held.peek(self) -> Candidate<E>? {
-  claim if result is some(next) { @is_next(next) }
+internal fn Held.peek(self, passed: Passed) -> Candidate<E>? {
+  claim if result is some(next) { @has(next) and next.at == passed.count(next.is_urgent) }
   claim every is_urgent: Bool {
-    every at, entry in @lane(is_urgent).entries() {
-      at < @lane(is_urgent).passed or (result is some(next) and @serial_of(next) <= entry.serial)
+    every at, entry in @entries(is_urgent) {
+      at < passed.count(is_urgent) or (result is some(next) and @serial_of(next) <= entry.serial)
     }
   }
 
-  var (first, is_urgent) = (@ordinary.next(), false)
-  if @urgent.next() is some(entry) and not (first is some(other) and other.serial < entry.serial) {
-    (first, is_urgent) = (entry, true)
+  var (first, is_urgent, at) = (@ordinary.get(passed.ordinary), false, passed.ordinary)
+  if @urgent.get(passed.urgent) is some(entry)
+      and not (first is some(other) and other.serial < entry.serial) {
+    (first, is_urgent, at) = (entry, true, passed.urgent)
   }
 
   place = (try first).place
-  some(lease) = @deferred[place.pool][place.slot] else panic("a deferred event has a lease")
-  Candidate { place, signal: lease.signal, is_urgent }
+  Candidate { place, signal: signal_at(@deferred, place), is_urgent, at }
 }
 
-// Leaves that event deferred, and moves on.
-internal fn Held.pass(edit self, next: Candidate<E>) {
-  proved require @is_next(next)
-  claim every is_urgent: Bool {
-    (before, lane) = ((old self).lane(is_urgent), @lane(is_urgent))
-    identical(lane.ring, before.ring)
-      and lane.passed == before.passed + Int(is_urgent == next.is_urgent)
-  }
+// Returns how many of a lane's oldest events have signals whose numbers meet `test`.
+internal fn Held.skip(edit self, is_urgent: Bool, test: pure fn(Size) -> Bool) -> Size {
+  claim every kind: Bool { @entries(kind) == (old self).entries(kind) }
+  claim every at, entry in @entries(is_urgent) { at >= result or test(entry.signal) }
 
-  signal = next.signal.number()
-  if next.is_urgent { @urgent.pass_next(signal) } else { @ordinary.pass_next(signal) }
+  edit lane = if is_urgent { @urgent } else { @ordinary }
+  lane.skip(place => signal_at(@deferred, place).number(), test)
 }
 
-// Makes that event the current one.
+// Makes a deferred event the current one.
 internal fn Held.recall(edit self, next: Candidate<E>) {
-  proved require @is_next(next)
-  spec before = (old self).lane(next.is_urgent)
-
+  proved require @has(next)
   claim @current is some(lease) and lease.place == next.place
-  claim @lane(next.is_urgent).entries() == before.entries().without(before.passed)
-    and @lane(next.is_urgent).passed == before.passed
-  claim identical(@lane(not next.is_urgent), (old self).lane(not next.is_urgent))
+  claim @entries(next.is_urgent) == (old self).entries(next.is_urgent).without(next.at)
+  claim @entries(not next.is_urgent) == (old self).entries(not next.is_urgent)
 
   edit lane = if next.is_urgent { @urgent } else { @ordinary }
-  lane.remove_next(next.signal.number())
+  lane.remove(next.at, next.signal.number())
   Place { pool, slot } = next.place
   lease = replace(edit @deferred[pool][slot], none) else panic("a deferred event has a lease")
   @begin(lease)
-}
-
-// Says whether `test` holds for the number of every deferred event's signal.
-internal fn Held.all_signals(self, test: fn(Size) -> Bool) -> Bool {
-  @ordinary.all_signals(test) and @urgent.all_signals(test)
-}
-
-// Has `peek` start again from the oldest event, though it may leave out signals that meet `test`.
-internal fn Held.rewind_unless(edit self, test: fn(Size) -> Bool) {
-  @ordinary.rewind_unless(test)
-  @urgent.rewind_unless(test)
 }
 
 internal fn Held.finish(take self, give_back: fn(take Lease<E>)) {
@@ -158,21 +143,30 @@ internal fn Held.finish(take self, give_back: fn(take Lease<E>)) {
   }
 }
 
-internal spec fn Held.lane(self, is_urgent: Bool) -> Lane {
+fn signal_at<E: Message>(deferred: [List<Lease<E>?>], place: Place) -> E.Signal {
+  some(lease) = deferred[place.pool][place.slot] else panic("a deferred event has a lease")
+  lease.signal
+}
+
+// The urgent events or the ordinary ones, oldest first.
+internal spec fn Held.entries(self, is_urgent: Bool) -> [Entry] {
+  if is_urgent { @urgent.entries() } else { @ordinary.entries() }
+}
+
+internal spec fn Held.count(self) -> Int { @entries(true).size + @entries(false).size }
+
+internal spec fn Passed.count(self, is_urgent: Bool) -> Int {
   if is_urgent { @urgent } else { @ordinary }
 }
 
-internal spec fn Held.count(self) -> Int { @urgent.ring.size + @ordinary.ring.size }
-
-// It's the first in its lane that hasn't been passed.
-internal spec fn Held.is_next(self, next: Candidate<E>) -> Bool {
-  lane = @lane(next.is_urgent)
-  lane.is_next(next.signal.number()) and lane.entries()[lane.passed].place == next.place
+internal spec fn Held.has(self, next: Candidate<E>) -> Bool {
+  @entries(next.is_urgent).get(next.at) is some(entry)
+    and entry.place == next.place
+    and entry.signal == next.signal.number()
 }
 
 internal spec fn Held.serial_of(self, next: Candidate<E>) -> Int {
-  lane = @lane(next.is_urgent)
-  lane.entries().get(lane.passed)?.serial else 0
+  @entries(next.is_urgent).get(next.at)?.serial else 0
 }
 
 spec fn has_no_repeats(entries: [Entry]) -> Bool {

@@ -1,6 +1,5 @@
-// A machine's deferred events of one kind, urgent or ordinary, and how far a recall has looked
-// through them. The machine takes each kind in the order that it was queued, so a lane is in that
-// order too.
+// A machine's deferred events of one kind, urgent or ordinary. The machine takes each kind in the
+// order that it was queued, so a lane is in that order too.
 
 import ./hub { Place }
 import ./ring { Ring }
@@ -13,22 +12,23 @@ internal data Entry {
   signal: ProofOnly<Size> = proof_only(0),
 }
 
-// The oldest `passed` events were still deferred when they were last offered.
+// The last call of `skip` got past the oldest `skipped` events.
 internal type Lane {
   internal readonly ring: Ring<Entry>,
-  internal readonly passed: Size = 0,
+  skipped: Size = 0,
   signals: Tally,
-  passed_signals: Tally,
+  skipped_signals: Tally,
 }
-  claim @passed <= @ring.size
+  claim @skipped <= @ring.size
   claim every i in 0..@ring.size {
     every j in 0..i { @ring.contents()[j].serial < @ring.contents()[i].serial }
   }
   claim every signal: Size {
     @signals.count(signal) == @ring.contents().count(entry => entry.signal == signal)
   }
+  claim every entry in @ring.contents() { @signals.count(entry.signal) > 0 }
   claim every at, entry in @ring.contents() {
-    at >= @passed or @passed_signals.count(entry.signal) > 0
+    at >= @skipped or @skipped_signals.count(entry.signal) > 0
   }
 
 // It can hold as many as `deferrable_count` signals, whose numbers are below `signal_count`.
@@ -38,7 +38,7 @@ internal fn Lane.new(room: Size, deferrable_count: Size, signal_count: Size) -> 
   Lane {
     ring: Ring(max(room, 1), Entry {}),
     signals: Tally(deferrable_count, signal_count),
-    passed_signals: Tally(deferrable_count, signal_count),
+    skipped_signals: Tally(deferrable_count, signal_count),
   }
 }
 
@@ -54,43 +54,50 @@ internal fn Lane.push(edit self, place: Place, serial: Int, signal: Size) {
   @signals.add(signal)
 }
 
-// Returns the oldest event that hasn't been passed.
-internal fn Lane.next(self) -> Entry? {
-  claim identical(result, @entries().get(@passed))
+internal fn Lane.get(self, at: Size) -> Entry? {
+  claim identical(result, @entries().get(at))
 
-  if @passed < @ring.size { @ring.get(@passed) } else { none }
+  if at < @ring.size { @ring.get(at) } else { none }
 }
 
-internal fn Lane.pass_next(edit self, signal: Size) {
-  proved require @is_next(signal)
-  claim @passed == old @passed + 1 and identical(@ring, old @ring)
-
-  @passed_signals.add(signal)
-  @passed += 1
-}
-
-internal fn Lane.remove_next(edit self, signal: Size) {
-  proved require @is_next(signal)
-  claim @entries() == (old self).entries().without(@passed) and @passed == old @passed
+internal fn Lane.remove(edit self, at: Size, signal: Size) {
+  proved require @entries().get(at) is some(entry) and entry.signal == signal
+  claim @entries() == (old self).entries().without(at)
   claim @ring.capacity() == (old @ring).capacity()
 
+  @skipped = min(@skipped, at)
   @signals.remove(signal)
-  _ = @ring.remove(@passed)
+  _ = @ring.remove(at)
 }
 
-// Says whether `test` holds for the number of every event's signal.
-internal fn Lane.all_signals(self, test: fn(Size) -> Bool) -> Bool { @signals.all(test) }
+// Returns how many of the oldest events have signals that meet `test`. It needn't look at those
+// that it got past last time, if their signals still do.
+internal fn Lane.skip(
+  edit self,
+  signal_at: pure fn(Place) -> Size,
+  test: pure fn(Size) -> Bool,
+) -> Size {
+  proved require every entry in @entries() { signal_at(entry.place) == entry.signal }
+  claim identical(@ring, old @ring)
+  claim every at, entry in @entries() { at >= result or test(entry.signal) }
 
-// Goes back to the oldest event, unless `test` holds for the signals of all that have been passed.
-internal fn Lane.rewind_unless(edit self, test: fn(Size) -> Bool) {
-  if @passed_signals.all(test) { return }
-  @passed = 0
-  @passed_signals.clear()
+  if @signals.all(test) { return @ring.size }
+  if not @skipped_signals.all(test) {
+    @skipped = 0
+    @skipped_signals.clear()
+  }
+
+  while @get(@skipped) is some(entry) {
+    invariant every at, older in @entries() { at >= @skipped or test(older.signal) }
+
+    signal = signal_at(entry.place)
+    if not test(signal) { break }
+    @skipped_signals.add(signal)
+    @skipped += 1
+  }
+
+  @skipped
 }
 
 // The events, oldest first.
 internal spec fn Lane.entries(self) -> [Entry] { @ring.contents() }
-
-internal spec fn Lane.is_next(self, signal: Int) -> Bool {
-  @entries().get(@passed) is some(entry) and entry.signal == signal
-}

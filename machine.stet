@@ -425,6 +425,8 @@ spec fn Machine.is_due_at_once(self, at: Int) -> Bool {
     and (timer.delay == 0s or timer.delay <= @levels[at].counted)
 }
 
+internal spec fn Machine.has_started(self) -> Bool { @depth > 0 }
+
 internal spec fn Machine.has_0s_timer(self) -> Bool {
   any at in 0..@depth { @next_timer(at)?.delay == 0s }
 }

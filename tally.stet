@@ -54,8 +54,14 @@ internal fn Tally.remove(edit self, signal: Size) {
 internal fn Tally.clear(edit self) { @size = 0 }
 
 // Says whether `test` holds for every signal that has an event.
-internal fn Tally.all(self, test: fn(Size) -> Bool) -> Bool {
+internal fn Tally.all(self, test: pure fn(Size) -> Bool) -> Bool {
+  claim every signal: Size {
+    if result and @count(signal) > 0 { test(signal) }
+  }
+
   for at in 0..@size {
+    invariant every seen in 0..at { test(@entries[seen].signal) }
+
     if not test(@entries[at].signal) { return false }
   }
 

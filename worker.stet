@@ -3,7 +3,7 @@
 import tasks { Notify }
 import ./chart { Chart }
 import ./facts { holds }
-import ./held { Held }
+import ./held { Held, Passed }
 import ./hub { Arrival, Hub, Lease, Place }
 import ./lane as lanes { Entry }
 import ./machine { Machine, Step }
@@ -135,25 +135,21 @@ fn Worker.recall(edit self, hub: port Hub<B.Event>, edit behavior: B, watch: fn(
   claim @held.count() <= (old @held).count()
 
   spec var deferrals = List<Deferral<B>>()
-  var is_passing = false
-  @rewind()
-  while @held.peek() is some(next) {
+  var passed = Passed {}
+  while @held.peek(passed) is some(next) {
     // Those that have been passed are deferred by the machine as it is now.
     invariant every is_urgent: Bool {
-      every at, entry in @held.lane(is_urgent).entries() {
-        at >= @held.lane(is_urgent).passed or @still_defers(entry, behavior, deferrals)
+      every at, entry in @held.entries(is_urgent) {
+        at >= passed.count(is_urgent) or @still_defers(entry, behavior, deferrals)
       }
     }
-
-    // Without this, a busy state would look through a long backlog each time that it's entered.
-    if not is_passing and @always_defers_all() { return }
 
     choice = @select(hub, next.place, next.signal, behavior)
     if choice is some(at) and @machine.row(at).is_deferral {
       spec deferrals =
         deferrals + [Deferral { place: next.place, machine: @machine, behavior, row: at }]
-      @held.pass(next)
-      is_passing = true
+      count = if next.at == 0 { max(@skip(next.is_urgent), 1) } else { next.at + 1 }
+      if next.is_urgent { passed.urgent = count } else { passed.ordinary = count }
       continue
     }
 
@@ -164,7 +160,7 @@ fn Worker.recall(edit self, hub: port Hub<B.Event>, edit behavior: B, watch: fn(
     holds(
       proof_only(
         every is_urgent: Bool {
-          every entry in @held.lane(is_urgent).entries() {
+          every entry in @held.entries(is_urgent) {
             entry.serial >= @held.serial_of(next) or @still_defers(entry, behavior, deferrals)
           }
         }
@@ -172,11 +168,10 @@ fn Worker.recall(edit self, hub: port Hub<B.Event>, edit behavior: B, watch: fn(
     )
 
     @held.recall(next)
-    is_passing = false
     watch(:recalled(next.signal))
     if choice is some(at) {
       @handle(hub, at, next.place, next.signal, edit behavior, watch)
-      @rewind()
+      passed = Passed {}  // The machine may now be ready for an older event.
     } else {
       watch(:ignored(next.signal))
     }
@@ -186,34 +181,23 @@ fn Worker.recall(edit self, hub: port Hub<B.Event>, edit behavior: B, watch: fn(
   holds(
     proof_only(
       every is_urgent: Bool {
-        every entry in @held.lane(is_urgent).entries() { @still_defers(entry, behavior, deferrals) }
+        every entry in @held.entries(is_urgent) { @still_defers(entry, behavior, deferrals) }
       }
     )
   )
 }
 
-// After a transition, the machine may be ready for an event that it has passed. If no guard is
-// needed to tell that it isn't, this keeps its place, or each halt would look through all the work
-// before it.
-fn Worker.rewind(edit self) {
-  claim @held.count() == (old @held).count()
-  claim every is_urgent: Bool {
-    every at, entry in @held.lane(is_urgent).entries() {
-      at >= @held.lane(is_urgent).passed or @machine.must_defer(entry.signal)
-    }
+// Returns how many of a lane's oldest events the machine defers with no guard to ask. Without this,
+// a busy state would look through a long backlog each time that it's entered, and each halt through
+// all the work that it passes.
+fn Worker.skip(edit self, is_urgent: Bool) -> Size {
+  proved require @machine.has_started()
+  claim every kind: Bool { @held.entries(kind) == (old @held).entries(kind) }
+  claim every at, entry in @held.entries(is_urgent) {
+    at >= result or @machine.must_defer(entry.signal)
   }
 
-  @held.rewind_unless(signal => @machine.always_defers(signal))
-}
-
-fn Worker.always_defers_all(self) -> Bool {
-  claim if result {
-    every is_urgent: Bool {
-      every entry in @held.lane(is_urgent).entries() { @machine.must_defer(entry.signal) }
-    }
-  }
-
-  @held.all_signals(signal => @machine.always_defers(signal))
+  @held.skip(is_urgent, signal => @machine.always_defers(signal))
 }
 
 // A machine with these states and this data was offered the event at this place, and chose this
