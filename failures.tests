@@ -181,6 +181,32 @@ test "an action's failure during a stop wins over the feed's refusal" {
   }
 }
 
+test "however the threads run, an action that's cut short wins over a feed that failed in a stop" {
+  is_deadline = each(false, true)
+  chart = Chart<Recorder>.new(
+    :s0,
+    [StateRow { state: :s0, exit: :take_time(forever) }],
+    [Row<Recorder>.after(:s0, 0s, action: :give_up, to: :s0)],
+  )
+  with Bus = hub_of([:ann]) {
+    expect simulate(only: [], () => tasks.limit_waits(if is_deadline { 1h } else { 3h }, () => {
+      statecharts.run(
+        Bus,
+        () => {
+          if tasks.sleep(2h) is :woke { statecharts.stop(Bus) }
+          fail NoAnswer {}
+        },
+        name => {
+          var recorder = Recorder {}
+          _ = statecharts.serve(Bus, name, chart, edit recorder, _ => {})
+        },
+      )
+    })) fails GaveUp {}
+
+    expect statecharts.elapsed(Bus) < 3h
+  }
+}
+
 type Seconds = Int where 0 <= it <= 4
 
 // A machine's one action begins with the run. Its function then tidies up, and may fail, with the
