@@ -87,8 +87,11 @@ internal fn Held.defer(edit self, arrival: Arrival) {
 
   // However many events are deferred already, there's room for this one.
   holds(proof_only(not @ordinary.ring.is_full() and not (@takes_urgent and @urgent.ring.is_full())))
-  edit lane = if arrival.is_urgent { @urgent } else { @ordinary }
-  lane.push(place, arrival.serial, signal)
+  if arrival.is_urgent {
+    @urgent.push(place, arrival.serial, signal)
+  } else {
+    @ordinary.push(place, arrival.serial, signal)
+  }
 }
 
 // Returns the event that was queued first, of those that haven't been passed.
