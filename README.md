@@ -164,9 +164,9 @@ A send never waits. If a queue is full or the pool is empty, it fails with a `Re
 nobody. An action that doesn't catch that ends the run with it. A queue that's as large as all the
 pools that feed it has room for any event they can supply.
 
-An action's failure stops the run at once, before `serve` fails with it. The machine's function can then take
-as long as it needs to tidy up, and `run` fails with what it passes on, whatever has failed since. If it
-passes nothing on, the run ends as after a stop.
+An action's failure stops the run at once, before `serve` fails with it. `run` fails with what the machine's
+function passes on, however long that takes to tidy up and whatever has failed since. It also wins over a
+failure of the feed that followed a stop. If the function passes nothing on, the run ends as after a stop.
 
 However a run is stopped, each machine finishes the transition that it's in, and takes no more events.
 During a stop, an action's send reaches nobody but doesn't fail, so that its transition can finish. So
@@ -258,8 +258,9 @@ it's made for. It's only tested that the serial numbers follow the order of queu
 for all the pools and for any urgent events, that each deferred event is put on it, that a recall follows
 every transition, and that a recalled event is then handled.
 
-**Stopping.** A hub that's stopped stays so. It gives out no event or timer, and refuses every recall. That
-a machine asks before each recall, and that a cancel or a deadline stops the hub, are only tested.
+**Stopping.** A hub that's stopped stays so. It gives out no event or timer, and refuses every recall, which a
+running hub never does. That a machine asks before each recall, and that a cancel or a deadline stops the
+hub, are only tested.
 
 **Failing.** Of the failures that the hub has on record, it never picks one that came after an action's, nor
 the feed's after a stop in place of an action's. Once every thread has ended, it does pick one if there's
