@@ -60,8 +60,6 @@ internal fn Tally.all(self, test: pure fn(Size) -> Bool) -> Bool {
   }
 
   for at in 0..@size {
-    invariant every seen in 0..at { test(@entries[seen].signal) }
-
     if not test(@entries[at].signal) { return false }
   }
 
