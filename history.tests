@@ -1,8 +1,9 @@
 // Machines that are interrupted, and go back to where they were.
 
 import sim
+import ./harness { Bus, Run, Story, finished, hub_of, record, run_machines }
 import ./samples { Action, Event, GaveUp, Guard, Name, Recorder, Signal }
-import ./statecharts { Behavior, Chart, EventPool, Hub, Member, Pace, Refusal, Report, WayBack }
+import ./statecharts { Behavior, Chart, Pace, Refusal, WayBack }
 
 type State = work | prep | run | slow | fast | paused
 
@@ -53,65 +54,26 @@ fn pause_and_return(via: WayBack?, to: State = :work) -> List<R> {
   [R.on(:work, pause, to: :paused), R.on(:paused, go_back, to: to, via: via)]
 }
 
-data Line { time: Duration, words: Text }
-data Trace { lines: List<Line> = [], marks: List<Int> = [], state: State? = none }
-
-// Returns what follows the last line that has these words.
-fn Trace.after(self, words: Str) -> Text {
-  at = @lines.find_last_where(line => line.words == words) else panic("no line says {words}")
-  @lines[at + 1..].map(line => line.words).join(", ")
-}
-
-// Returns when each timer fired, and what the trace says of it.
-fn Trace.timeouts(self) -> List<(Duration, Text)> {
-  @lines.filter_map(line => (line.time, "{try line.words.strip_prefix("times out after ")}"))
-}
-
-type Traces { by_machine: List<Trace> }
-
-fn Traces.save(edit self, name: Name, take trace: Trace) { @by_machine[Int(name)] = trace }
-fn Traces.all(self) -> List<Trace> { @by_machine }
-
-locked port Done = Traces { save, all }
-locked port Bus = Hub<Event>
-
 // Runs a machine for each chart, and one more that broadcasts the script's signals at their times.
-fn traces_of(charts: [Chart<Mill>], script: [(Duration, Signal)], pace: Pace) -> List<Trace> {
+fn run_script(charts: [Chart<Mill>], script: [(Duration, Signal)], pace: Pace) -> Run<Mill> {
   sim.set_max_delay(0ms)
   cues = script.map(((time, kind)) => R.after(:fast, time, action: :pass_on(:subscribers, kind)))
   all_charts = charts + [chart_of(cues)]
-  signals = Signal.all.list()
-  members = Name.all[..all_charts.size].map(name => Member<Event> {
-    name,
-    queue_size: 8,
-    subscribes: signals,
-  })
-
-  with Bus = statecharts.new_hub(members, [EventPool { size: 8, signals }], pace),
-      Done = Traces { by_machine: List.filled(members.size, Trace {}) } {
-    report =
-      statecharts.run(Bus, () => {}, name => Done.save(name, serve(name, all_charts[Int(name)])))
-    expect report == Report { was_stopped: false, discarded: 0 }
-    Done.all()
+  names = Name.all[..all_charts.size]
+  subscribes = names.map(_ => Signal.all.list())
+  with Bus = hub_of(names, pace, queue_size: 8, pool_size: 8, subscribes: subscribes) {
+    run = run_machines(() => {}, name => record(Bus, name, all_charts[Int(name)], Mill {}, _ => {}))
+    expect run.report == finished
+    run
   }
 }
 
-fn serve(name: Name, chart: Chart<Mill>) -> Trace {
-  var mill = Mill {}, lines = List<Line>()
-  state = statecharts.serve_traced(Bus, name, chart, edit mill, line => {
-    words = line.cut_text(" {name} ").1 else panic("a line has its machine's name")
-    lines.push(Line { time: statecharts.elapsed(Bus), words: words.trim() })
-  })
-
-  Trace { lines, marks: mill.recorder.marks.map(mark => mark.0), state }
-}
-
-fn trace_of(
+fn story_of(
   take chart: Chart<Mill>,
   script: [(Duration, Signal)],
   pace: Pace = :simulated,
-) -> Trace {
-  traces_of([chart], script, pace)[0]
+) -> Story<Mill> {
+  run_script([chart], script, pace).of(:ann)
 }
 
 const one_pause = [(2s, pause), (10s, go_back)]
@@ -119,7 +81,8 @@ const one_pause = [(2s, pause), (10s, go_back)]
 // Returns what two machines enter as they go back. One began in `fast`, and the other in `paused`.
 fn entries_by(via: WayBack?) -> List<Text> {
   charts = [State.fast, :paused].map(start => chart_of(pause_and_return(via), start: start))
-  traces_of(charts, one_pause, :simulated)[..2].map(trace => trace.after("exits paused"))
+  run = run_script(charts, one_pause, :simulated)
+  [Name.ann, :bo].map(name => run.of(name).after("exits paused"))
 }
 
 test "each way back enters its own states, unless the machine has never left the target" {
@@ -134,39 +97,39 @@ test "a machine that was resting in a state rests there again" {
   rows =
     pause_and_return(each(WayBack.all), to: each(:work, :run)) + [R.on(:fast, ease_off, to: :run)]
   chart = chart_of(rows, changed: [S { state: :run, parent: :work }])
-  trace = trace_of(chart, [(1s, ease_off), (2s, pause), (10s, go_back)])
-  entries = trace.lines.filter(line => line.time == 10s and line.words.starts_with("enters"))
-  expect entries.map(line => line.words) == ["enters work", "enters run"] and trace.state == :run
+  story = story_of(chart, [(1s, ease_off), (2s, pause), (10s, go_back)])
+  entries = story.lines.filter(line => line.time == 10s and line.words.starts_with("enters"))
+  expect entries.map(line => line.words) == ["enters work", "enters run"] and story.state == :run
 }
 
 test "shallow history goes to the state directly inside, though an initial state skips it" {
   chart =
     chart_of(pause_and_return(:shallow_history), changed: [S { state: :work, initial: :fast }])
-  expect trace_of(chart, one_pause).after("exits paused") == "enters work, enters run, enters slow"
+  expect story_of(chart, one_pause).after("exits paused") == "enters work, enters run, enters slow"
 }
 
 const three_timers = [R.after(:fast, 1s), R.after(:fast, 5s), R.after(:work, 8s)]
 
 test "a resume carries timers on where they stopped, however often" {
   chart = chart_of(pause_and_return(:resume) + three_timers)
-  expect trace_of(chart, one_pause).timeouts()
+  expect story_of(chart, one_pause).timeouts()
     == [(1s, "1s in fast"), (13s, "5s in fast"), (16s, "8s in work")]
-  expect trace_of(chart, one_pause.list() + [(11s, pause), (20s, go_back)]).timeouts()
+  expect story_of(chart, one_pause.list() + [(11s, pause), (20s, go_back)]).timeouts()
     == [(1s, "1s in fast"), (22s, "5s in fast"), (25s, "8s in work")]
 }
 
 test "history starts timers afresh" {
-  expect trace_of(chart_of(pause_and_return(:deep_history) + three_timers), one_pause).timeouts()
+  expect story_of(chart_of(pause_and_return(:deep_history) + three_timers), one_pause).timeouts()
     == [(1s, "1s in fast"), (11s, "1s in fast"), (15s, "5s in fast"), (18s, "8s in work")]
-  expect trace_of(chart_of(pause_and_return(:shallow_history) + three_timers), one_pause).timeouts()
+  expect story_of(chart_of(pause_and_return(:shallow_history) + three_timers), one_pause).timeouts()
     == [(1s, "1s in fast"), (18s, "8s in work")]
 }
 
 test "the states that a resume enters around its target have fresh timers" {
-  trace = trace_of(chart_of(pause_and_return(:resume, to: :fast) + three_timers), one_pause)
-  expect trace.after("exits paused")
+  story = story_of(chart_of(pause_and_return(:resume, to: :fast) + three_timers), one_pause)
+  expect story.after("exits paused")
     .starts_with("enters work, enters run, resumes fast, enters fast,")
-  expect trace.timeouts() == [(1s, "1s in fast"), (13s, "5s in fast"), (18s, "8s in work")]
+  expect story.timeouts() == [(1s, "1s in fast"), (13s, "5s in fast"), (18s, "8s in work")]
 }
 
 test "a transition that leaves its own target resumes what it has just left" {
@@ -177,19 +140,19 @@ test "a transition that leaves its own target resumes what it has just left" {
   })
 
   rows = three_timers.list() + [R.on(:fast, go_back, action: :mark(0), to: :work, via: :resume)]
-  trace = trace_of(chart_of(rows, marking), [(2s, go_back)])
-  expect trace.after("handles b in fast").starts_with(
+  story = story_of(chart_of(rows, marking), [(2s, go_back)])
+  expect story.after("handles b in fast").starts_with(
     "exits fast, exits run, exits work, resumes work, enters work, enters run, enters fast,"
   )
 
-  expect trace.marks == [10, 12, 14, 24, 22, 20, 0, 10, 12, 14]
-  expect trace.timeouts() == [(1s, "1s in fast"), (5s, "5s in fast"), (8s, "8s in work")]
+  expect story.behavior.recorder.numbers() == [10, 12, 14, 24, 22, 20, 0, 10, 12, 14]
+  expect story.timeouts() == [(1s, "1s in fast"), (5s, "5s in fast"), (8s, "8s in work")]
 }
 
 test "a timer whose guard said no stays spent, though it would now say yes" {
   rows = pause_and_return(:resume) + [R.after(:fast, 1s, guard: :has_acted_evenly)]
   chart = chart_of(rows, changed: [S { state: :fast, parent: :run, entry: :mark(0) }])
-  expect trace_of(chart, one_pause).timeouts().is_empty()
+  expect story_of(chart, one_pause).timeouts().is_empty()
 }
 
 test "a timer doesn't count while its state's exit and entry actions run" {
@@ -198,7 +161,7 @@ test "a timer doesn't count while its state's exit and entry actions run" {
     S { state: :fast, parent: :run, entry: dawdle, exit: dawdle },
   ])
 
-  expect trace_of(chart, [(700ms, pause), (2s, go_back)], :real_time).timeouts()
+  expect story_of(chart, [(700ms, pause), (2s, go_back)], :real_time).timeouts()
     == [(2s + 600ms + 400ms, "0.5s in fast")]
 }
 
@@ -220,10 +183,10 @@ test "a timer with no time left goes after deferred events, and before queued on
   ]
 
   chart = chart_of(rows, changed: [S { state: :paused, entry: :pass_on(:to(:ann), job) }])
-  trace = trace_of(chart, [], each(Pace.all))
-  expect trace.after("enters fast")
+  story = story_of(chart, [], each(Pace.all))
+  expect story.after("enters fast")
     == "recalls a, handles a in fast, times out after 0.2s in fast, handles b in fast"
-  expect trace.marks == [1, 2] and trace.state == :fast
+  expect story.behavior.recorder.numbers() == [1, 2] and story.state == :fast
 }
 
 test "a timer with no time left waits for a 0s timer, even one that's further out" {
@@ -234,7 +197,7 @@ test "a timer with no time left waits for a 0s timer, even one that's further ou
     R.after(:paused, 1s, to: :fast, via: :resume),
   ]
 
-  expect trace_of(chart_of(rows), [], each(Pace.all)).after("enters fast")
+  expect story_of(chart_of(rows), [], each(Pace.all)).after("enters fast")
     == "times out after 0s in work, times out after 1s in fast"
 }
 
@@ -246,7 +209,7 @@ test "a 0s timer that hadn't been tried is resumed as one" {
     R.after(:paused, 1s, action: :send_and_take_time(:to(:ann), :a, 1ms), to: :fast, via: :resume),
   ]
 
-  expect trace_of(chart_of(rows), [], each(Pace.all)).after("enters fast")
+  expect story_of(chart_of(rows), [], each(Pace.all)).after("enters fast")
     == "times out after 0s in fast, times out after 0s in work, ignores a"
 }
 
@@ -259,6 +222,6 @@ test "overdue timers keep their order, and pass an event that was sent before th
   ]
 
   script = [(1s, ease_off), (2s, pause), (3s, go_back), (4s, ease_off)]
-  expect trace_of(chart_of(rows), script, :real_time).after("enters fast")
+  expect story_of(chart_of(rows), script, :real_time).after("enters fast")
     == "times out after 5s in fast, times out after 6s in work, times out after 7s in fast, ignores c"
 }

@@ -43,6 +43,12 @@ pub data Recorder {
   refusals: List<(Event, Refusal)> = [],
 }
 
+// Returns the marks alone.
+pub fn Recorder.numbers(self) -> List<Int> { @marks.map(mark => mark.0) }
+
+// Returns the ids of the events that were marked.
+pub fn Recorder.ids(self) -> List<Int> { @marks.filter_map(mark => mark.1) }
+
 pub Recorder is Behavior {
   Event = Event
   State = State
