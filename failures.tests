@@ -2,8 +2,9 @@
 
 import sim
 import tasks
+import ./harness { Bus, R, hub_of, tell_ann }
 import ./samples { Action, Event, GaveUp, Name, Recorder, State }
-import ./statecharts { Behavior, Chart, EventPool, Hub, Member, Report, Row, StateRow }
+import ./statecharts { Behavior, Chart, Report, Row, StateRow }
 
 // What a thread does, once a second has passed.
 type Part =
@@ -14,8 +15,6 @@ type Part =
 
 data Cast { feed: Part, machines: [Part; 3], machine_count: MachineCount }
 type MachineCount = Int where 1 <= it <= 3
-
-locked port Bus = Hub<Event>
 
 fn Part.is_failing(self) -> Bool { self is :fails_in_an_action | :fails_outside_serve }
 
@@ -43,7 +42,7 @@ fn play_machine(name: Name, part: Part) {
   chart = Chart<Recorder>.new(
     :s0,
     [StateRow { state: :s0, exit }, StateRow { state: :s1 }],
-    [Row<Recorder>.after(:s0, 1s, action: :pass_on(:to(name), :a), to: :s1)],
+    [R.after(:s0, 1s, action: :pass_on(:to(name), :a), to: :s1)],
   )
 
   var recorder = Recorder {}, was_refused = false
@@ -62,8 +61,7 @@ test "a failure on any thread stops the hub, and is the one that the run fails w
     :fails_outside_serve
   }
 
-  members = Name.all[..machines.size].map(name => Member<Event> { name, queue_size: 2 })
-  with Bus = statecharts.new_hub(members, [EventPool { size: 4, signals: [:a] }]) {
+  with Bus = hub_of(Name.all[..machines.size], queue_size: 2, pool_size: 4) {
     expect simulate(only: [], () => {
       statecharts.run(Bus, () => play_feed(feed), name => play_machine(name, machines[Int(name)]))
     }) fails GaveUp {}
@@ -97,30 +95,23 @@ Jammer is Behavior {
   }
 }
 
-type R = Row<Jammer>
+type J = Row<Jammer>
 
-fn Jammer.serve(take self, rows: [R]) {
+fn Jammer.serve(take self, rows: [J]) {
   chart = Chart<Jammer>.new(:s0, [StateRow { state: :s0 }, StateRow { state: :s1 }], rows)
   var jammer = take self
   _ = statecharts.serve(Bus, jammer.name, chart, edit jammer, _ => {})
 }
 
-fn hub_of(names: [Name], pool_size: Size = 8) -> Hub<Event> {
-  members = names.map(name => Member<Event> { name, queue_size: 4 })
-  statecharts.new_hub(members, [EventPool { size: pool_size, signals: [:a] }])
-}
-
-fn tell_ann() { statecharts.send(Bus, :to(:ann), Event { kind: :a }) }
-
 test "an action's failure isn't hidden by a feed that fails while its machine tidies up" {
   sim.set_max_delay(0ms)
-  with Bus = hub_of([:ann]) {
+  with Bus = hub_of([:ann], queue_size: 4, pool_size: 8) {
     expect statecharts.run(
       Bus,
       () => {
-        while tasks.sleep(10ms) is :woke { tell_ann() }
+        while tasks.sleep(10ms) is :woke { tell_ann(:a) }
       },
-      name => Jammer { name, jams_on: 21 }.serve([R.on(:s0, :a, action: 0s)]) catch e {
+      name => Jammer { name, jams_on: 21 }.serve([J.on(:s0, :a, action: 0s)]) catch e {
         expect tasks.sleep(200ms) is :woke
         fail e
       },
@@ -136,7 +127,7 @@ fn jam_before_a_timer(is_passed_on: Bool) -> Report {
     () => {},
     name => {
       delay = if name is :ann { 100ms } else { 300ms }
-      Jammer { name }.serve([R.after(:s0, delay, action: 0s)]) catch e {
+      Jammer { name }.serve([J.after(:s0, delay, action: 0s)]) catch e {
         expect name is :ann and tasks.sleep(500ms) is :woke
         if is_passed_on { fail e }
       }
@@ -159,12 +150,12 @@ fn send_after_a_stop(jams_on: Int?) -> Report {
   statecharts.run(
     Bus,
     () => {
-      tell_ann()
+      tell_ann(:a)
       _ = tasks.sleep(100ms)
       statecharts.stop(Bus)
-      tell_ann()
+      tell_ann(:a)
     },
-    name => Jammer { name, jams_on }.serve([R.on(:s0, :a, action: 300ms)]),
+    name => Jammer { name, jams_on }.serve([J.on(:s0, :a, action: 300ms)]),
   )
 }
 
@@ -186,7 +177,7 @@ test "however the threads run, an action that's cut short wins over a feed that 
   chart = Chart<Recorder>.new(
     :s0,
     [StateRow { state: :s0, exit: :take_time(forever) }],
-    [Row<Recorder>.after(:s0, 0s, action: :give_up, to: :s0)],
+    [R.after(:s0, 0s, action: :give_up, to: :s0)],
   )
   with Bus = hub_of([:ann]) {
     expect simulate(only: [], () => tasks.limit_waits(if is_deadline { 1h } else { 3h }, () => {
@@ -257,8 +248,8 @@ fn Timetable.feed(self) {
 fn Timetable.work(self, name: Name) {
   shift = @shifts[Int(name)]
   jammer = Jammer { name, jams_on: if shift.jams { 1 } else { none } }
-  jammer.serve([R.after(:s0, 0s, action: @action_time(name))]) catch _ {
-    expect tell_ann() fails :stopped
+  jammer.serve([J.after(:s0, 0s, action: @action_time(name))]) catch _ {
+    expect tell_ann(:a) fails :stopped
   }
 
   wait_out(@tidying_time(name))

@@ -2,50 +2,31 @@
 
 import sim
 import tasks
-import ./hub as hubs
+import ./harness { Bus, R, S, Story, hub_of, record, run_machines, tell_ann }
+import ./hub { Hub }
 import ./samples { Event, Recorder, State }
-import ./statecharts { Chart, EventPool, Hub, Member, Pace, Report }
-
-type S = statecharts.StateRow<Recorder>
-type R = statecharts.Row<Recorder>
+import ./statecharts { Chart, Member, Report }
 
 const waiting = State.s0
 const paused = State.s1
 const late = State.s2
 
-data Story { firings: List<Duration> = [], state: State? = none, ended_at: Duration = 0s }
+fn story_of(rows: [R], was_stopped: Bool = false) -> Story<Recorder> {
+  chart = Chart<Recorder>.new(waiting, [waiting, paused, late].map(state => S { state }), rows)
+  run = run_machines(
+    () => {},
+    name => record(Bus, name, chart, Recorder {}, lines => {
+      // A timer that went on firing at the clock's end would hang the test.
+      expect lines.size < 3000
+    }),
+  )
 
-fn Story.save(edit self, take story: Story) { self = story }
-fn Story.all(self) -> Story { self }
-
-locked port Told = Story { save, all }
-locked port Bus = Hub<Event>
-
-fn lone_hub(pace: Pace, origin: MonotonicTime) -> Hub<Event> {
-  members = [Member<Event> { name: :ann, queue_size: 1 }]
-  hubs.Hub<Event>.new(members, [EventPool { size: 1, signals: [:a] }], pace, origin)
+  expect run.report == Report { was_stopped, discarded: 0 }
+  run.of(:ann)
 }
 
-fn story_of(rows: [R], was_stopped: Bool = false) -> Story {
-  chart = Chart<Recorder>.new(waiting, [waiting, paused, late].map(state => S { state }), rows)
-  with Told = Story {} {
-    report = statecharts.run(
-      Bus,
-      () => {},
-      name => {
-        var recorder = Recorder {}, firings = List<Duration>()
-        state = statecharts.serve(Bus, name, chart, edit recorder, note => {
-          if note is :timed_out(_, _) { firings.push(statecharts.elapsed(Bus)) }
-          expect firings.size < 1000
-        })
-
-        Told.save(Story { firings, state, ended_at: statecharts.elapsed(Bus) })
-      },
-    )
-
-    expect report == Report { was_stopped, discarded: 0 } and Bus.events_in_use() == 0
-    Told.all()
-  }
+fn firings_in(story: Story<Recorder>) -> List<Duration> {
+  story.timeouts().map(((time, _)) => time)
 }
 
 test "a timer of forever doesn't fire after a resume, or keep a simulation going" {
@@ -55,17 +36,18 @@ test "a timer of forever doesn't fire after a resume, or keep a simulation going
     R.after(paused, 1s, to: waiting, via: :resume),
   ]
 
-  with Bus = lone_hub(:simulated, Clock.monotonic()) {
-    statecharts.send(Bus, :to(:ann), Event { kind: :a })
-    expect story_of(rows) == Story { firings: [1s], state: waiting, ended_at: 1s }
+  with Bus = hub_of([:ann], :simulated, queue_size: 1, pool_size: 1) {
+    tell_ann(:a)
+    story = story_of(rows)
+    expect firings_in(story) == [1s] and story.state == waiting and statecharts.elapsed(Bus) == 1s
   }
 }
 
 test "a simulation ends when its clock can't count the next timer" {
   (period, origin) = (900_000_000s, Clock.monotonic())
   count = (MonotonicTime.distant_future() - origin) / period
-  with Bus = lone_hub(:simulated, origin) {
-    expect story_of([R.after(waiting, period, to: waiting)]).firings
+  with Bus = hub_of([:ann], :simulated) {
+    expect firings_in(story_of([R.after(waiting, period, to: waiting)]))
       == List.filled_by(count, n => period * (n + 1))
   }
 }
@@ -73,7 +55,7 @@ test "a simulation ends when its clock can't count the next timer" {
 test "in real time, a timer that never fires keeps the run going" {
   sim.set_max_delay(0ms)
   rows = [R.after(waiting, each(forever, forever * 1000), to: late)]
-  with Bus = lone_hub(:real_time, Clock.monotonic()) {
+  with Bus = hub_of([:ann]) {
     story = tasks.cancel_when(
       () => story_of(rows, was_stopped: true),
       () => {
@@ -81,7 +63,7 @@ test "in real time, a timer that never fires keeps the run going" {
       },
     )
 
-    expect story.firings.is_empty() and story.ended_at > forever
+    expect story.timeouts().is_empty() and statecharts.elapsed(Bus) > forever
   }
 }
 
@@ -122,8 +104,9 @@ test "a timer fires just on time, unless it's turned off or the clock can't coun
     R.after(paused, trial.pause.duration(), to: waiting, via: :resume),
   ]
 
-  with Bus = lone_hub(:simulated, MonotonicTime.distant_future() - trial.room.duration()) {
-    story = story_of(rows)
-    expect story.firings == trial.firings() and story.ended_at == (story.firings.last() else 0s)
+  origin = MonotonicTime.distant_future() - trial.room.duration()
+  with Bus = Hub<Event>.new([Member { name: :ann, queue_size: 1 }], [], :simulated, origin) {
+    firings = firings_in(story_of(rows))
+    expect firings == trial.firings() and statecharts.elapsed(Bus) == (firings.last() else 0s)
   }
 }

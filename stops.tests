@@ -2,12 +2,9 @@
 
 import sim
 import tasks
+import ./harness { Bus, R, Run, hub_of, record, run_machines, tell_ann }
 import ./samples { Event, GaveUp, Name, Recorder, Signal, State }
-import ./statecharts {
-  Address, Behavior, Chart, EventPool, Hub, Member, Refusal, Report, Row, StateRow,
-}
-
-locked port Bus = Hub<Event>
+import ./statecharts { Address, Behavior, Chart, Pace, Refusal, Report, Row, StateRow }
 
 type Action = stop_and_send | finish | wait(Duration)
 
@@ -40,12 +37,6 @@ Quitter is Behavior {
   }
 }
 
-// They all subscribe to b, and c has no pool.
-fn hub_of(names: [Name], pace: statecharts.Pace) -> Hub<Event> {
-  members = names.map(name => Member<Event> { name, queue_size: 2, subscribes: [:b] })
-  statecharts.new_hub(members, [EventPool { size: 2, signals: [:a, :b] }], pace)
-}
-
 // ann stops the run partway through a transition, and then makes these sends.
 fn quit_and_send(sends: List<(Address<Event>, Signal)>) -> Report {
   statecharts.run(
@@ -76,7 +67,7 @@ fn quit_and_send(sends: List<(Address<Event>, Signal)>) -> Report {
 }
 
 test "the report counts what an action sends during a stop, but not a send from outside" {
-  with Bus = hub_of(Name.all, each(:simulated, :real_time)) {
+  with Bus = hub_of(Name.all, each(:simulated, :real_time), subscribes: [[:b], [:b], [:b]]) {
     report = simulate(only: [], () => quit_and_send([(:to(:bo), :a), (:subscribers, :b)]))
     expect report == Report { was_stopped: true, discarded: 0, dropped: 2 }
     expect Bus.events_in_use() == 0
@@ -87,63 +78,41 @@ test "the report counts what an action sends during a stop, but not a send from 
 }
 
 test "a send that a stop drops is counted even if it could have reached nobody" {
-  with Bus = hub_of([:ann, :bo], :real_time) {
+  with Bus = hub_of([:ann, :bo], pooled: [:a, :b]) {
     expect quit_and_send([(:to(:cy), :a), (:subscribers, :a), (:to(:bo), :c)])
       == Report { was_stopped: true, discarded: 0, dropped: 3 }
   }
 }
 
-data Recalls { count: Int = 0, waits: List<tasks.WaitEnd> = [] }
-
-fn Recalls.save(edit self, take recalls: Recalls) { self = recalls }
-fn Recalls.all(self) -> Recalls { self }
-
-locked port Seen = Recalls { save, all }
-
-type R = Row<Quitter>
-
 // ann defers `count` events for a second, and then handles each with `action`.
-fn recall_backlog(count: Size, action: Action, pace: statecharts.Pace) -> (Report, Recalls) {
+fn recall_backlog(count: Size, action: Action, pace: Pace) -> Run<Quitter> {
   chart = Chart<Quitter>.new(
     :s0,
     [StateRow { state: :s0 }, StateRow { state: :s1 }],
-    [R.defer(:s0, :a), R.after(:s0, 1s, to: :s1), R.on(:s1, :a, action: action)],
+    [
+      Row<Quitter>.defer(:s0, :a),
+      Row<Quitter>.after(:s0, 1s, to: :s1),
+      Row<Quitter>.on(:s1, :a, action: action),
+    ],
   )
 
-  members = [Member<Event> { name: :ann, queue_size: count }]
-  pools = [EventPool<Event> { size: count, signals: [:a] }]
-  with Bus = statecharts.new_hub(members, pools, pace), Seen = Recalls {} {
-    for id in 0..count { statecharts.send(Bus, :to(:ann), Event { kind: :a, id }) }
-    report = statecharts.run(
-      Bus,
-      () => {},
-      name => {
-        var quitter = Quitter {}, recalled = 0
-        _ = statecharts.serve(Bus, name, chart, edit quitter, note => {
-          if note is :recalled(_) { recalled += 1 }
-        })
-
-        Seen.save(Recalls { count: recalled, waits: quitter.waits })
-      },
-    )
-
-    expect Bus.events_in_use() == 0
-    (report, Seen.all())
+  with Bus = hub_of([:ann], pace, queue_size: count, pool_size: count) {
+    for id in 0..count { tell_ann(:a, id) }
+    run_machines(() => {}, name => record(Bus, name, chart, Quitter {}, _ => {}))
   }
 }
 
 test "a stop ends a recall, and the events that are left are discarded" {
-  (report, recalls) = recall_backlog(5, :stop_and_send, :simulated)
-  expect recalls.count == 1 and report == Report { was_stopped: true, discarded: 4 }
+  run = recall_backlog(5, :stop_and_send, :simulated)
+  expect run.of(:ann).deeds().count(deed => deed == "recalls a") == 1
+  expect run.report == Report { was_stopped: true, discarded: 4 }
 }
 
 test "a deadline ends a recall, and only cuts one wait short" {
   sim.set_max_delay(0ms)
-  (report, recalls) =
-    tasks.limit_waits(1s + 90ms, () => recall_backlog(100, :wait(20ms), :real_time))
-
-  expect recalls.waits == [:woke, :woke, :woke, :woke, :timed_out]
-  expect report == Report { was_stopped: true, discarded: 95 }
+  run = tasks.limit_waits(1s + 90ms, () => recall_backlog(100, :wait(20ms), :real_time))
+  expect run.of(:ann).behavior.waits == [:woke, :woke, :woke, :woke, :timed_out]
+  expect run.report == Report { was_stopped: true, discarded: 95 }
 }
 
 type Ending = stop | cancel | deadline | feed_fails | action_fails
@@ -153,18 +122,18 @@ type Backlog = List<Signal> where it.size <= 12
 // ann takes a second over each timer and event but b, which she ignores. She starts by deferring a
 // and b. bo's timer fails if it fires.
 fn work_until(ending: Ending, time: Duration, name: Name) {
-  rows: List<Row<Recorder>> = if name is :ann {
+  rows: List<R> = if name is :ann {
     [
-      Row<Recorder>.defer(:s0, :a),
-      Row<Recorder>.defer(:s0, :b),
-      Row<Recorder>.on(:s0, :c, action: :take_time(1s), to: :s1),
-      Row<Recorder>.after(:s0, 1s, action: :take_time(1s), to: :s1),
-      Row<Recorder>.on(:s1, :a, action: :take_time(1s)),
-      Row<Recorder>.on(:s1, :c, action: :take_time(1s), to: :s0),
-      Row<Recorder>.after(:s1, 1s, action: :take_time(1s), to: :s0),
+      R.defer(:s0, :a),
+      R.defer(:s0, :b),
+      R.on(:s0, :c, action: :take_time(1s), to: :s1),
+      R.after(:s0, 1s, action: :take_time(1s), to: :s1),
+      R.on(:s1, :a, action: :take_time(1s)),
+      R.on(:s1, :c, action: :take_time(1s), to: :s0),
+      R.after(:s1, 1s, action: :take_time(1s), to: :s0),
     ]
   } else {
-    [Row<Recorder>.after(:s0, if ending is :action_fails { time } else { 1h }, action: :give_up)]
+    [R.after(:s0, if ending is :action_fails { time } else { 1h }, action: :give_up)]
   }
 
   chart = Chart<Recorder>.new(:s0, [StateRow { state: :s0 }, StateRow { state: :s1 }], rows)
@@ -196,9 +165,8 @@ test "however a run is stopped, no machine then takes an event or a timer" (
 ) {
   sim.set_max_delay(0ms)
   time = 1s * seconds + 500ms
-  members = [Name.ann, :bo].map(name => Member<Event> { name, queue_size: 12, urgent })
-  with Bus = statecharts.new_hub(members, [EventPool { size: 12, signals: Signal.all.list() }]) {
-    for kind in backlog { statecharts.send(Bus, :to(:ann), Event { kind }) }
+  with Bus = hub_of([:ann, :bo], queue_size: 12, pool_size: 12, urgent: [urgent, urgent]) {
+    for kind in backlog { tell_ann(kind) }
     match ending {
       :stop => { expect run_until(ending, time).was_stopped }
       :cancel => {
