@@ -26,6 +26,17 @@ pub fn hub_of(
   statecharts.new_hub(members, [EventPool { size: pool_size, signals: pooled }], pace)
 }
 
+// ann, bo and cy, of whom the last two subscribe to b.
+pub fn trio(pace: Pace = :real_time, queue_size: Size = 16, pool_size: Size = 16) -> Hub<Event> {
+  hub_of(Name.all, pace, queue_size, pool_size, subscribes: [[], [:b], [:b]])
+}
+
+// s1 and s2 are inside s0, and a machine starts in s1.
+pub fn nested_chart(rows: [R]) -> Chart<Recorder> {
+  states = [S { state: :s0 }, S { state: :s1, parent: :s0 }, S { state: :s2, parent: :s0 }]
+  Chart<Recorder>.new(:s1, states, rows)
+}
+
 pub fn tell_ann(kind: Signal, id: Int = 0) { statecharts.send(Bus, :to(:ann), Event { kind, id }) }
 
 // A line of a trace, whose words are those after the machine's name.
@@ -104,25 +115,17 @@ pub fn run_machines<B: Behavior + Copy + Owned, F: Copy>(
   }
 }
 
-// Runs a Recorder for each machine. Unless the run fails, it has to end with `report`.
+// Runs a Recorder for each machine.
 pub fn run_charts<F: Copy>(
   ann: Chart<Recorder>,
   others: Chart<Recorder>,
   feed: concurrent fn() fails F,
-  report: Report = finished,
 ) -> Run<Recorder> {
-  run = run_machines(
-    feed,
-    name => record(Bus, name, if name is :ann { ann } else { others }, Recorder {}, _ => {}),
-  )
-  expect run.report == report
-  run
+  run_machines(feed, name => {
+    record(Bus, name, if name is :ann { ann } else { others }, Recorder {}, _ => {})
+  })
 }
 
-pub fn run_chart<F: Copy>(
-  chart: Chart<Recorder>,
-  feed: concurrent fn() fails F,
-  report: Report = finished,
-) -> Run<Recorder> {
-  run_charts(chart, chart, feed, report)
+pub fn run_chart<F: Copy>(chart: Chart<Recorder>, feed: concurrent fn() fails F) -> Run<Recorder> {
+  run_charts(chart, chart, feed)
 }

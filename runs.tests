@@ -1,10 +1,11 @@
 // Whole runs of three generated machines, which send to each other through small queues and pools.
 
 import tasks
+import ./harness { Bus, Run, Story, run_machines }
 import ./ledger as ledgers { Layout, Ledger }
 import ./model as models { Model, Plan, Rule }
 import ./samples { Event, Guard, Name, Recorder, Signal, State }
-import ./statecharts { Address, Hub, Note, Refusal, Report, WayBack }
+import ./statecharts { Address, Refusal, Report, WayBack }
 
 data Scenario {
   layout: Layout,
@@ -109,39 +110,34 @@ fn Scenario.backlogged(self, urgent: Signal, responses: [[Response; 3]; 6]) -> S
 // The feed's ids are negative, and no machine leaves 10,000 marks, so every event has its own.
 fn first_id(name: Name) -> Int { 10_000 * Int(name) }
 
-// How a machine ended. The tallies are from its notes, and list a receiver and a signal.
-data Outcome {
-  recorder: Recorder = Recorder {},
-  state: State? = none,
+// The events that went between the threads, each as a receiver and a signal.
+data Traffic {
   delivered: List<(Name, Signal)> = [],
   finished: List<(Name, Signal)> = [],
   undelivered_count: Int = 0,
 }
 
-type Outcomes {
-  machines: List<Outcome> = List.filled(3, Outcome {}),
-  fed: List<(Name, Signal)> = [],
+fn Traffic.add(edit self, more: Traffic) {
+  @delivered += more.delivered
+  @finished += more.finished
+  @undelivered_count += more.undelivered_count
 }
 
-fn Outcomes.save(edit self, name: Name, take outcome: Outcome) { @machines[Int(name)] = outcome }
-fn Outcomes.note_fed(edit self, name: Name, signal: Signal) { @fed.push((name, signal)) }
-fn Outcomes.all(self) -> Outcomes { self }
+fn Traffic.all(self) -> Traffic { self }
 
-locked port Done = Outcomes { save, note_fed, all }
-locked port Bus = Hub<Event>
+locked port Counted = Traffic { add, all }
 
-fn Scenario.run(self) -> Report {
-  statecharts.run(Bus, () => @send_feed(), name => Done.save(name, @serve(name)))
-}
+fn Scenario.run(self) -> Run<Recorder> { run_machines(() => @send_feed(), name => @serve(name)) }
 
 fn Scenario.send_feed(self) {
   for at, (to, kind) in @feed {
     statecharts.send(Bus, to, Event { kind, id: -1 - at }) catch _ { continue }
-    for name in @layout.receivers(to, kind) { Done.note_fed(name, kind) }
+    Counted.add(Traffic { delivered: @layout.receivers(to, kind).map(name => (name, kind)) })
   }
 }
 
-fn Scenario.serve(self, name: Name, time_per_note: Duration? = none) -> Outcome {
+// This watches a machine's notes in place of its trace, so its story has no lines.
+fn Scenario.serve(self, name: Name, time_per_note: Duration? = none) -> Story<Recorder> {
   var recorder = Recorder { first_id: first_id(name) }, transitions = 0, undelivered_count = 0
   var sends = List<List<(Name, Signal)>>(), finished = List<(Name, Signal)>()
   state = statecharts.serve(Bus, name, @plans[Int(name)].chart(), edit recorder, note => {
@@ -165,7 +161,8 @@ fn Scenario.serve(self, name: Name, time_per_note: Duration? = none) -> Outcome 
     }
   })
 
-  Outcome { recorder, state, delivered: sends.flat_map(send => send), finished, undelivered_count }
+  Counted.add(Traffic { delivered: sends.flat_map(send => send), finished, undelivered_count })
+  Story { behavior: recorder, state }
 }
 
 // The plain model of a simulated run.
@@ -236,26 +233,25 @@ fn World.carry_out_effects(edit self, name: Name) {
   }
 }
 
-fn World.compare_with_run(self, report: Report) {
-  for at, outcome in Done.all().machines {
-    expect outcome.recorder.marks == @machines[at].marks
-    expect outcome.recorder.refusals == @refusals[at]
-    expect outcome.state == @machines[at].active.last()
+fn World.compare_with_run(self, run: Run<Recorder>) {
+  for at, name in Name.all {
+    expect run.of(name).behavior.marks == @machines[at].marks
+    expect run.of(name).behavior.refusals == @refusals[at]
+    expect run.of(name).state == @machines[at].active.last()
   }
 
-  expect report == Report {
+  expect run.report == Report {
     was_stopped: @is_stopped(),
     discarded: @ledger.unfinished_count(),
     dropped: @dropped,
   }
-
-  expect Bus.events_in_use() == 0
 }
 
 fn compare_simulation(scenario: Scenario) {
   world = World.after(scenario)
   layout = scenario.layout
-  with Bus = statecharts.new_hub(layout.members(), layout.pools(), :simulated), Done = Outcomes {} {
+  with Bus = statecharts.new_hub(layout.members(), layout.pools(), :simulated),
+      Counted = Traffic {} {
     world.compare_with_run(simulate(only: [], () => scenario.run()))
     expect statecharts.elapsed(Bus) == 1s * world.seconds
   }
@@ -299,15 +295,10 @@ test "a slow machine with 0s timers does in real time what it would in a simulat
 ) {
   scenario = (if is_lively { drawn.livened() } else { drawn }).without_races()
   layout = scenario.layout
-  with Bus = statecharts.new_hub(layout.members(), layout.pools()), Done = Outcomes {} {
+  with Bus = statecharts.new_hub(layout.members(), layout.pools()), Counted = Traffic {} {
     scenario.send_feed()
-    report = statecharts.run(
-      Bus,
-      () => {},
-      name => { Done.save(name, scenario.serve(name, time_per_note: 1s)) },
-    )
-
-    World.after(scenario).compare_with_run(report)
+    run = run_machines(() => {}, name => scenario.serve(name, time_per_note: 1s))
+    World.after(scenario).compare_with_run(run)
   }
 }
 
@@ -316,18 +307,18 @@ test "however the threads run, each event that's sent is refused, finished once 
 ) {
   scenario = drawn.livened()
   layout = scenario.layout
-  with Bus = statecharts.new_hub(layout.members(), layout.pools()), Done = Outcomes {} {
-    report = simulate(only: [], () => scenario.run())
-    done = Done.all()
-    var unfinished = done.fed + done.machines.flat_map(outcome => outcome.delivered)
-    for delivery in done.machines.flat_map(outcome => outcome.finished) {
+  with Bus = statecharts.new_hub(layout.members(), layout.pools()), Counted = Traffic {} {
+    run = simulate(only: [], () => scenario.run())
+    traffic = Counted.all()
+    var unfinished = copy traffic.delivered
+    for delivery in traffic.finished {
       _ = unfinished.remove(unfinished.find(delivery) else panic("nobody sent {delivery}"))
     }
 
-    expect unfinished.size == report.discarded and Bus.events_in_use() == 0
+    expect unfinished.size == run.report.discarded
 
     // If a send reaches nobody, then either its action is told or the report is.
-    expect done.machines.sum(outcome => outcome.undelivered_count)
-      == done.machines.sum(outcome => outcome.recorder.refusals.size) + report.dropped
+    expect traffic.undelivered_count
+      == Name.all.sum(name => run.of(name).behavior.refusals.size) + run.report.dropped
   }
 }

@@ -1,142 +1,93 @@
 import sim
+import ./harness {
+  Bus, R, S, finished, hub_of, nested_chart, run_chart, run_charts, tell_ann, trio,
+}
 import ./model { Model, Plan, Rule }
-import ./samples { Action, Event, GaveUp, Name, Recorder, Signal, State }
-
-type S = StateRow<Recorder>
-type R = Row<Recorder>
-type Marks = List<(Int, Int?)>
-
-locked port Bus = Hub<Event>
-
-// Keeps each machine's marks and state when its thread ends.
-type Outcomes { marks: [Marks; 3] = [[], [], []], states: [State?; 3] = [none, none, none] }
-
-fn Outcomes.save(edit self, name: Name, take marks: Marks, state: State?) {
-  @marks[Int(name)] = marks
-  @states[Int(name)] = state
-}
-
-fn Outcomes.state_of(self, name: Name) -> State? { @states[Int(name)] }
-fn Outcomes.of(self, name: Name) -> Marks { @marks[Int(name)] }
-
-locked port Done = Outcomes { save, of, state_of }
-
-// ann, bo and cy, of whom the last two subscribe to b.
-fn sample_hub(queue_size: Size = 16, pool_size: Size = 16, pace: Pace = :real_time) -> Hub<Event> {
-  new_hub<Event>(
-    Name.all.map(name => Member<Event> {
-      name,
-      queue_size,
-      subscribes: if name is :ann { [] } else { [:b] },
-    }),
-    [EventPool { size: pool_size, signals: Signal.all.list() }],
-    pace,
-  )
-}
-
-// s1 and s2 are inside s0, and a machine starts in s1.
-fn chart_of(rows: [R]) -> Chart<Recorder> {
-  states = [S { state: :s0 }, S { state: :s1, parent: :s0 }, S { state: :s2, parent: :s0 }]
-  Chart<Recorder>.new(:s1, states, rows)
-}
-
-fn run_charts<F: Copy>(
-  ann: Chart<Recorder>,
-  others: Chart<Recorder>,
-  feed: concurrent fn() fails F,
-) -> Report {
-  run(Bus, feed, name => {
-    var recorder = Recorder {}
-    state = serve(Bus, name, if name is :ann { ann } else { others }, edit recorder, _ => {})
-    Done.save(name, recorder.marks, state)
-  })
-}
-
-fn tell_ann(kind: Signal, id: Int = 0) { send(Bus, :to(:ann), Event { kind, id }) }
-
-const finished = Report { was_stopped: false, discarded: 0 }
+import ./samples { Action, Event, GaveUp, Name, Recorder, Signal }
 
 test "events pass from the feed through one machine to its subscribers" {
-  with Bus = sample_hub(), Done = Outcomes {} {
-    ann = chart_of([R.on(:s0, :a, action: :pass_on(:subscribers, :b))])
-    others = chart_of([R.on(:s0, :b, action: :mark(1))])
-    report = simulate(only: [], () => run_charts(ann, others, () => {
+  with Bus = trio() {
+    ann = nested_chart([R.on(:s0, :a, action: :pass_on(:subscribers, :b))])
+    others = nested_chart([R.on(:s0, :b, action: :mark(1))])
+    ran = simulate(only: [], () => run_charts(ann, others, () => {
       for id in 0..3 { tell_ann(:a, id) }
       tell_ann(:c)
     }))
 
-    expect report == finished and Bus.events_in_use() == 0
-    expect Done.of(each(:bo, :cy)) == [(1, 0), (1, 1), (1, 2)]
+    expect ran.report == finished
+    expect ran.of(each(:bo, :cy)).behavior.marks == [(1, 0), (1, 1), (1, 2)]
   }
 }
 
 test "subscribers see the broadcasts of several senders in one order" {
-  with Bus = sample_hub(), Done = Outcomes {} {
-    ann = chart_of([R.on(:s0, :a, action: :pass_on(:subscribers, :b))])
-    others =
-      chart_of([R.on(:s0, :b, action: :mark(1)), R.on(:s0, :a, action: :pass_on(:subscribers, :b))])
+  with Bus = trio() {
+    ann = nested_chart([R.on(:s0, :a, action: :pass_on(:subscribers, :b))])
+    others = nested_chart([
+      R.on(:s0, :b, action: :mark(1)),
+      R.on(:s0, :a, action: :pass_on(:subscribers, :b)),
+    ])
 
-    report = simulate(only: [], () => run_charts(ann, others, () => {
+    ran = simulate(only: [], () => run_charts(ann, others, () => {
       for id in 0..6 { send(Bus, :to(Name.all[id % 3]), Event { kind: :a, id }) }
       send(Bus, :subscribers, Event { kind: :b, id: 6 })
     }))
 
-    expect report == finished and Bus.events_in_use() == 0
-    expect Done.of(:bo) == Done.of(:cy)
-    expect Done.of(:bo).filter_map(mark => mark.1).sorted() == [0, 1, 2, 3, 4, 5, 6]
+    expect ran.report == finished
+    expect ran.of(:bo).behavior.marks == ran.of(:cy).behavior.marks
+    expect ran.of(:bo).behavior.ids().sorted() == [0, 1, 2, 3, 4, 5, 6]
   }
 }
 
 test "an event that a machine sends itself waits until the transition has finished" {
   states = [S { state: :s0, exit: :pass_on(:to(:ann), :b) }, S { state: :s1, entry: :mark(2) }]
   rows = [R.on(:s0, :a, action: :mark(1), to: :s1), R.on(:s1, :b, action: :mark(3))]
-  with Bus = sample_hub(), Done = Outcomes {} {
+  with Bus = trio() {
     ann = Chart<Recorder>.new(:s0, states, rows)
-    expect simulate(only: [], () => run_charts(ann, chart_of([]), () => tell_ann(:a, 7)))
-      == finished
-    expect Done.of(:ann) == [(1, 7), (2, 7), (3, 7)]
+    ran = simulate(only: [], () => run_charts(ann, nested_chart([]), () => tell_ann(:a, 7)))
+    expect ran.report == finished
+    expect ran.of(:ann).behavior.marks == [(1, 7), (2, 7), (3, 7)]
   }
 }
 
 test "a timer doesn't fire once its state is left, even if it came due while the machine was busy" {
   sim.set_max_delay(0ms)
-  ann = chart_of([
+  ann = nested_chart([
     R.on(:s1, :a, action: :take_time(10s)),
     R.on(:s1, :b, action: :mark(1), to: :s2),
     R.after(:s1, 5s, action: :mark(2)),
     R.after(:s0, 6s, action: :mark(3)),
   ])
 
-  with Bus = sample_hub(), Done = Outcomes {} {
+  with Bus = trio() {
     is_in_time = each(true, false)
-    report = run_charts(ann, chart_of([]), () => {
+    ran = run_charts(ann, nested_chart([]), () => {
       tell_ann(:a)
       _ = tasks.sleep(if is_in_time { 4s } else { 5.5s })
       tell_ann(:b)
     })
 
-    expect report == finished
-    expect Done.of(:ann).map(mark => mark.0) == if is_in_time { [1, 3].list() } else { [2, 1, 3] }
+    expect ran.report == finished
+    expect ran.of(:ann).behavior.numbers() == if is_in_time { [1, 3].list() } else { [2, 1, 3] }
   }
 }
 
 test "a send cancels a timer until a microsecond before it's due" {
   sim.set_max_delay(0ms)
   margin = each(1us, 0s)
-  ann = chart_of([
+  ann = nested_chart([
     R.on(:s1, :a, action: :take_time(10s)),
     R.on(:s1, :b, to: :s2),
     R.after(:s1, 5s + margin, action: :mark(1)),
   ])
 
-  with Bus = sample_hub(), Done = Outcomes {} {
-    report = run_charts(ann, chart_of([]), () => {
+  with Bus = trio() {
+    ran = run_charts(ann, nested_chart([]), () => {
       tell_ann(:a)
       _ = tasks.sleep(5s)
       tell_ann(:b)
     })
 
-    expect report == finished and Done.of(:ann).is_empty() == (margin > 0s)
+    expect ran.report == finished and ran.of(:ann).behavior.marks.is_empty() == (margin > 0s)
   }
 }
 
@@ -144,10 +95,11 @@ test "a timer counts from the end of its state's entry action" {
   sim.set_max_delay(0ms)
   states = [S { state: :s0, entry: :take_time(10s) }]
   ann = Chart<Recorder>.new(:s0, states, [R.after(:s0, 5s, action: :mark(1))])
-  with Bus = sample_hub(), Done = Outcomes {} {
+  with Bus = trio() {
     began = Clock.monotonic()
-    expect run_charts(ann, chart_of([]), () => {}) == finished
-    expect 15s <= Clock.monotonic() - began < 15.1s and Done.of(:ann) == [(1, none)]
+    ran = run_charts(ann, nested_chart([]), () => {})
+    expect ran.report == finished
+    expect 15s <= Clock.monotonic() - began < 15.1s and ran.of(:ann).behavior.marks == [(1, none)]
   }
 }
 
@@ -162,8 +114,8 @@ HalfSpeed is Clock {
 
 test "a machine that wakes too soon waits for the rest of its timer" {
   delay = each(1us, 999us, 1ms, 1001us, 1s)
-  tables = chart_of([R.after(:s1, delay)])
-  with Clock = HalfSpeed { origin: Clock.monotonic() }, Bus = sample_hub() {
+  tables = nested_chart([R.after(:s1, delay)])
+  with Clock = HalfSpeed { origin: Clock.monotonic() }, Bus = trio() {
     report = simulate(
       only: [],
       () => run(
@@ -186,9 +138,9 @@ test "a machine that wakes too soon waits for the rest of its timer" {
 }
 
 test "a failure ends the run, wakes the feed and returns every event" {
-  ann = chart_of([R.on(:s0, :a, action: :take_time(1s)), R.on(:s0, :c, action: :give_up)])
-  others = chart_of([R.after(:s1, 1s, to: :s1)])
-  with Bus = sample_hub(), Done = Outcomes {} {
+  ann = nested_chart([R.on(:s0, :a, action: :take_time(1s)), R.on(:s0, :c, action: :give_up)])
+  others = nested_chart([R.after(:s1, 1s, to: :s1)])
+  with Bus = trio() {
     expect simulate(only: [], () => run_charts(ann, others, () => {
       for kind in [Signal.a, :c, :a, :a] { tell_ann(kind) }
       _ = tasks.sleep(forever)
@@ -199,9 +151,9 @@ test "a failure ends the run, wakes the feed and returns every event" {
 }
 
 test "a failure in the feed ends the run, and returns queued and deferred events" {
-  tables = chart_of([R.defer(:s0, :b), R.after(:s1, 1s, to: :s1)])
-  with Bus = sample_hub(), Done = Outcomes {} {
-    expect simulate(only: [], () => run_charts(tables, tables, () => {
+  tables = nested_chart([R.defer(:s0, :b), R.after(:s1, 1s, to: :s1)])
+  with Bus = trio() {
+    expect simulate(only: [], () => run_chart(tables, () => {
       send(Bus, :subscribers, Event { kind: :b })
       _ = tasks.sleep(2s)
       send(Bus, :subscribers, Event { kind: :b })
@@ -213,10 +165,9 @@ test "a failure in the feed ends the run, and returns queued and deferred events
 }
 
 test "a feed that retries a full queue is told that the machine has failed" {
-  tables = chart_of([R.on(:s0, :a, action: :give_up)])
-  pools = [EventPool<Event> { size: 4, signals: [:a] }]
-  with Bus = new_hub<Event>([Member { name: :ann, queue_size: 1 }], pools), Done = Outcomes {} {
-    expect run_charts(tables, tables, () => {
+  tables = nested_chart([R.on(:s0, :a, action: :give_up)])
+  with Bus = hub_of([:ann], queue_size: 1, pool_size: 4) {
+    expect run_chart(tables, () => {
       for _ in 0..100 {
         tell_ann(:a) catch :queue_full { _ = tasks.sleep(1s) }
       }
@@ -227,18 +178,18 @@ test "a feed that retries a full queue is told that the machine has failed" {
 }
 
 test "a second run returns the first one's report, and starts nothing" {
-  tables = chart_of([R.defer(:s0, :a)])
-  with Bus = sample_hub(), Done = Outcomes {} {
-    first = run_charts(tables, tables, () => tell_ann(:a))
+  tables = nested_chart([R.defer(:s0, :a)])
+  with Bus = trio() {
+    first = run_chart(tables, () => tell_ann(:a)).report
     expect first == Report { was_stopped: false, discarded: 1 }
     expect run(Bus, () => fail GaveUp {}, _ => fail GaveUp {}) == first
   }
 }
 
 test "an action that's refused fails the run with the reason" {
-  ann = chart_of([R.on(:s0, :a, action: :pass_on(:to(:bo), :a))])
-  with Bus = sample_hub(pool_size: 1), Done = Outcomes {} {
-    expect run_charts(ann, chart_of([]), () => tell_ann(:a)) fails :pool_empty
+  ann = nested_chart([R.on(:s0, :a, action: :pass_on(:to(:bo), :a))])
+  with Bus = trio(pool_size: 1) {
+    expect run_charts(ann, nested_chart([]), () => tell_ann(:a)) fails :pool_empty
     expect Bus.events_in_use() == 0
   }
 }
@@ -247,8 +198,8 @@ test "a stop lets a transition finish, and discards what's queued" {
   sim.set_max_delay(0ms)
   states = [S { state: :s0, exit: :take_time(5s) }, S { state: :s1, entry: :mark(1) }]
   rows = [R.on(:s0, :a, action: :pass_on(:to(:bo), :a), to: :s1)]
-  with Bus = sample_hub(), Done = Outcomes {} {
-    report = run_charts(Chart<Recorder>.new(:s0, states, rows), chart_of([]), () => {
+  with Bus = trio() {
+    ran = run_charts(Chart<Recorder>.new(:s0, states, rows), nested_chart([]), () => {
       for id in 0..3 { tell_ann(:a, id) }
       _ = tasks.sleep(1s)
       stop(Bus)
@@ -256,34 +207,34 @@ test "a stop lets a transition finish, and discards what's queued" {
       _ = tasks.sleep(forever)
     })
 
-    expect report == Report { was_stopped: true, discarded: 2, dropped: 1 }
-    expect Done.of(:ann) == [(1, 0)] and Bus.events_in_use() == 0
+    expect ran.report == Report { was_stopped: true, discarded: 2, dropped: 1 }
+    expect ran.of(:ann).behavior.marks == [(1, 0)]
   }
 }
 
 test "a deadline around the run stops machines that would go on forever" {
-  ticking = chart_of([R.after(:s1, 1s, action: :pass_on(:subscribers, :b), to: :s1)])
-  with Bus = sample_hub(), Done = Outcomes {} {
-    report = simulate(only: [], () => tasks.limit_waits(3s, () => {
-      run_charts(ticking, ticking, () => {})
+  ticking = nested_chart([R.after(:s1, 1s, action: :pass_on(:subscribers, :b), to: :s1)])
+  with Bus = trio() {
+    ran = simulate(only: [], () => tasks.limit_waits(3s, () => {
+      run_chart(ticking, () => {})
     }))
 
-    expect report.was_stopped and Bus.events_in_use() == 0
+    expect ran.report.was_stopped
   }
 }
 
 test "a run whose feed is canceled doesn't count as finished" {
-  with Bus = sample_hub(), Done = Outcomes {} {
-    report = simulate(only: [], () => tasks.limit_waits(3s, () => {
-      run_charts(chart_of([]), chart_of([]), () => _ = tasks.sleep(forever))
+  with Bus = trio() {
+    ran = simulate(only: [], () => tasks.limit_waits(3s, () => {
+      run_chart(nested_chart([]), () => _ = tasks.sleep(forever))
     }))
 
-    expect report.was_stopped
+    expect ran.report.was_stopped
   }
 }
 
 test "a thread that doesn't serve its machine stops the run" {
-  with Bus = sample_hub() {
+  with Bus = trio() {
     report = simulate(
       only: [],
       () => run(
@@ -292,7 +243,7 @@ test "a thread that doesn't serve its machine stops the run" {
         name => {
           var recorder = Recorder {}
           if name is not :bo {
-            expect serve(Bus, name, chart_of([]), edit recorder, _ => {}) is none
+            expect serve(Bus, name, nested_chart([]), edit recorder, _ => {}) is none
           }
         },
       ),
@@ -305,13 +256,13 @@ test "a thread that doesn't serve its machine stops the run" {
 // Sends ann an event of each kind, numbered from 0, and returns the numbers in the order that her
 // actions saw them.
 fn handled_ids(rows: [R], kinds: [Signal], discarded: Int = 0) -> List<Int> {
-  with Bus = sample_hub(), Done = Outcomes {} {
-    report = run_charts(chart_of(rows), chart_of([]), () => {
+  with Bus = trio() {
+    ran = run_charts(nested_chart(rows), nested_chart([]), () => {
       for id, kind in kinds { tell_ann(kind, id) }
     })
 
-    expect report == Report { was_stopped: false, discarded } and Bus.events_in_use() == 0
-    Done.of(:ann).filter_map(mark => mark.1)
+    expect ran.report == Report { was_stopped: false, discarded }
+    ran.of(:ann).behavior.ids()
   }
 }
 
@@ -351,8 +302,8 @@ test "a transition that stays in its state can release a guarded deferral" {
 
 test "a machine can defer every event of a pool, whatever the size of its queue" {
   rows = [R.defer(:s1, :a), R.after(:s1, 1m, to: :s2), R.on(:s2, :a, action: seen)]
-  with Bus = sample_hub(queue_size: 1, pool_size: 5), Done = Outcomes {} {
-    report = run_charts(chart_of(rows), chart_of([]), () => {
+  with Bus = trio(queue_size: 1, pool_size: 5) {
+    ran = run_charts(nested_chart(rows), nested_chart([]), () => {
       for id in 0..5 {
         tell_ann(:a, id)
         _ = tasks.sleep(1s)
@@ -361,7 +312,7 @@ test "a machine can defer every event of a pool, whatever the size of its queue"
       expect tell_ann(:a) fails :pool_empty
     })
 
-    expect report == finished and Done.of(:ann).filter_map(mark => mark.1) == [0, 1, 2, 3, 4]
+    expect ran.report == finished and ran.of(:ann).behavior.ids() == [0, 1, 2, 3, 4]
   }
 }
 
@@ -370,9 +321,9 @@ test "a machine can defer every event of all the pools at once" {
     + [R.after(:s1, 1m, to: :s2)]
 
   pools = Signal.all.map(kind => EventPool<Event> { size: Int(kind) + 1, signals: [kind] })
-  with Bus = new_hub<Event>([Member { name: :ann, queue_size: 1 }], pools), Done = Outcomes {} {
+  with Bus = new_hub<Event>([Member { name: :ann, queue_size: 1 }], pools) {
     is_stopped = each(false, true)
-    report = run_charts(chart_of(rows), chart_of([]), () => {
+    ran = run_charts(nested_chart(rows), nested_chart([]), () => {
       for id, kind in [Signal.c, :b, :a, :c, :b, :c] {
         tell_ann(kind, id)
         _ = tasks.sleep(1s)
@@ -383,19 +334,19 @@ test "a machine can defer every event of all the pools at once" {
       if is_stopped { stop(Bus) }
     })
 
-    expect Bus.events_in_use() == 0
     if is_stopped {
-      expect report == Report { was_stopped: true, discarded: 6 } and Done.of(:ann).is_empty()
+      expect ran.report == Report { was_stopped: true, discarded: 6 }
+        and ran.of(:ann).behavior.marks.is_empty()
     } else {
-      expect report == finished and Done.of(:ann).filter_map(mark => mark.1) == [0, 1, 2, 3, 4, 5]
+      expect ran.report == finished and ran.of(:ann).behavior.ids() == [0, 1, 2, 3, 4, 5]
     }
   }
 }
 
 test "a failure returns the deferred events too" {
   rows = [R.defer(:s1, :a), R.on(:s1, :c, to: :s2), R.on(:s2, :a, action: :give_up)]
-  with Bus = sample_hub(), Done = Outcomes {} {
-    expect simulate(only: [], () => run_charts(chart_of(rows), chart_of([]), () => {
+  with Bus = trio() {
+    expect simulate(only: [], () => run_charts(nested_chart(rows), nested_chart([]), () => {
       for kind in [Signal.a, :a, :a, :c] { tell_ann(kind) }
     })) fails GaveUp {}
 
@@ -424,9 +375,8 @@ fn compare_with_model(plan: Plan, drawn: [Signal?]) {
   }
 
   with Clock = WholeSeconds { origin: Clock.monotonic() },
-      Bus = sample_hub(queue_size: moves.size, pool_size: moves.size),
-      Done = Outcomes {} {
-    report = run_charts(plan.chart(), chart_of([]), () => {
+      Bus = trio(queue_size: moves.size, pool_size: moves.size) {
+    ran = run_charts(plan.chart(), nested_chart([]), () => {
       for id, move in moves {
         if move is some(kind) { tell_ann(kind, id) } else { _ = tasks.sleep(1s) }
       }
@@ -436,8 +386,8 @@ fn compare_with_model(plan: Plan, drawn: [Signal?]) {
       stop(Bus)
     })
 
-    expect Done.of(:ann) == model.marks and Done.state_of(:ann) == model.active.last()
-    expect report.discarded == model.deferred.size and Bus.events_in_use() == 0
+    expect ran.of(:ann).behavior.marks == model.marks and ran.of(:ann).state == model.active.last()
+    expect ran.report.discarded == model.deferred.size
   }
 }
 
@@ -485,13 +435,13 @@ fn Diary.text(self) -> Text { @lines.join(", ") }
 locked port Seen = Diary { write, text }
 
 test "a simulation takes no real time, and has one order however the threads run" {
-  ann = chart_of([
+  ann = nested_chart([
     R.on(:s0, :a, action: :pass_on(:to(:cy), :a)),
     R.after(:s0, 1h, action: :pass_on(:subscribers, :b)),
   ])
 
-  others = chart_of([R.on(:s0, :a), R.on(:s0, :b, to: :s2), R.after(:s1, 1h), R.after(:s2, 2h)])
-  with Bus = sample_hub(pace: :simulated), Seen = Diary {} {
+  others = nested_chart([R.on(:s0, :a), R.on(:s0, :b, to: :s2), R.after(:s1, 1h), R.after(:s2, 2h)])
+  with Bus = trio(:simulated), Seen = Diary {} {
     began = Clock.monotonic()
     report = simulate(
       only: [],
@@ -520,7 +470,7 @@ test "a simulation takes no real time, and has one order however the threads run
 }
 
 test "a trace has a line for each thing that a machine does" {
-  ann = chart_of([
+  ann = nested_chart([
     R.defer(:s1, :a),
     R.defer(:s1, :b),
     R.after(:s1, 12.05s, action: :pass_on(:subscribers, :c), to: :s2),
@@ -528,7 +478,7 @@ test "a trace has a line for each thing that a machine does" {
     R.on(:s1, :c),
   ])
 
-  with Bus = sample_hub(pool_size: 3, pace: :simulated), Seen = Diary {} {
+  with Bus = trio(:simulated, pool_size: 3), Seen = Diary {} {
     _ = run(
       Bus,
       () => {
@@ -539,7 +489,7 @@ test "a trace has a line for each thing that a machine does" {
         _ = serve_traced(
           Bus,
           name,
-          if name is :ann { ann } else { chart_of([]) },
+          if name is :ann { ann } else { nested_chart([]) },
           edit recorder,
           line => Seen.write(line),
         )

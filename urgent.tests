@@ -2,7 +2,7 @@
 
 import sim
 import tasks
-import ./harness { Bus, R, S, hub_of, run_chart, run_charts, tell_ann }
+import ./harness { Bus, R, S, finished, hub_of, run_chart, run_charts, tell_ann }
 import ./samples { Event, Name, Recorder, Signal, State }
 import ./statecharts { Chart }
 
@@ -23,6 +23,7 @@ test "urgent events go first, and each kind keeps its order" {
       for at, kind in [work, work, halt, work, halt] { tell_ann(kind, at + 1) }
     })
 
+    expect run.report == finished
     expect run.of(:ann).behavior.ids() == if is_listed { [3, 5, 1, 2, 4] } else { [1, 2, 3, 4, 5] }
   }
 }
@@ -34,6 +35,7 @@ test "a broadcast is only urgent for the subscribers that list it" {
       statecharts.send(Bus, :subscribers, Event { kind: halt, id: 2 })
     })
 
+    expect run.report == finished
     expect run.of(:ann).behavior.ids() == [2, 1] and run.of(:bo).behavior.ids() == [1, 2]
   }
 }
@@ -47,6 +49,7 @@ test "urgent and ordinary events share a queue's room" {
       expect tell_ann(last, 3) fails :queue_full
     })
 
+    expect run.report == finished
     expect run.of(:ann).behavior.ids() == [1, 2]
   }
 }
@@ -61,6 +64,7 @@ test "an urgent event is deferred, recalled, inherited and ignored like any othe
       tell_ann(halt)
     })
 
+    expect run.report == finished
     expect run.of(:ann).words()[2..].join(", ")
       == "defers {first} in s1, defers {second} in s1, times out after 1s in s1, exits s1, "
         + "enters s2, recalls a, handles a, inherited from s0, recalls b, ignores b"
@@ -84,6 +88,7 @@ test "deferred events come back as they were sent, urgent or not, but pass one t
       for at, kind in [work, halt, work, halt] { tell_ann(kind, at + 1) }
     })
 
+    expect run.report == finished
     expect run.of(:ann).deeds()[..4].join(", ")
       == "defers b in s0, defers b in s0, defers a in s0, defers a in s0"
     expect run.of(:ann).behavior.ids() == if is_work_held { [2, 4, 1, 3] } else { [1, 2, 3, 4] }
@@ -114,6 +119,7 @@ test "an urgent event waits for the transition that has begun, and cancels an ov
       tell_ann(halt)
     })
 
+    expect run.report == finished
     expect run.of(:ann).words().join(", ")
       == "enters s0, handles a in s0, handles b in s0, exits s0, enters s1, ignores a"
 
@@ -136,6 +142,7 @@ test "an urgent event passes a timer that's resumed with no time left, and an or
 
   with Bus = hub_of([:ann], each(:simulated, :real_time), urgent: [[halt]]) {
     run = run_chart(chart, () => {})
+    expect run.report == finished
     expect run.of(:ann).deeds()[2..] == ["ignores b", "times out after 1s in s0", "ignores a"]
   }
 }
@@ -157,6 +164,7 @@ test "an urgent event waits for deferred events and 0s timers" {
 
   with Bus = hub_of([:ann], each(:simulated, :real_time), urgent: [[halt]]) {
     run = run_chart(chart, () => {})
+    expect run.report == finished
     expect run.of(:ann).deeds()[2..]
       == ["recalls a", "handles a in s1", "times out after 0s in s1", "handles b in s2"]
   }
@@ -179,6 +187,7 @@ test "a flood of urgent events at one machine doesn't shut another out of a simu
       statecharts.send(Bus, :to(:bo), Event { kind: work })
     })
 
+    expect run.report == finished
     expect run.of(:ann).deeds()
       == ["handles b in s0", "handles b in s0", "handles c in s0", "ignores b", "ignores a"]
   }
@@ -198,6 +207,7 @@ test "however the senders' threads run, urgent events come first and as they wer
       }
     }))
 
+    expect run.report == finished
     halts = run.of(:bo).behavior.ids().filter(id => id > 0)
     expect halts.sorted() == [1, 2, 3, 4]
       and run.of(:ann).behavior.ids() == halts + [-1, -2, -3, -4]
