@@ -2,9 +2,68 @@
 
 import sim
 import tasks
-import ./harness { Bus, R, hub_of, tell_ann }
-import ./samples { Action, Event, GaveUp, Name, Recorder, State }
+import ./harness { Bus, R, hub_of, nested_chart, run_chart, run_charts, tell_ann, trio }
+import ./samples { Action, Event, GaveUp, Name, Recorder, Signal, State }
 import ./statecharts { Behavior, Chart, Report, Row, StateRow }
+
+test "a failure ends the run, wakes the feed and returns every event" {
+  ann = nested_chart([R.on(:s0, :a, action: :take_time(1s)), R.on(:s0, :c, action: :give_up)])
+  others = nested_chart([R.after(:s1, 1s, to: :s1)])
+  with Bus = trio() {
+    expect simulate(only: [], () => run_charts(ann, others, () => {
+      for kind in [Signal.a, :c, :a, :a] { tell_ann(kind) }
+      _ = tasks.sleep(forever)
+    })) fails GaveUp {}
+
+    expect Bus.events_in_use() == 0
+  }
+}
+
+test "a failure in the feed ends the run, and returns queued and deferred events" {
+  tables = nested_chart([R.defer(:s0, :b), R.after(:s1, 1s, to: :s1)])
+  with Bus = trio() {
+    expect simulate(only: [], () => run_chart(tables, () => {
+      statecharts.send(Bus, :subscribers, Event { kind: :b })
+      _ = tasks.sleep(2s)
+      statecharts.send(Bus, :subscribers, Event { kind: :b })
+      fail GaveUp {}
+    })) fails GaveUp {}
+
+    expect Bus.events_in_use() == 0
+  }
+}
+
+test "a feed that retries a full queue is told that the machine has failed" {
+  tables = nested_chart([R.on(:s0, :a, action: :give_up)])
+  with Bus = hub_of([:ann], queue_size: 1, pool_size: 4) {
+    expect run_chart(tables, () => {
+      for _ in 0..100 {
+        tell_ann(:a) catch :queue_full { _ = tasks.sleep(1s) }
+      }
+
+      panic("the feed would go on forever")
+    }) fails GaveUp {}
+  }
+}
+
+test "an action that's refused fails the run with the reason" {
+  ann = nested_chart([R.on(:s0, :a, action: :pass_on(:to(:bo), :a))])
+  with Bus = trio(pool_size: 1) {
+    expect run_charts(ann, nested_chart([]), () => tell_ann(:a)) fails :pool_empty
+    expect Bus.events_in_use() == 0
+  }
+}
+
+test "a failure returns the deferred events too" {
+  rows = [R.defer(:s1, :a), R.on(:s1, :c, to: :s2), R.on(:s2, :a, action: :give_up)]
+  with Bus = trio() {
+    expect simulate(only: [], () => run_charts(nested_chart(rows), nested_chart([]), () => {
+      for kind in [Signal.a, :a, :a, :c] { tell_ann(kind) }
+    })) fails GaveUp {}
+
+    expect Bus.events_in_use() == 0
+  }
+}
 
 // What a thread does, once a second has passed.
 type Part =

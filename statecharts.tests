@@ -1,7 +1,7 @@
+// Whole runs that send, defer and trace events.
+
 import sim
-import ./harness {
-  Bus, R, S, finished, hub_of, nested_chart, run_chart, run_charts, tell_ann, trio,
-}
+import ./harness { Bus, R, S, finished, nested_chart, run_chart, run_charts, tell_ann, trio }
 import ./model { Model, Plan, Rule }
 import ./samples { Action, Event, GaveUp, Name, Recorder, Signal }
 
@@ -49,207 +49,12 @@ test "an event that a machine sends itself waits until the transition has finish
   }
 }
 
-test "a timer doesn't fire once its state is left, even if it came due while the machine was busy" {
-  sim.set_max_delay(0ms)
-  ann = nested_chart([
-    R.on(:s1, :a, action: :take_time(10s)),
-    R.on(:s1, :b, action: :mark(1), to: :s2),
-    R.after(:s1, 5s, action: :mark(2)),
-    R.after(:s0, 6s, action: :mark(3)),
-  ])
-
-  with Bus = trio() {
-    is_in_time = each(true, false)
-    ran = run_charts(ann, nested_chart([]), () => {
-      tell_ann(:a)
-      _ = tasks.sleep(if is_in_time { 4s } else { 5.5s })
-      tell_ann(:b)
-    })
-
-    expect ran.report == finished
-    expect ran.of(:ann).behavior.numbers() == if is_in_time { [1, 3].list() } else { [2, 1, 3] }
-  }
-}
-
-test "a send cancels a timer until a microsecond before it's due" {
-  sim.set_max_delay(0ms)
-  margin = each(1us, 0s)
-  ann = nested_chart([
-    R.on(:s1, :a, action: :take_time(10s)),
-    R.on(:s1, :b, to: :s2),
-    R.after(:s1, 5s + margin, action: :mark(1)),
-  ])
-
-  with Bus = trio() {
-    ran = run_charts(ann, nested_chart([]), () => {
-      tell_ann(:a)
-      _ = tasks.sleep(5s)
-      tell_ann(:b)
-    })
-
-    expect ran.report == finished and ran.of(:ann).behavior.marks.is_empty() == (margin > 0s)
-  }
-}
-
-test "a timer counts from the end of its state's entry action" {
-  sim.set_max_delay(0ms)
-  states = [S { state: :s0, entry: :take_time(10s) }]
-  ann = Chart<Recorder>.new(:s0, states, [R.after(:s0, 5s, action: :mark(1))])
-  with Bus = trio() {
-    began = Clock.monotonic()
-    ran = run_charts(ann, nested_chart([]), () => {})
-    expect ran.report == finished
-    expect 15s <= Clock.monotonic() - began < 15.1s and ran.of(:ann).behavior.marks == [(1, none)]
-  }
-}
-
-// This clock loses half of its time, so every sleep ends before the timer that it was for.
-data HalfSpeed { origin: MonotonicTime }
-
-HalfSpeed is Clock {
-  forward now, monotonic_micros
-
-  fn monotonic(self) -> MonotonicTime { @origin + (Clock.monotonic() - @origin) / 2 }
-}
-
-test "a machine that wakes too soon waits for the rest of its timer" {
-  delay = each(1us, 999us, 1ms, 1001us, 1s)
-  tables = nested_chart([R.after(:s1, delay)])
-  with Clock = HalfSpeed { origin: Clock.monotonic() }, Bus = trio() {
-    report = simulate(
-      only: [],
-      () => run(
-        Bus,
-        () => {},
-        name => {
-          var recorder = Recorder {}, entered = 0s, waits = List<Duration>()
-          _ = serve(Bus, name, tables, edit recorder, note => {
-            if note is :entered(:s1) { entered = elapsed(Bus) }
-            if note is :timed_out(_, _) { waits.push(elapsed(Bus) - entered) }
-          })
-
-          expect waits is [waited] and waited >= delay
-        },
-      ),
-    )
-
-    expect report == finished
-  }
-}
-
-test "a failure ends the run, wakes the feed and returns every event" {
-  ann = nested_chart([R.on(:s0, :a, action: :take_time(1s)), R.on(:s0, :c, action: :give_up)])
-  others = nested_chart([R.after(:s1, 1s, to: :s1)])
-  with Bus = trio() {
-    expect simulate(only: [], () => run_charts(ann, others, () => {
-      for kind in [Signal.a, :c, :a, :a] { tell_ann(kind) }
-      _ = tasks.sleep(forever)
-    })) fails GaveUp {}
-
-    expect Bus.events_in_use() == 0
-  }
-}
-
-test "a failure in the feed ends the run, and returns queued and deferred events" {
-  tables = nested_chart([R.defer(:s0, :b), R.after(:s1, 1s, to: :s1)])
-  with Bus = trio() {
-    expect simulate(only: [], () => run_chart(tables, () => {
-      send(Bus, :subscribers, Event { kind: :b })
-      _ = tasks.sleep(2s)
-      send(Bus, :subscribers, Event { kind: :b })
-      fail GaveUp {}
-    })) fails GaveUp {}
-
-    expect Bus.events_in_use() == 0
-  }
-}
-
-test "a feed that retries a full queue is told that the machine has failed" {
-  tables = nested_chart([R.on(:s0, :a, action: :give_up)])
-  with Bus = hub_of([:ann], queue_size: 1, pool_size: 4) {
-    expect run_chart(tables, () => {
-      for _ in 0..100 {
-        tell_ann(:a) catch :queue_full { _ = tasks.sleep(1s) }
-      }
-
-      panic("the feed would go on forever")
-    }) fails GaveUp {}
-  }
-}
-
 test "a second run returns the first one's report, and starts nothing" {
   tables = nested_chart([R.defer(:s0, :a)])
   with Bus = trio() {
     first = run_chart(tables, () => tell_ann(:a)).report
     expect first == Report { was_stopped: false, discarded: 1 }
     expect run(Bus, () => fail GaveUp {}, _ => fail GaveUp {}) == first
-  }
-}
-
-test "an action that's refused fails the run with the reason" {
-  ann = nested_chart([R.on(:s0, :a, action: :pass_on(:to(:bo), :a))])
-  with Bus = trio(pool_size: 1) {
-    expect run_charts(ann, nested_chart([]), () => tell_ann(:a)) fails :pool_empty
-    expect Bus.events_in_use() == 0
-  }
-}
-
-test "a stop lets a transition finish, and discards what's queued" {
-  sim.set_max_delay(0ms)
-  states = [S { state: :s0, exit: :take_time(5s) }, S { state: :s1, entry: :mark(1) }]
-  rows = [R.on(:s0, :a, action: :pass_on(:to(:bo), :a), to: :s1)]
-  with Bus = trio() {
-    ran = run_charts(Chart<Recorder>.new(:s0, states, rows), nested_chart([]), () => {
-      for id in 0..3 { tell_ann(:a, id) }
-      _ = tasks.sleep(1s)
-      stop(Bus)
-      expect tell_ann(:a) fails :stopped
-      _ = tasks.sleep(forever)
-    })
-
-    expect ran.report == Report { was_stopped: true, discarded: 2, dropped: 1 }
-    expect ran.of(:ann).behavior.marks == [(1, 0)]
-  }
-}
-
-test "a deadline around the run stops machines that would go on forever" {
-  ticking = nested_chart([R.after(:s1, 1s, action: :pass_on(:subscribers, :b), to: :s1)])
-  with Bus = trio() {
-    ran = simulate(only: [], () => tasks.limit_waits(3s, () => {
-      run_chart(ticking, () => {})
-    }))
-
-    expect ran.report.was_stopped
-  }
-}
-
-test "a run whose feed is canceled doesn't count as finished" {
-  with Bus = trio() {
-    ran = simulate(only: [], () => tasks.limit_waits(3s, () => {
-      run_chart(nested_chart([]), () => _ = tasks.sleep(forever))
-    }))
-
-    expect ran.report.was_stopped
-  }
-}
-
-test "a thread that doesn't serve its machine stops the run" {
-  with Bus = trio() {
-    report = simulate(
-      only: [],
-      () => run(
-        Bus,
-        () => {},
-        name => {
-          var recorder = Recorder {}
-          if name is not :bo {
-            expect serve(Bus, name, nested_chart([]), edit recorder, _ => {}) is none
-          }
-        },
-      ),
-    )
-
-    expect report.was_stopped
   }
 }
 
@@ -340,17 +145,6 @@ test "a machine can defer every event of all the pools at once" {
     } else {
       expect ran.report == finished and ran.of(:ann).behavior.ids() == [0, 1, 2, 3, 4, 5]
     }
-  }
-}
-
-test "a failure returns the deferred events too" {
-  rows = [R.defer(:s1, :a), R.on(:s1, :c, to: :s2), R.on(:s2, :a, action: :give_up)]
-  with Bus = trio() {
-    expect simulate(only: [], () => run_charts(nested_chart(rows), nested_chart([]), () => {
-      for kind in [Signal.a, :a, :a, :c] { tell_ann(kind) }
-    })) fails GaveUp {}
-
-    expect Bus.events_in_use() == 0
   }
 }
 

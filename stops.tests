@@ -1,10 +1,71 @@
-// Runs that are stopped while a machine is at work.
+// Runs that are stopped before they have finished.
 
 import sim
 import tasks
-import ./harness { Bus, R, Run, hub_of, record, run_machines, tell_ann }
+import ./harness {
+  Bus, R, Run, S, hub_of, nested_chart, record, run_chart, run_charts, run_machines, tell_ann, trio,
+}
 import ./samples { Event, GaveUp, Name, Recorder, Signal, State }
 import ./statecharts { Address, Behavior, Chart, Pace, Refusal, Report, Row, StateRow }
+
+test "a stop lets a transition finish, and discards what's queued" {
+  sim.set_max_delay(0ms)
+  states = [S { state: :s0, exit: :take_time(5s) }, S { state: :s1, entry: :mark(1) }]
+  rows = [R.on(:s0, :a, action: :pass_on(:to(:bo), :a), to: :s1)]
+  with Bus = trio() {
+    run = run_charts(Chart<Recorder>.new(:s0, states, rows), nested_chart([]), () => {
+      for id in 0..3 { tell_ann(:a, id) }
+      _ = tasks.sleep(1s)
+      statecharts.stop(Bus)
+      expect tell_ann(:a) fails :stopped
+      _ = tasks.sleep(forever)
+    })
+
+    expect run.report == Report { was_stopped: true, discarded: 2, dropped: 1 }
+    expect run.of(:ann).behavior.marks == [(1, 0)]
+  }
+}
+
+test "a deadline around the run stops machines that would go on forever" {
+  ticking = nested_chart([R.after(:s1, 1s, action: :pass_on(:subscribers, :b), to: :s1)])
+  with Bus = trio() {
+    run = simulate(only: [], () => tasks.limit_waits(3s, () => {
+      run_chart(ticking, () => {})
+    }))
+
+    expect run.report.was_stopped
+  }
+}
+
+test "a run whose feed is canceled doesn't count as finished" {
+  with Bus = trio() {
+    run = simulate(only: [], () => tasks.limit_waits(3s, () => {
+      run_chart(nested_chart([]), () => _ = tasks.sleep(forever))
+    }))
+
+    expect run.report.was_stopped
+  }
+}
+
+test "a thread that doesn't serve its machine stops the run" {
+  with Bus = trio() {
+    report = simulate(
+      only: [],
+      () => statecharts.run(
+        Bus,
+        () => {},
+        name => {
+          var recorder = Recorder {}
+          if name is not :bo {
+            expect statecharts.serve(Bus, name, nested_chart([]), edit recorder, _ => {}) is none
+          }
+        },
+      ),
+    )
+
+    expect report.was_stopped
+  }
+}
 
 type Action = stop_and_send | finish | wait(Duration)
 

@@ -1,11 +1,102 @@
-// Timers that are turned off, or that reach the end of the clock.
+// When timers fire, including those that are turned off or that reach the end of the clock.
 
 import sim
 import tasks
-import ./harness { Bus, R, S, Story, hub_of, record, run_machines, tell_ann }
+import ./harness {
+  Bus, R, S, Story, finished, hub_of, nested_chart, record, run_charts, run_machines, tell_ann,
+  trio,
+}
 import ./hub { Hub }
 import ./samples { Event, Recorder, State }
 import ./statecharts { Chart, Member, Report }
+
+test "a timer doesn't fire once its state is left, even if it came due while the machine was busy" {
+  sim.set_max_delay(0ms)
+  ann = nested_chart([
+    R.on(:s1, :a, action: :take_time(10s)),
+    R.on(:s1, :b, action: :mark(1), to: :s2),
+    R.after(:s1, 5s, action: :mark(2)),
+    R.after(:s0, 6s, action: :mark(3)),
+  ])
+
+  with Bus = trio() {
+    is_in_time = each(true, false)
+    run = run_charts(ann, nested_chart([]), () => {
+      tell_ann(:a)
+      _ = tasks.sleep(if is_in_time { 4s } else { 5.5s })
+      tell_ann(:b)
+    })
+
+    expect run.report == finished
+    expect run.of(:ann).behavior.numbers() == if is_in_time { [1, 3].list() } else { [2, 1, 3] }
+  }
+}
+
+test "a send cancels a timer until a microsecond before it's due" {
+  sim.set_max_delay(0ms)
+  margin = each(1us, 0s)
+  ann = nested_chart([
+    R.on(:s1, :a, action: :take_time(10s)),
+    R.on(:s1, :b, to: :s2),
+    R.after(:s1, 5s + margin, action: :mark(1)),
+  ])
+
+  with Bus = trio() {
+    run = run_charts(ann, nested_chart([]), () => {
+      tell_ann(:a)
+      _ = tasks.sleep(5s)
+      tell_ann(:b)
+    })
+
+    expect run.report == finished and run.of(:ann).behavior.marks.is_empty() == (margin > 0s)
+  }
+}
+
+test "a timer counts from the end of its state's entry action" {
+  sim.set_max_delay(0ms)
+  states = [S { state: :s0, entry: :take_time(10s) }]
+  ann = Chart<Recorder>.new(:s0, states, [R.after(:s0, 5s, action: :mark(1))])
+  with Bus = trio() {
+    began = Clock.monotonic()
+    run = run_charts(ann, nested_chart([]), () => {})
+    expect run.report == finished
+    expect 15s <= Clock.monotonic() - began < 15.1s and run.of(:ann).behavior.marks == [(1, none)]
+  }
+}
+
+// This clock loses half of its time, so every sleep ends before the timer that it was for.
+data HalfSpeed { origin: MonotonicTime }
+
+HalfSpeed is Clock {
+  forward now, monotonic_micros
+
+  fn monotonic(self) -> MonotonicTime { @origin + (Clock.monotonic() - @origin) / 2 }
+}
+
+test "a machine that wakes too soon waits for the rest of its timer" {
+  delay = each(1us, 999us, 1ms, 1001us, 1s)
+  tables = nested_chart([R.after(:s1, delay)])
+  with Clock = HalfSpeed { origin: Clock.monotonic() }, Bus = trio() {
+    report = simulate(
+      only: [],
+      () => statecharts.run(
+        Bus,
+        () => {},
+        name => {
+          var recorder = Recorder {}, entered = 0s, waits = List<Duration>()
+          _ = statecharts.serve(Bus, name, tables, edit recorder, note => {
+            if note is :entered(:s1) { entered = statecharts.elapsed(Bus) }
+            if note is :timed_out(_, _) { waits.push(statecharts.elapsed(Bus) - entered) }
+          })
+
+          expect waits is [waited] and waited >= delay
+        },
+      ),
+    )
+
+    expect report == finished
+  }
+}
 
 const waiting = State.s0
 const paused = State.s1
