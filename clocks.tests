@@ -1,4 +1,5 @@
-// Charts that have to go the same way on the simulated clock and in real time.
+// Charts that have to go the same way on the simulated clock and in real time, and one that
+// doesn't.
 
 import sim
 import tasks
@@ -121,4 +122,38 @@ test "the timers of nested states count from the end of the inner one's entry ac
   story = story_of(Chart<Recorder>.new(inner, states, rows), pace)
   expect story.state == end
   expect story.timeouts() is [(time, _)] and time >= action_ends_at + outer_delay
+}
+
+test "a timer that's resumed can go in another order in real time, even far from a tie" {
+  sim.set_max_delay(0ms)
+  (inner, sibling, done) = (State.s1, State.s2, State.s3)
+  states = [
+    S { state: outer },
+    S { state: inner, parent: outer },
+    S { state: sibling, parent: outer },
+    S { state: done },
+  ]
+
+  rows = [
+    R.after(outer, 100ms, to: done),
+    R.after(inner, 500ms),
+    R.on(inner, :a, action: :take_time(600ms)),
+    R.on(inner, :b, to: sibling),
+    R.on(sibling, :c, to: inner, via: :resume),
+  ]
+
+  pace = each(Pace.all)
+  with Bus = hub_of([:ann], pace) {
+    for kind in Signal.all { tell_ann(kind) }
+    run = run_slowly(Chart<Recorder>.new(inner, states, rows), () => {})
+
+    var deeds: List<Text> = [
+      "handles a in {inner}",
+      "handles b in {inner}",
+      "handles c in {sibling}",
+    ]
+    if pace is :real_time { deeds.push("times out after 0.5s in {inner}") }
+    deeds.push("times out after 0.1s in {outer}")
+    expect run.report == finished and run.of(:ann).deeds() == deeds
+  }
 }

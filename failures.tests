@@ -205,6 +205,22 @@ test "an action's failure stops the other machines at once, even if it's never p
   }
 }
 
+test "the event whose action failed is discarded, like those that are deferred or queued" {
+  rows = [J.defer(:s0, :b), J.on(:s0, :a, action: 0s)]
+  with Bus = hub_of([:ann], :simulated) {
+    report = statecharts.run(
+      Bus,
+      () => {
+        for kind in [Signal.b, :a, :a, :a] { tell_ann(kind) }
+      },
+      name => Jammer { name, jams_on: 2 }.serve(rows) catch _ {},
+    )
+
+    expect report == Report { was_stopped: true, discarded: 3, dropped: 0 }
+    expect Bus.events_in_use() == 0
+  }
+}
+
 fn send_after_a_stop(jams_on: Int?) -> Report {
   statecharts.run(
     Bus,

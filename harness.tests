@@ -1,7 +1,7 @@
 // What the tests of whole runs share: a hub, a way to run machines on it, and a record of what each
 // machine did.
 
-import ./samples { Event, Name, Recorder, Signal }
+import ./samples { Event, Name, Recorder, Signal, State }
 import ./statecharts { Behavior, Chart, EventPool, Hub, Member, Pace, Report }
 import ./vocabulary { NameOf }
 
@@ -29,6 +29,11 @@ pub fn hub_of(
 // ann, bo and cy, of whom the last two subscribe to b.
 pub fn trio(pace: Pace = :real_time, queue_size: Size = 16, pool_size: Size = 16) -> Hub<Event> {
   hub_of(Name.all, pace, queue_size, pool_size, subscribes: [[], [:b], [:b]])
+}
+
+// No state is inside another, and a machine starts in s0.
+pub fn flat_chart(rows: [R]) -> Chart<Recorder> {
+  Chart<Recorder>.new(:s0, State.all.map(state => S { state }), rows)
 }
 
 // s1 and s2 are inside s0, and a machine starts in s1.

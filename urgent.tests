@@ -2,9 +2,9 @@
 
 import sim
 import tasks
-import ./harness { Bus, R, S, finished, hub_of, run_chart, run_charts, tell_ann }
+import ./harness { Bus, R, S, finished, flat_chart, hub_of, run_chart, run_charts, tell_ann }
 import ./samples { Event, Name, Recorder, Signal, State }
-import ./statecharts { Chart }
+import ./statecharts { Chart, EventPool, Member }
 
 const work = Signal.a
 const halt = Signal.b
@@ -84,7 +84,7 @@ test "deferred events come back as they were sent, urgent or not, but pass one t
   ]
 
   with Bus = hub_of([:ann], :simulated, urgent: [[halt]]) {
-    run = run_chart(Chart<Recorder>.new(:s0, State.all.map(state => S { state }), rows), () => {
+    run = run_chart(flat_chart(rows), () => {
       for at, kind in [work, halt, work, halt] { tell_ann(kind, at + 1) }
     })
 
@@ -211,5 +211,89 @@ test "however the senders' threads run, urgent events come first and as they wer
     halts = run.of(:bo).behavior.ids().filter(id => id > 0)
     expect halts.sorted() == [1, 2, 3, 4]
       and run.of(:ann).behavior.ids() == halts + [-1, -2, -3, -4]
+  }
+}
+
+test "a state that's only passed through ignores a recalled halt, unless it defers it too" {
+  (busy, passing, ready) = (State.s0, State.s1, State.s2)
+  var rows: List<R> = [
+    R.defer(busy, halt),
+    R.after(busy, 1s, to: passing),
+    R.after(passing, 0s, to: ready),
+    R.on(ready, halt),
+  ]
+
+  is_deferred_again = each(false, true)
+  if is_deferred_again { rows.push(R.defer(passing, halt)) }
+  with Bus = hub_of([:ann], :simulated, urgent: [[halt]]) {
+    run = run_chart(flat_chart(rows), () => tell_ann(halt))
+    expect run.report == finished
+    expect run.of(:ann).deeds()[2..]
+      == if is_deferred_again {
+        ["times out after 0s in s1", "recalls b", "handles b in s2"]
+      } else {
+        ["recalls b", "ignores b", "times out after 0s in s1"]
+      }
+  }
+}
+
+test "in a simulated tie, a timer's halt only cancels another's timer if its sender is listed first" {
+  (running, halted, late) = (State.s0, State.s1, State.s2)
+  sender = flat_chart([R.after(:s0, 1s, action: :pass_on(:to(:ann), halt))])
+  receiver = flat_chart([R.on(running, halt, to: halted), R.after(running, 1s, to: late)])
+  is_sender_first = each(true, false)
+  hub = if is_sender_first {
+    hub_of([:bo, :ann], :simulated, urgent: [[], [halt]])
+  } else {
+    hub_of([:ann, :bo], :simulated, urgent: [[halt], []])
+  }
+
+  with Bus = take hub {
+    run = run_charts(receiver, sender, () => {})
+    expect run.report == finished
+    expect run.of(:ann).deeds().join(", ")
+      == if is_sender_first { "handles b in s0" } else { "times out after 1s in s0, ignores b" }
+    expect run.of(:ann).state == if is_sender_first { halted } else { late }
+  }
+}
+
+test "listing a signal as urgent doesn't subscribe to it" {
+  with Bus = hub_of([:ann], :simulated, urgent: [[halt]]) {
+    run = run_chart(handles_both, () => {
+      statecharts.send(Bus, :subscribers, Event { kind: halt, id: 1 })
+      tell_ann(halt, 2)
+    })
+
+    expect run.report == finished and run.of(:ann).behavior.ids() == [2]
+  }
+}
+
+test "listing a signal as urgent doesn't give it a pool" {
+  with Bus = hub_of([:ann], :simulated, pooled: [work], urgent: [[halt]]) {
+    run = run_chart(handles_both, () => {
+      expect statecharts.send(Bus, :subscribers, Event { kind: halt }) fails :no_pool
+      expect tell_ann(halt) fails :no_pool
+    })
+
+    expect run.report == finished and run.of(:ann).deeds().is_empty()
+  }
+}
+
+test "one subscriber's full queue refuses a broadcast halt for all of them" {
+  members: List<Member<Event>> = [
+    Member { name: :ann, queue_size: 1, subscribes: [halt], urgent: [halt] },
+    Member { name: :bo, queue_size: 1, subscribes: [halt] },
+  ]
+
+  pools = both.map(signal => EventPool<Event> { size: 1, signals: [signal] })
+  with Bus = statecharts.new_hub(members, pools, :simulated) {
+    run = run_chart(handles_both, () => {
+      statecharts.send(Bus, :to(:bo), Event { kind: work, id: 1 })
+      expect statecharts.send(Bus, :subscribers, Event { kind: halt, id: 2 }) fails :queue_full
+      tell_ann(halt, 3)
+    })
+
+    expect run.report == finished
+    expect run.of(:ann).behavior.ids() == [3] and run.of(:bo).behavior.ids() == [1]
   }
 }
