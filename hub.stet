@@ -1,4 +1,5 @@
-// What the threads share: the pools, each machine's queue, and who is working or asleep.
+// What the threads share: the pools, each machine's queue and next timer, who is working or asleep,
+// whose failure came first, and the simulated clock.
 //
 // It's all behind one lock. That makes a broadcast a single step, which every subscriber sees in
 // the same order, and lets the hub tell when there's nothing left to do. No guard or action runs
@@ -122,9 +123,13 @@ pub port type Hub<E: Message> {
 
 // How a run ended.
 pub data Report {
-  was_stopped: Bool,  // Otherwise the machines ran out of things to do.
-  discarded: Int,     // The events that were still queued or deferred, counted for each machine.
-  dropped: Int = 0,   // The sends that actions made during a stop. A broadcast counts once.
+  // If it wasn't stopped, the machines ran out of things to do.
+  was_stopped: Bool,
+  // The events that were still queued or deferred, or whose action failed. A broadcast counts for
+  // each machine.
+  discarded: Int,
+  // The sends that actions made during a stop. A broadcast counts once.
+  dropped: Int = 0,
 }
 
 internal fn Hub.new(
@@ -425,8 +430,8 @@ fn Mailbox.has_job(self, now: MonotonicTime) -> Bool {
 // Timers and ordinary events go in the order of their times, so neither can starve the other as
 // long as the clock moves, and an event that came in time still gets to cancel a timer. The
 // exception is a 0s timer, or one that was resumed with no time left, whose time is the distant
-// past. An urgent event passes every timer but one of 0s, which no queued event may pass (NOTES.md,
-// rule 8).
+// past. An urgent event passes every timer but one of 0s, or a state that the machine only passes
+// through could swallow it.
 fn Mailbox.is_timer_first(self) -> Bool {
   if @queue.urgent.size > 0 and not @is_alarm_0s { return false }
   @alarm is some(due) and (@queue.is_empty() or due <= @queue.front().sent_at)

@@ -3,21 +3,22 @@ import ./samples { Event, Name, Signal }
 
 const dawn = MonotonicTime.distant_past()
 
+fn started_hub(members: [Member<Event>], pools: [EventPool<Event>]) -> Hub<Event> {
+  var hub = Hub<Event>.new(members, pools, :real_time, dawn)
+  for member in members { _ = hub.join(member.name) }
+  for at in 0..members.size { expect do_next(edit hub, at) == "start" }
+  hub
+}
+
 // ann and bo subscribe to b. Signals a and b share a pool of three, and c has no pool.
-fn started_hub() -> Hub<Event> {
-  var hub = Hub<Event>.new(
+fn ann_and_bo() -> Hub<Event> {
+  started_hub(
     [
       Member { name: :ann, queue_size: 2, subscribes: [:b] },
       Member { name: :bo, queue_size: 3, subscribes: [:b] },
     ],
     [EventPool { size: 3, signals: [:a, :b] }],
-    :real_time,
-    dawn,
   )
-
-  for name in [Name.ann, :bo] { _ = hub.join(name) }
-  for at in 0..2 { expect do_next(edit hub, at) == "start" }
-  hub
 }
 
 // Takes a machine's next job, finishes it, and says what it was.
@@ -41,7 +42,7 @@ fn do_next(
 }
 
 test "a broadcast takes one slot, until its last subscriber has finished" {
-  var hub = started_hub()
+  var hub = ann_and_bo()
   _ = hub.post(:subscribers, Event { kind: :b, id: 7 }, dawn)
   expect hub.events_in_use() == 1
   expect do_next(edit hub, 1) == "b7" and hub.events_in_use() == 1
@@ -49,7 +50,7 @@ test "a broadcast takes one slot, until its last subscriber has finished" {
 }
 
 test "an event that came before a timer was due goes before it, and a later one after it" {
-  var hub = started_hub()
+  var hub = ann_and_bo()
   _ = hub.post(:to(:ann), Event { kind: :a, id: 1 }, dawn + 4s)
   _ = hub.post(:to(:ann), Event { kind: :a, id: 2 }, dawn + 5s)
   expect do_next(edit hub, 0, dawn + 5s, now: dawn + 9s) == "a1"
@@ -59,7 +60,7 @@ test "an event that came before a timer was due goes before it, and a later one 
 }
 
 test "a timer isn't due even a microsecond before its time" {
-  var hub = started_hub()
+  var hub = ann_and_bo()
   due = dawn + 5s
   expect do_next(edit hub, 0, due, now: due - 1us) == "wait"
   _ = hub.post(:to(:ann), Event { kind: :a }, due - 1us)
@@ -68,7 +69,7 @@ test "a timer isn't due even a microsecond before its time" {
 }
 
 test "a sleeper is woken once" {
-  var hub = started_hub()
+  var hub = ann_and_bo()
   expect do_next(edit hub, 0) == "wait"
   expect hub.post(:to(:ann), Event { kind: :a }, dawn)
   expect hub.next_to_wake() is not none and hub.next_to_wake() is none
@@ -76,7 +77,7 @@ test "a sleeper is woken once" {
 }
 
 test "the run ends when the feed is over, and no event or timer is left" {
-  var hub = started_hub()
+  var hub = ann_and_bo()
   expect do_next(edit hub, 0) == "wait" and do_next(edit hub, 1, dawn + 1s) == "wait"
   hub.end_feed()
   expect do_next(edit hub, 1, dawn + 1s, now: dawn + 1s) == "timer"
@@ -90,7 +91,7 @@ test "the run ends when the feed is over, and no event or timer is left" {
 type Move = send(Name, Signal) | broadcast(Signal) | handle(Bool)
 
 test "a hub agrees with plain lists" (moves: List<Move>) {
-  var hub = started_hub(), queues: [List<Event>; 2] = [[], []]
+  var hub = ann_and_bo(), queues: [List<Event>; 2] = [[], []]
   for id, move in moves {
     match move {
       :send(name, kind) => try_post(edit hub, edit queues, :to(name), Event { kind, id })
@@ -130,13 +131,6 @@ fn try_post(edit hub: Hub<Event>, edit queues: [List<Event>], to: Address<Event>
   }
 }
 
-fn started_hub_of(layout: Layout) -> Hub<Event> {
-  var hub = Hub<Event>.new(layout.members(), layout.pools(), :real_time, dawn)
-  for name in Name.all { _ = hub.join(name) }
-  for at in 0..3 { expect do_next(edit hub, at) == "start" }
-  hub
-}
-
 fn Hub.refusal_of(edit self, to: Address<E>, event: E) -> Refusal? {
   _ = @post(to, event, dawn) catch refusal { return refusal }
   none
@@ -147,7 +141,8 @@ fn Hub.in_use_by_pool(self) -> List<Int> { @pools.map(pool => pool.size() - pool
 type Deal = post(Address<Event>, Signal) | take_next(Name) | give_back(u8)
 
 fn compare_with_ledger(layout: Layout, deals: [Deal]) {
-  var hub = started_hub_of(layout), ledger = Ledger { layout }, leases = List<Lease<Event>>()
+  var hub = started_hub(layout.members(), layout.pools())
+  var ledger = Ledger { layout }, leases = List<Lease<Event>>()
   for id, deal in deals {
     match deal {
       :post(to, kind) => {

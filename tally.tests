@@ -1,7 +1,7 @@
 type Pick = Int where 0 <= it <= 3
 type Move = add(Pick) | remove(u8) | clear
 
-test "a tally tests each signal that has an event, and at no other" (moves: List<Move>) {
+test "a tally tests just the signals that have events" (moves: List<Move>) {
   numbers: [Size; 4] = [0, 1, 7, 65_535]
   var tally = Tally(4, 65_536), events = List<Size>()
   for move in moves {

@@ -78,12 +78,12 @@ Relay is Behavior {
   }
 }
 
-data Still { time: MonotonicTime = MonotonicTime.distant_past(), has_given_up: Bool = false }
+data Still {}
 
 Still is Platform {
-  fn now(self) -> MonotonicTime { @time }
+  fn now(self) -> MonotonicTime { MonotonicTime.distant_past() }
   fn wake(self, _key: Notify) {}
-  fn is_canceled(self) -> Bool { @has_given_up }
+  fn is_canceled(self) -> Bool { false }
 
   fn sleep(self, _key: Notify, _until: MonotonicTime?, is_roused: nonblocking fn() -> Bool) {
     _ = is_roused()
