@@ -9,6 +9,7 @@
 pub module  // A port type has to be in one. Programs have it as `statecharts.Hub`.
 
 import tasks { Notify }
+import ./alarm as alarms { Alarm }
 import ./blame { Blame }
 import ./pool { Pool }
 import ./queue { Queue }
@@ -56,9 +57,7 @@ type Mailbox<E: Message> {
   queue: Queue<Delivery>,
   key: Notify,
   stage: Stage = :absent,
-  alarm: MonotonicTime? = none,  // When the machine's first timer is due.
-  is_alarm_0s: Bool = false,
-  has_endless_timer: Bool = false,  // It has timers, but none of them will fire.
+  alarm: Alarm? = none,  // That of the machine's first timer.
   is_busy: Bool = true,
   is_asleep: Bool = false,
   is_owed_a_wake: Bool = false,
@@ -96,7 +95,7 @@ pub port type Hub<E: Message> {
   claim every method {
     if old @simulated_now is some(before) and @simulated_now is some(time) and time != before {
       before < time and every mailbox in @mailboxes {
-        if mailbox.alarm is some(due) { time <= due }
+        if mailbox.alarm?.due() is some(due) { time <= due }
       }
     }
   }
@@ -283,10 +282,8 @@ internal fn Hub.next(
   edit self,
   at: Size,
   take finished: Lease<E>?,
-  alarm: MonotonicTime?,
+  alarm: Alarm?,
   now: MonotonicTime,
-  is_alarm_0s: Bool = false,
-  has_endless_timer: Bool = false,
 ) -> Job<E> {
   claim @given_back
     == if finished is some(lease) { old @given_back + [lease.place] } else { old @given_back }
@@ -316,7 +313,7 @@ internal fn Hub.next(
 
   // A timer's job is never given out before its time.
   claim if result is :timer {
-    alarm is some(due)
+    alarm?.due() is some(due)
       and if @simulated_now is some(time) {
         due <= time
       } else {
@@ -327,27 +324,26 @@ internal fn Hub.next(
   // An ordinary event that was sent before the timer was due goes first, and any other waits for
   // the timer. An urgent one doesn't have to be in time, unless the timer is one of 0s.
   claim if result is :timer | :event(_, _)
-      and alarm is some(due)
+      and alarm?.due() is some(due)
       and (old self).queued(at).first() is some(oldest) {
-    (result is :timer) == (due <= oldest.sent_at and (is_alarm_0s or not has_urgent))
+    (result is :timer) == (due <= oldest.sent_at and (alarm == :zero_delay or not has_urgent))
   }
 
   // A timer of over 0s can't take a machine out of its state while a halt is waiting for it. Nor
   // can a state that it only passes through swallow one.
-  claim if result is :timer and has_urgent { is_alarm_0s }
-  claim if is_alarm_0s and alarm == MonotonicTime.distant_past() { result is not :event(_, _) }
+  claim if result is :timer and has_urgent { alarm == :zero_delay }
+  claim if alarm == :zero_delay { result is not :event(_, _) }
 
   // In real time, a running machine only waits if it has nothing to do, and only until its timer.
   claim if result is :wait(until) and @simulated_now is none and @absent_count == 0 {
     @queued(at).is_empty()
-      and until == (if has_endless_timer { some(MonotonicTime.distant_future()) } else { alarm })
-      and not (alarm is some(due) and due <= now)
+      and until
+        == (if alarm == :endless { some(MonotonicTime.distant_future()) } else { alarm?.due() })
+      and not (alarm?.due() is some(due) and due <= now)
   }
 
   if take finished is some(lease) { @release(lease) }
   @mailboxes[at].alarm = alarm
-  @mailboxes[at].is_alarm_0s = is_alarm_0s
-  @mailboxes[at].has_endless_timer = has_endless_timer
   @mailboxes[at].is_asleep = false
   @set_busy(at, false)
   if @may_work(at, now) {
@@ -359,7 +355,7 @@ internal fn Hub.next(
   if @phase is not :running { return :end }
   @mailboxes[at].is_asleep = true
   if @simulated_now is not none { return :wait(none) }
-  :wait(if has_endless_timer { MonotonicTime.distant_future() } else { alarm })
+  :wait(if alarm is some(:endless) { MonotonicTime.distant_future() } else { alarm?.due() })
 }
 
 // Takes back the event that a machine has finished with, and says whether it may recall another.
@@ -387,7 +383,9 @@ fn Hub.pass_turn(edit self) -> Size? {
   var first: Turn? = none
   for at, mailbox in @mailboxes {
     invariant every seen in @mailboxes[..at] {
-      if seen.alarm is some(due) { first is some(earliest) and earliest.time <= max(now, due) }
+      if seen.alarm?.due() is some(due) {
+        first is some(earliest) and earliest.time <= max(now, due)
+      }
     }
 
     // The turn that's chosen is its machine's own, so the clock will have reached a timer's time.
@@ -416,7 +414,7 @@ fn Mailbox.turn(self, machine: Size, now: MonotonicTime) -> Turn? {
   if @stage is :joined { return Turn { time: MonotonicTime.distant_past(), machine } }
 
   // Without the `max`, a 0s timer would also pass other machines' starts and timers.
-  if @is_timer_first() { return Turn { time: max(now, try @alarm), machine } }
+  if @is_timer_first() { return Turn { time: max(now, try @alarm?.due()), machine } }
   if @queue.is_empty() { return none }
 
   // The simulated clock stands still while any event is queued, so this one was sent just now.
@@ -424,7 +422,7 @@ fn Mailbox.turn(self, machine: Size, now: MonotonicTime) -> Turn? {
 }
 
 fn Mailbox.has_job(self, now: MonotonicTime) -> Bool {
-  @stage is :joined or not @queue.is_empty() or (@alarm is some(due) and due <= now)
+  @stage is :joined or not @queue.is_empty() or (@alarm?.due() is some(due) and due <= now)
 }
 
 // Timers and ordinary events go in the order of their times, so neither can starve the other as
@@ -433,8 +431,8 @@ fn Mailbox.has_job(self, now: MonotonicTime) -> Bool {
 // past. An urgent event passes every timer but one of 0s, or a state that the machine only passes
 // through could swallow it.
 fn Mailbox.is_timer_first(self) -> Bool {
-  if @queue.urgent.size > 0 and not @is_alarm_0s { return false }
-  @alarm is some(due) and (@queue.is_empty() or due <= @queue.front().sent_at)
+  if @queue.urgent.size > 0 and @alarm is not some(:zero_delay) { return false }
+  @alarm?.due() is some(due) and (@queue.is_empty() or due <= @queue.front().sent_at)
 }
 
 fn Hub.take_job(edit self, at: Size) -> Job<E> {
@@ -467,7 +465,10 @@ internal fn Hub.end_feed(edit self) {
 fn Hub.finish_if_quiet(edit self) {
   if @busy_count > 0 { return }
   if @mailboxes.any(mailbox => mailbox.has_job(MonotonicTime.distant_future())) { return }
-  if @simulated_now is none and @mailboxes.any(mailbox => mailbox.has_endless_timer) { return }
+  if @simulated_now is none and @mailboxes.any(mailbox => mailbox.alarm is some(:endless)) {
+    return
+  }
+
   @end(:finished)
 }
 

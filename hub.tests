@@ -25,10 +25,10 @@ fn ann_and_bo() -> Hub<Event> {
 fn do_next(
   edit hub: Hub<Event>,
   at: Size,
-  alarm: MonotonicTime? = none,
+  due: MonotonicTime? = none,
   now: MonotonicTime = dawn,
 ) -> Text {
-  match hub.next(at, none, alarm, now) {
+  match hub.next(at, none, due.map(time => Alarm.counting(time)), now) {
     :start => "start"
     :timer => "timer"
     :wait(_) => "wait"

@@ -1,6 +1,7 @@
 // Keeps track of which of a chart's states are active, and of how it left the others. It knows
 // nothing of threads or queues, and passes each thing that has to happen to its caller.
 
+import ./alarm as alarms { Alarm, Expiry, at_once }
 import ./chart { Chart, Route, Row, Timer, WayBack }
 import ./nesting as nestings { Nesting }
 import ./vocabulary { Behavior, SignalOf }
@@ -22,24 +23,10 @@ type Level {
 // it, and can't be left again until it has been entered, so their own memories have the rest.
 type Memory { leaf: Size, counted: Duration, timers_spent: Size, round: ProofOnly<Size> }
 
-// A timer's place in line. Those of 0s are in the first round, and those that are counting are in
-// the last. Each transition that leaves states opens one in between, for their timers that are due.
-// These keep their ranks until they're tried, so no later interruption can change their order.
-data Rank { round: Int, due: MonotonicTime }
-
-Rank is Ordered
-
-const first_round = -1
-const last_round = Int.max_value() - 1
-
-// When a 0s timer is due, or one with no time left. No event was sent before this.
-const at_once = MonotonicTime.distant_past()
-
 const end_of_clock = MonotonicTime.distant_future()
-const never_due = Rank { round: last_round + 1, due: end_of_clock }
 
-// `due` is none for a timer that will never fire.
-internal data Alarm { due: MonotonicTime?, level: Size, is_0s: Bool }
+// The timer that goes first, which is the next one of the state at this level.
+internal data NextAlarm { alarm: Alarm, level: Size }
 
 // The first `depth` levels are the active states, outermost first.
 internal type Machine<B: Behavior> {
@@ -49,7 +36,7 @@ internal type Machine<B: Behavior> {
 
   // These stay empty if the chart has no way back.
   memories: List<Memory?>,  // By state.
-  expired: List<Rank>,      // By row, for a timer that has no time left.
+  expired: List<Expiry>,    // By row, for a timer that has no time left.
   round: Size = 0,
 } where depth <= levels.size
   // The active states are one state and all of those around it.
@@ -67,7 +54,6 @@ internal type Machine<B: Behavior> {
   }
   claim @expired.size == @chart.transitions.size
     or (@memories.is_empty() and every level in @levels { level.counted == 0s })
-  claim every rank in @expired { first_round < rank.round < last_round }
 
 internal fn Machine.new(chart: Chart<B>) -> Machine<B> {
   claim result.depth == 0 and every memory in result.memories { memory is none }
@@ -84,7 +70,7 @@ internal fn Machine.new(chart: Chart<B>) -> Machine<B> {
     chart,
     levels: List.filled(deepest, Level {}),
     memories: List<Memory?>.filled(states, none),
-    expired: List.filled(rows, Rank { round: 0, due: at_once }),
+    expired: List.filled(rows, Expiry { round: 0, was_due: at_once }),
   }
 }
 
@@ -111,66 +97,69 @@ internal fn Machine.always_defers(self, signal: Size) -> Bool {
 }
 
 // Returns the timer that goes first. In a tie, that's the innermost state's.
-internal fn Machine.next_alarm(self) -> Alarm? {
-  claim if result is some(alarm) { alarm.level < @depth and @due_at(alarm.level) == alarm.due }
+internal fn Machine.next_alarm(self) -> NextAlarm? {
+  claim if result is some(next) {
+    next.level < @depth and @due_at(next.level) == next.alarm.due()
+  }
+
   claim every at in 0..@depth {
     if @due_at(at) is some(due) {
-      result is some(alarm)
-        and alarm.due is some(time)
-        and (time < due or (time == due and (alarm.level >= at or @is_due_at_once(alarm.level))))
+      result is some(next)
+        and next.alarm.due() is some(time)
+        and (time < due or (time == due and (next.level >= at or @is_due_at_once(next.level))))
     }
   }
 
   // A timer that's turned off is never due, and the clock's end never shortens a delay. A sum of
   // times is clamped, but their difference is exact.
-  claim if result is some(alarm) and alarm.due is some(due) {
-    level = @levels[alarm.level]
-    @next_timer(alarm.level) is some(timer)
+  claim if result is some(next) and next.alarm.due() is some(due) {
+    level = @levels[next.level]
+    @next_timer(next.level) is some(timer)
       and timer.delay < forever
-      and (@is_due_at_once(alarm.level) or due - level.entered_at == timer.delay - level.counted)
+      and (@is_due_at_once(next.level) or due - level.entered_at == timer.delay - level.counted)
   }
 
   // A timer with no time left goes before all that are still counting.
   claim every at in 0..@depth {
-    if @is_due_at_once(at) { result is some(alarm) and @is_due_at_once(alarm.level) }
+    if @is_due_at_once(at) { result is some(next) and @is_due_at_once(next.level) }
   }
 
   // Only another 0s timer, further in, goes before one of 0s.
   claim every at in 0..@depth {
     if @next_timer(at)?.delay == 0s {
-      result is some(alarm) and alarm.level >= at and @next_timer(alarm.level)?.delay == 0s
+      result is some(next) and next.level >= at and @next_timer(next.level)?.delay == 0s
     }
   }
 
-  claim if result is some(alarm) { alarm.is_0s == (@next_timer(alarm.level)?.delay == 0s) }
+  claim if result is some(next) {
+    (next.alarm is :zero_delay) == (@next_timer(next.level)?.delay == 0s)
+  }
 
-  var first: (Rank, Size)? = none
+  var first: NextAlarm? = none
   for at, level in @levels[..@depth] {
-    invariant if first is some((rank, chosen)) { chosen < at and @rank_at(chosen) == rank }
+    invariant if first is some(next) { next.level < at and @alarm_at(next.level) == next.alarm }
     invariant every seen in 0..at {
-      if @rank_at(seen) is some(other) {
-        first is some((rank, chosen)) and (rank < other or (rank == other and chosen >= seen))
+      if @alarm_at(seen) is some(other) {
+        first is some(next)
+          and (next.alarm.goes_before(other) or (next.alarm == other and next.level >= seen))
       }
     }
 
     timer = @chart.nodes[level.state].timers.get(level.timers_spent) else continue
-    rank = @rank(level, timer)
-    if first is some((other, _)) and other < rank { continue }
-    first = (rank, at)
+    alarm = @alarm(level, timer)
+    if first is some(outer) and outer.alarm.goes_before(alarm) { continue }
+    first = NextAlarm { alarm, level: at }
   }
 
-  (rank, level) = try first
-  if rank.round > last_round { return Alarm { due: none, level, is_0s: false } }
-  due = if rank.round == last_round { rank.due } else { at_once }
-  Alarm { due, level, is_0s: rank.round == first_round }
+  first
 }
 
-fn Machine.rank(self, level: Level, timer: Timer) -> Rank {
-  if timer.delay == 0s { return Rank { round: first_round, due: at_once } }
-  if timer.delay >= forever { return never_due }
-  if timer.delay <= level.counted { return @expired[timer.transition] }
-  if timer.delay - level.counted > end_of_clock - level.entered_at { return never_due }
-  Rank { round: last_round, due: level.due(timer) }
+fn Machine.alarm(self, level: Level, timer: Timer) -> Alarm {
+  if timer.delay == 0s { return :zero_delay }
+  if timer.delay >= forever { return :endless }
+  if timer.delay <= level.counted { return :expired(@expired[timer.transition]) }
+  if timer.delay - level.counted > end_of_clock - level.entered_at { return :endless }
+  :counting(level.due(timer))
 }
 
 fn Level.due(self, timer: Timer) -> MonotonicTime { @entered_at + (timer.delay - @counted) }
@@ -179,30 +168,30 @@ fn Level.due(self, timer: Timer) -> MonotonicTime { @entered_at + (timer.delay -
 internal fn Machine.spend_alarm(edit self, allows: fn(B.Guard) -> Bool) -> Timer? {
   // The timer that fires is the one that the machine waited for, and its state is still active.
   claim if result is some(timer) { @can_take(timer.transition) }
-  claim (old self).next_alarm() is some(alarm)
+  claim (old self).next_alarm() is some(next)
     and if result is some(timer) {
-      (old self).next_timer(alarm.level) == timer
-        and (old self).due_at(alarm.level) == alarm.due
-        and @chart.transitions[timer.transition].source == (old @levels)[alarm.level].state
+      (old self).next_timer(next.level) == timer
+        and (old self).due_at(next.level) == next.alarm.due()
+        and @chart.transitions[timer.transition].source == (old @levels)[next.level].state
     } else {
       true
     }
 
   // It's spent, so it fires once for each entry. Nothing else changes.
-  claim (old self).next_alarm() is some(alarm)
+  claim (old self).next_alarm() is some(next)
     and @depth == old @depth
     and every at, level in old @levels {
       @levels.get(at) is some(now)
         and now.state == level.state
         and now.entered_at == level.entered_at
         and now.counted == level.counted
-        and now.timers_spent == level.timers_spent + if at == alarm.level { 1 } else { 0 }
+        and now.timers_spent == level.timers_spent + if at == next.level { 1 } else { 0 }
     }
 
   claim @memories == old @memories
 
-  alarm = @next_alarm() else panic("only a machine that has a timer is woken for one")
-  edit level = @levels[alarm.level]
+  next = @next_alarm() else panic("only a machine that has a timer is woken for one")
+  edit level = @levels[next.level]
   timer = @chart.nodes[level.state].timers[level.timers_spent]
   level.timers_spent += 1
   if @row(timer.transition).guard is some(guard) and not allows(guard) { none } else { timer }
@@ -294,7 +283,7 @@ fn Machine.remember(edit self, kept: Size, time: MonotonicTime) {
     for timer in @chart.nodes[level.state].timers[level.timers_spent..] {
       if timer.delay > counted { break }
       if timer.delay > level.counted {
-        @expired[timer.transition] = Rank { round: @round, due: level.due(timer) }
+        @expired[timer.transition] = Expiry { round: @round, was_due: level.due(timer) }
       }
     }
   }
@@ -406,15 +395,15 @@ spec fn Machine.next_timer(self, at: Int) -> Timer? {
   (try @chart.nodes.get(level.state)).timers.get(level.timers_spent)
 }
 
-spec fn Machine.rank_at(self, at: Int) -> Rank? {
+spec fn Machine.alarm_at(self, at: Int) -> Alarm? {
   timer = try @next_timer(at)
-  if timer.delay == 0s { return Rank { round: first_round, due: at_once } }
+  if timer.delay == 0s { return :zero_delay }
   if @is_due_at_once(at) {
-    @expired.get(timer.transition)
+    :expired(try @expired.get(timer.transition))
   } else if @due_at(at) is some(due) {
-    Rank { round: last_round, due }
+    :counting(due)
   } else {
-    never_due
+    :endless
   }
 }
 

@@ -49,13 +49,13 @@ test "a state's timer ends when it's left, and starts afresh when it's entered" 
   chart = Chart<Recorder>.new(:s0, family, rows)
   var machine = Machine(chart)
   machine.start(() => dawn, _ => {})
-  expect machine.next_alarm()?.due == dawn + 5s
+  expect machine.next_alarm()?.alarm == :counting(dawn + 5s)
 
   machine.follow(0, () => dawn + 1s, _ => {})
-  expect machine.next_alarm()?.due == dawn + 60s
+  expect machine.next_alarm()?.alarm == :counting(dawn + 60s)
 
   machine.follow(1, () => dawn + 2s, _ => {})
-  expect machine.next_alarm()?.due == dawn + 7s
+  expect machine.next_alarm()?.alarm == :counting(dawn + 7s)
   expect machine.spend_alarm(_ => true)?.transition == 2
   expect machine.spend_alarm(_ => true)?.transition == 3
   expect machine.next_alarm() is none
@@ -138,18 +138,24 @@ test "a transition's timers all count from its end, however long its actions tak
     }
   }
 
-  var expected = List<(Alarm, Size)>()
+  var expected = List<(NextAlarm, Size)>()
   for level, layer in layers {
     for seconds in layer.delays {
-      due = if seconds == 0 { dawn } else { ends[level] + 1us + 1s * seconds }
-      expected.push((Alarm { due, level, is_0s: seconds == 0 }, expected.size + 1))
+      alarm: Alarm = if seconds == 0 {
+        :zero_delay
+      } else {
+        :counting(ends[level] + 1us + 1s * seconds)
+      }
+
+      expected.push((NextAlarm { alarm, level }, expected.size + 1))
     }
   }
 
-  for (alarm, row) in expected.sorted_by(
-    ((alarm, row)) => (alarm.due else panic("each is due"), -alarm.level, row)
-  ) {
-    expect machine.next_alarm() == alarm
+  expected.sort_by(
+    ((next, row)) => (if next.alarm is :counting(due) { due } else { dawn }, -next.level, row)
+  )
+  for (next, row) in expected {
+    expect machine.next_alarm() == next
     expect machine.spend_alarm(_ => true)?.transition == row
   }
 
@@ -223,11 +229,17 @@ fn compare_with_line(delays: [List<Seconds>; 6], happenings: [Happening]) {
     }
 
     line = in_firing_order(line)
-    expect machine.next_alarm() == line.first().map(timer => Alarm {
-      due: if timer.delay == 0s or timer.has_expired { dawn } else { time + timer.left },
-      level: timer.level,
-      is_0s: timer.delay == 0s,
-    })
+    next = machine.next_alarm()
+    expect next?.level == line.first()?.level
+    if line.first() is some(timer) {
+      expect if timer.delay == 0s {
+        next?.alarm == :zero_delay
+      } else if timer.has_expired {
+        next?.alarm is some(:expired(_))
+      } else {
+        next?.alarm == :counting(time + timer.left)
+      }
+    }
   }
 
   expect line.is_empty()
@@ -250,5 +262,5 @@ test "a timer of forever isn't due when it's resumed after counting for longer t
   var machine = Machine(chart)
   machine.start(() => dawn, _ => {})
   machine.follow(0, () => dawn + forever * 2, _ => {})
-  expect machine.next_alarm()?.due is none
+  expect machine.next_alarm()?.alarm == :endless
 }

@@ -78,12 +78,10 @@ fn Worker.work(
 
     // The hub only gives out an ordinary event that was sent before `due`, so none can pass a 0s
     // timer, or one that was resumed with no time left. An urgent event only waits for one of 0s.
-    alarm = @machine.next_alarm()
-    (due, is_0s) = (alarm?.due, alarm?.is_0s == true)
-    holds(proof_only(not @machine.has_timer_due_at_once() or is_before_any_event(due)))
-    holds(proof_only(is_0s == @machine.has_0s_timer()))
-    is_endless = alarm is not none and due is none
-    match hub.next(at, @held.end(), due, last_reading, is_0s, is_endless) {
+    alarm = @machine.next_alarm()?.alarm
+    holds(proof_only(not @machine.has_timer_due_at_once() or is_before_any_event(alarm?.due())))
+    holds(proof_only((alarm == :zero_delay) == @machine.has_0s_timer()))
+    match hub.next(at, @held.end(), alarm, last_reading) {
       :start => @machine.start(
         () => time_of(hub, @platform),
         step => run_step(hub, @platform, edit behavior, step, none, watch),
