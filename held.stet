@@ -3,18 +3,18 @@
 
 import ./facts { holds }
 import ./hub { Arrival, Lease, Place }
-import ./lane as lanes { Entry, Lane }
+import ./backlog as backlogs { Entry, Backlog }
 import ./vocabulary { Message }
 
 // There's room to defer every event of every pool, so deferring can't fail.
 internal type Held<E: Message> {
   current: Lease<E>?,
   deferred: List<List<Lease<E>?>>,  // By pool and slot.
-  urgent: Lane,
-  ordinary: Lane,
+  urgent: Backlog,
+  ordinary: Backlog,
   takes_urgent: ProofOnly<Bool>,
 }
-  // The lanes list each deferred event once, and each that's in use has room for one from every
+  // The backlogs list each deferred event once, and each that's in use has room for one from every
   // slot.
   claim @urgent.ring.size + @ordinary.ring.size
     == @deferred.sum(slots => slots.count(slot => slot is not none))
@@ -29,10 +29,10 @@ internal type Held<E: Message> {
   claim every entry in @urgent.entries() { has_lease(@deferred, entry) }
   claim every entry in @ordinary.entries() { has_lease(@deferred, entry) }
 
-// How many events a recall has passed in each lane.
+// How many events a recall has passed in each backlog.
 internal data Passed { urgent: Size = 0, ordinary: Size = 0 }
 
-// The deferred event that's next to be offered again, and its position in its lane.
+// The deferred event that's next to be offered again, and its position in its backlog.
 internal data Candidate<E: Message> { place: Place, signal: E.Signal, is_urgent: Bool, at: Size }
 
 // It can defer as many as `deferrable_count` signals, whose numbers are below `signal_count`.
@@ -60,8 +60,12 @@ internal fn Held.new(
   Held {
     current: none,
     deferred,
-    urgent: if takes_urgent { Lane(room, deferrable_count, signal_count) } else { Lane(0, 0, 0) },
-    ordinary: Lane(room, deferrable_count, signal_count),
+    urgent: if takes_urgent {
+      Backlog(room, deferrable_count, signal_count)
+    } else {
+      Backlog(0, 0, 0)
+    },
+    ordinary: Backlog(room, deferrable_count, signal_count),
     takes_urgent: proof_only(takes_urgent),
   }
 }
@@ -113,13 +117,13 @@ internal fn Held.peek(self, passed: Passed) -> Candidate<E>? {
   Candidate { place, signal: signal_at(@deferred, place), is_urgent, at }
 }
 
-// Returns how many of a lane's oldest events have signals whose numbers meet `test`.
+// Returns how many of a backlog's oldest events have signals whose numbers meet `test`.
 internal fn Held.skip(edit self, is_urgent: Bool, test: pure fn(Size) -> Bool) -> Size {
   claim every kind: Bool { @entries(kind) == (old self).entries(kind) }
   claim every at, entry in @entries(is_urgent) { at >= result or test(entry.signal) }
 
-  edit lane = if is_urgent { @urgent } else { @ordinary }
-  lane.skip(place => signal_at(@deferred, place).number(), test)
+  edit backlog = if is_urgent { @urgent } else { @ordinary }
+  backlog.skip(place => signal_at(@deferred, place).number(), test)
 }
 
 // Makes a deferred event the current one.
@@ -129,8 +133,8 @@ internal fn Held.recall(edit self, next: Candidate<E>) {
   claim @entries(next.is_urgent) == (old self).entries(next.is_urgent).without(next.at)
   claim @entries(not next.is_urgent) == (old self).entries(not next.is_urgent)
 
-  edit lane = if next.is_urgent { @urgent } else { @ordinary }
-  lane.remove(next.at, next.signal.number())
+  edit backlog = if next.is_urgent { @urgent } else { @ordinary }
+  backlog.remove(next.at, next.signal.number())
   Place { pool, slot } = next.place
   lease = replace(edit @deferred[pool][slot], none) else panic("a deferred event has a lease")
   @begin(lease)

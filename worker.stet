@@ -5,7 +5,7 @@ import ./chart { Chart }
 import ./facts { holds }
 import ./held { Held, Passed }
 import ./hub { Arrival, Hub, Lease, Place }
-import ./lane as lanes { Entry }
+import ./backlog as backlogs { Entry }
 import ./machine { Machine, Step }
 import ./platform { Platform }
 import ./trace { Note }
@@ -185,9 +185,9 @@ fn Worker.recall(edit self, hub: port Hub<B.Event>, edit behavior: B, watch: fn(
   )
 }
 
-// Returns how many of a lane's oldest events the machine defers with no guard to ask. Without this,
-// a busy state would look through a long backlog each time that it's entered, and each halt through
-// all the work that it passes.
+// Returns how many of a backlog's oldest events the machine defers with no guard to ask. Without
+// this, a busy state would look through a long backlog each time that it's entered, and each halt
+// through all the work that it passes.
 fn Worker.skip(edit self, is_urgent: Bool) -> Size {
   proved require @machine.has_started()
   claim every kind: Bool { @held.entries(kind) == (old @held).entries(kind) }

@@ -1,5 +1,5 @@
 // A machine's deferred events of one kind, urgent or ordinary. The machine takes each kind in the
-// order that it was queued, so a lane is in that order too.
+// order that it was queued, so a backlog is in that order too.
 
 import ./hub { Place }
 import ./ring { Ring }
@@ -13,7 +13,7 @@ internal data Entry {
 }
 
 // The last call of `skip` got past the oldest `skipped` events.
-internal type Lane {
+internal type Backlog {
   internal readonly ring: Ring<Entry>,
   skipped: Size = 0,
   signals: Tally,
@@ -32,17 +32,17 @@ internal type Lane {
   }
 
 // It can hold as many as `deferrable_count` signals, whose numbers are below `signal_count`.
-internal fn Lane.new(room: Size, deferrable_count: Size, signal_count: Size) -> Lane {
+internal fn Backlog.new(room: Size, deferrable_count: Size, signal_count: Size) -> Backlog {
   claim result.ring.size == 0 and result.ring.capacity() >= room
 
-  Lane {
+  Backlog {
     ring: Ring(max(room, 1), Entry {}),
     signals: Tally(deferrable_count, signal_count),
     skipped_signals: Tally(deferrable_count, signal_count),
   }
 }
 
-internal fn Lane.push(edit self, place: Place, serial: Int, signal: Size) {
+internal fn Backlog.push(edit self, place: Place, serial: Int, signal: Size) {
   claim @entries() == (old self).entries() + [Entry { place, serial, signal: proof_only(signal) }]
   claim @ring.capacity() == (old @ring).capacity()
 
@@ -54,13 +54,13 @@ internal fn Lane.push(edit self, place: Place, serial: Int, signal: Size) {
   @signals.add(signal)
 }
 
-internal fn Lane.get(self, at: Size) -> Entry? {
+internal fn Backlog.get(self, at: Size) -> Entry? {
   claim identical(result, @entries().get(at))
 
   if at < @ring.size { @ring.get(at) } else { none }
 }
 
-internal fn Lane.remove(edit self, at: Size, signal: Size) {
+internal fn Backlog.remove(edit self, at: Size, signal: Size) {
   proved require @entries().get(at) is some(entry) and entry.signal == signal
   claim @entries() == (old self).entries().without(at)
   claim @ring.capacity() == (old @ring).capacity()
@@ -72,7 +72,7 @@ internal fn Lane.remove(edit self, at: Size, signal: Size) {
 
 // Returns how many of the oldest events have signals that meet `test`. It needn't look at those
 // that it got past last time, if their signals still do.
-internal fn Lane.skip(
+internal fn Backlog.skip(
   edit self,
   signal_at: pure fn(Place) -> Size,
   test: pure fn(Size) -> Bool,
@@ -100,4 +100,4 @@ internal fn Lane.skip(
 }
 
 // The events, oldest first.
-internal spec fn Lane.entries(self) -> [Entry] { @ring.contents() }
+internal spec fn Backlog.entries(self) -> [Entry] { @ring.contents() }
