@@ -42,6 +42,9 @@ internal fn Backlog.new(room: Size, deferrable_count: Size, signal_count: Size) 
   }
 }
 
+// Makes one for a kind of event that the machine never defers.
+internal fn Backlog.unused() -> Backlog { Backlog(room: 0, deferrable_count: 0, signal_count: 0) }
+
 internal fn Backlog.push(edit self, place: Place, serial: Int, signal: Size) {
   claim @entries() == (old self).entries() + [Entry { place, serial, signal: proof_only(signal) }]
   claim @ring.capacity() == (old @ring).capacity()

@@ -1,9 +1,9 @@
 // The events that one machine has taken from its queue and not yet given back: the one that it's
 // handling, and those that it has deferred.
 
+import ./backlog { Backlog, Entry }
 import ./facts { holds }
 import ./hub { Arrival, Lease, Place }
-import ./backlog as backlogs { Entry, Backlog }
 import ./vocabulary { Message }
 
 // There's room to defer every event of every pool, so deferring can't fail.
@@ -31,6 +31,10 @@ internal type Held<E: Message> {
 
 // How many events a recall has passed in each backlog.
 internal data Passed { urgent: Size = 0, ordinary: Size = 0 }
+
+internal fn Passed.set(edit self, is_urgent: Bool, count: Size) {
+  if is_urgent { @urgent = count } else { @ordinary = count }
+}
 
 // The deferred event that's next to be offered again, and its position in its backlog.
 internal data Candidate<E: Message> { place: Place, signal: E.Signal, is_urgent: Bool, at: Size }
@@ -63,11 +67,26 @@ internal fn Held.new(
     urgent: if takes_urgent {
       Backlog(room, deferrable_count, signal_count)
     } else {
-      Backlog(0, 0, 0)
+      Backlog.unused()
     },
     ordinary: Backlog(room, deferrable_count, signal_count),
     takes_urgent: proof_only(takes_urgent),
   }
+}
+
+// Makes one for a machine that never defers, which takes no memory for the pools' slots.
+internal fn Held.never_deferring() -> Held<E> {
+  Held {
+    current: none,
+    deferred: [],
+    urgent: Backlog.unused(),
+    ordinary: Backlog.unused(),
+    takes_urgent: proof_only(false),
+  }
+}
+
+fn Held.backlog(self, is_urgent: Bool) -> edit Backlog {
+  if is_urgent { @urgent } else { @ordinary }
 }
 
 internal fn Held.begin(edit self, take lease: Lease<E>) { put(edit @current, lease) }
@@ -91,6 +110,8 @@ internal fn Held.defer(edit self, arrival: Arrival) {
 
   // However many events are deferred already, there's room for this one.
   holds(proof_only(not @ordinary.ring.is_full() and not (@takes_urgent and @urgent.ring.is_full())))
+
+  // This names each backlog, since Held's claims are slow to prove if `backlog` picks one.
   if arrival.is_urgent {
     @urgent.push(place, arrival.serial, signal)
   } else {
@@ -122,8 +143,7 @@ internal fn Held.skip(edit self, is_urgent: Bool, test: pure fn(Size) -> Bool) -
   claim every kind: Bool { @entries(kind) == (old self).entries(kind) }
   claim every at, entry in @entries(is_urgent) { at >= result or test(entry.signal) }
 
-  edit backlog = if is_urgent { @urgent } else { @ordinary }
-  backlog.skip(place => signal_at(@deferred, place).number(), test)
+  @backlog(is_urgent).skip(place => signal_at(@deferred, place).number(), test)
 }
 
 // Makes a deferred event the current one.
@@ -133,8 +153,7 @@ internal fn Held.recall(edit self, next: Candidate<E>) {
   claim @entries(next.is_urgent) == (old self).entries(next.is_urgent).without(next.at)
   claim @entries(not next.is_urgent) == (old self).entries(not next.is_urgent)
 
-  edit backlog = if next.is_urgent { @urgent } else { @ordinary }
-  backlog.remove(next.at, next.signal.number())
+  @backlog(next.is_urgent).remove(next.at, next.signal.number())
   Place { pool, slot } = next.place
   lease = replace(edit @deferred[pool][slot], none) else panic("a deferred event has a lease")
   @begin(lease)

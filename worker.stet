@@ -1,11 +1,11 @@
 // A machine's thread. It takes one job at a time from the hub, and runs it to completion.
 
 import tasks { Notify }
+import ./backlog { Entry }
 import ./chart { Chart }
 import ./facts { holds }
-import ./held { Held, Passed }
+import ./held { Candidate, Held, Passed }
 import ./hub { Arrival, Hub, Lease, Place }
-import ./backlog as backlogs { Entry }
 import ./machine { Machine, Step }
 import ./platform { Platform }
 import ./trace { Note }
@@ -28,7 +28,7 @@ internal fn Worker.new(
   held = if deferrals > 0 {
     Held<B.Event>.new(pool_sizes, takes_urgent, deferrals, chart.choices.signal_count)
   } else {
-    Held<B.Event>.new([], false, 0, 0)
+    Held<B.Event>.never_deferring()
   }
 
   Worker { machine: Machine(chart), held, platform }
@@ -101,10 +101,6 @@ fn Worker.work(
   }
 }
 
-spec fn is_before_any_event(due: MonotonicTime?) -> Bool {
-  due is some(time) and every sent_at: MonotonicTime { time <= sent_at }
-}
-
 fn Worker.offer(
   edit self,
   hub: port Hub<B.Event>,
@@ -135,19 +131,13 @@ fn Worker.recall(edit self, hub: port Hub<B.Event>, edit behavior: B, watch: fn(
   spec var deferrals = List<Deferral<B>>()
   var passed = Passed {}
   while @held.peek(passed) is some(next) {
-    // Those that have been passed are deferred by the machine as it is now.
-    invariant every is_urgent: Bool {
-      every at, entry in @held.entries(is_urgent) {
-        at >= passed.count(is_urgent) or @still_defers(entry, behavior, deferrals)
-      }
-    }
+    invariant @defers_all_passed(passed, behavior, deferrals)
 
     choice = @select(hub, next.place, next.signal, behavior)
     if choice is some(at) and @machine.row(at).is_deferral {
       spec deferrals =
         deferrals + [Deferral { place: next.place, machine: @machine, behavior, row: at }]
-      count = if next.at == 0 { max(@skip(next.is_urgent), 1) } else { next.at + 1 }
-      if next.is_urgent { passed.urgent = count } else { passed.ordinary = count }
+      @pass(next, edit passed)
       continue
     }
 
@@ -155,16 +145,7 @@ fn Worker.recall(edit self, hub: port Hub<B.Event>, edit behavior: B, watch: fn(
     if not hub.ask_to_recall(@held.end()) { return }
 
     // An event only returns ahead of older ones if the machine, as it is now, defers them all.
-    holds(
-      proof_only(
-        every is_urgent: Bool {
-          every entry in @held.entries(is_urgent) {
-            entry.serial >= @held.serial_of(next) or @still_defers(entry, behavior, deferrals)
-          }
-        }
-      )
-    )
-
+    holds(proof_only(@defers_all_older(next, behavior, deferrals)))
     @held.recall(next)
     watch(:recalled(next.signal))
     if choice is some(at) {
@@ -176,13 +157,17 @@ fn Worker.recall(edit self, hub: port Hub<B.Event>, edit behavior: B, watch: fn(
   }
 
   // No event that the machine is ready for is left to be overtaken by a newer one.
-  holds(
-    proof_only(
-      every is_urgent: Bool {
-        every entry in @held.entries(is_urgent) { @still_defers(entry, behavior, deferrals) }
-      }
-    )
-  )
+  holds(proof_only(@defers_all(behavior, deferrals)))
+}
+
+// Moves a recall past an event that's still deferred, and past any others that can be skipped.
+// Without `inline`, looking through events that a guard defers measured 5% slower.
+inline fn Worker.pass(edit self, next: Candidate<B.Event>, edit passed: Passed) {
+  // A skip starts from a backlog's oldest event, so a second one would get no further than the
+  // first. It returns 0 if it took a guard to defer that event, which has to be passed all the
+  // same.
+  count = if next.at == 0 { max(@skip(next.is_urgent), 1) } else { next.at + 1 }
+  passed.set(next.is_urgent, count)
 }
 
 // Returns how many of a backlog's oldest events the machine defers with no guard to ask. Without
@@ -196,19 +181,6 @@ fn Worker.skip(edit self, is_urgent: Bool) -> Size {
   }
 
   @held.skip(is_urgent, signal => @machine.always_defers(signal))
-}
-
-// A machine with these states and this data was offered the event at this place, and chose this
-// row.
-spec data Deferral<B: Behavior> { place: Place, machine: Machine<B>, behavior: B, row: Size }
-
-spec fn Worker.still_defers(self, entry: Entry, behavior: B, deferrals: [Deferral<B>]) -> Bool {
-  @machine.must_defer(entry.signal) or any deferral in deferrals {
-    deferral.place == entry.place
-      and identical(deferral.machine, @machine)
-      and identical(deferral.behavior, behavior)
-      and @machine.is_deferral(deferral.row)
-  }
 }
 
 fn Worker.select(
@@ -305,4 +277,54 @@ internal fn send<E: Message, P: Platform>(hub: port Hub<E>, platform: P, to: Add
 
 internal fn wake_sleepers<E: Message, P: Platform>(hub: port Hub<E>, platform: P) {
   while hub.next_to_wake() is some(key) { platform.wake(key) }
+}
+
+spec fn is_before_any_event(due: MonotonicTime?) -> Bool {
+  due is some(time) and every sent_at: MonotonicTime { time <= sent_at }
+}
+
+// A machine with these states and this data was offered the event at this place, and chose this
+// row.
+spec data Deferral<B: Behavior> { place: Place, machine: Machine<B>, behavior: B, row: Size }
+
+// The machine, as it is now, defers this event.
+spec fn Worker.still_defers(self, entry: Entry, behavior: B, deferrals: [Deferral<B>]) -> Bool {
+  @machine.must_defer(entry.signal) or any deferral in deferrals {
+    deferral.place == entry.place
+      and identical(deferral.machine, @machine)
+      and identical(deferral.behavior, behavior)
+      and @machine.is_deferral(deferral.row)
+  }
+}
+
+spec fn Worker.defers_all_passed(
+  self,
+  passed: Passed,
+  behavior: B,
+  deferrals: [Deferral<B>],
+) -> Bool {
+  every is_urgent: Bool {
+    every at, entry in @held.entries(is_urgent) {
+      at >= passed.count(is_urgent) or @still_defers(entry, behavior, deferrals)
+    }
+  }
+}
+
+spec fn Worker.defers_all_older(
+  self,
+  next: Candidate<B.Event>,
+  behavior: B,
+  deferrals: [Deferral<B>],
+) -> Bool {
+  every is_urgent: Bool {
+    every entry in @held.entries(is_urgent) {
+      entry.serial >= @held.serial_of(next) or @still_defers(entry, behavior, deferrals)
+    }
+  }
+}
+
+spec fn Worker.defers_all(self, behavior: B, deferrals: [Deferral<B>]) -> Bool {
+  every is_urgent: Bool {
+    every entry in @held.entries(is_urgent) { @still_defers(entry, behavior, deferrals) }
+  }
 }
