@@ -78,20 +78,3 @@ fn Blame.earliest(self, only_actions: Bool) -> (Size, Fault)? {
 
   first
 }
-
-// Keeps the failures themselves until every thread has ended. The hub doesn't know their type.
-internal port Failures<F> {
-  keep(thread: Size, take failure: F)
-  hand_over(thread: Size) -> F?
-}
-
-internal locked type FailureList<F: Copy + Owned> { by_thread: List<F?> }
-
-internal fn FailureList.new(thread_count: Size) -> FailureList<F> {
-  FailureList { by_thread: List<F?>.filled(thread_count, none) }
-}
-
-pub FailureList<F> is Failures<F> {
-  fn keep(edit self, thread: Size, take failure: F) { @by_thread[thread] = failure }
-  fn hand_over(edit self, thread: Size) -> F? { @by_thread[thread].take() }
-}

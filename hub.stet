@@ -11,6 +11,7 @@ pub module  // A port type has to be in one. Programs have it as `statecharts.Hu
 import tasks { Notify }
 import ./alarm as alarms { Alarm }
 import ./blame { Blame }
+import ./crew { Crew }
 import ./pool { Pool }
 import ./queue { Queue }
 import ./ring { Ring }
@@ -72,7 +73,7 @@ pub port type Hub<E: Message> {
   busy_count: Size,  // The machines that are at work or yet to ask for any, and the feed.
   origin: MonotonicTime,
   simulated_now: MonotonicTime?,
-  blame: Blame,  // Its threads are the machines', and then the feed's.
+  blame: Blame,
   phase: Phase = :running,
   sent_count: Int = 0,
   discarded: Int = 0,
@@ -150,6 +151,7 @@ internal fn Hub.new(
       and result.dropped == 0
   }
 
+  thread_count = Crew { machine_count: members.size }.thread_count()
   Hub {
     routes: Routes<E>.new(members, pools),
     pools: pools.map(pool => Pool<E>.new(pool.size)),
@@ -164,10 +166,10 @@ internal fn Hub.new(
     }),
     to_wake: Ring<Size>.new(members.size, 0),
     absent_count: members.size,
-    busy_count: members.size + 1,
+    busy_count: thread_count,
     origin: now,
     simulated_now: if pace is :simulated { now } else { none },
-    blame: Blame(members.size + 1),
+    blame: Blame(thread_count),
   }
 }
 
@@ -491,7 +493,7 @@ internal fn Hub.end_thread(edit self, thread: Size, has_failed: Bool) {
   claim if has_failed { @has_ended() }
 
   if has_failed {
-    is_feed = thread == @mailboxes.size
+    is_feed = @crew().role(thread) is :feed
     @blame.add(thread, if is_feed and @has_ended() { :feed_after_a_stop } else { :function })
     @stop()
   }
@@ -508,6 +510,8 @@ fn Hub.end(edit self, phase: Phase) {
 }
 
 internal fn Hub.has_ended(self) -> Bool { @phase is not :running }
+
+internal fn Hub.crew(self) -> Crew { Crew { machine_count: @mailboxes.size } }
 
 internal fn Hub.pool_sizes(self) -> List<Size> { @pools.map(pool => pool.size()) }
 

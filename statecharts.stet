@@ -2,13 +2,12 @@
 
 pub module
 
-import cores
 import tasks
-import ./blame { FailureList, Failures }
 import ./chart
 import ./hub as hubs
 import ./platform { Threads }
 import ./routes
+import ./runner
 import ./trace
 import ./worker { Worker }
 import ./vocabulary
@@ -58,48 +57,7 @@ pub fn run<E: Message, F: Copy>(
   feed: concurrent fn() fails F,
   machine: concurrent fn(E.Name) fails F,
 ) -> Report fails F uses tasks, Clock {
-  if hub.has_ended() { return hub.close() }
-  names = hub.names()
-  ended = tasks.Notify.new()
-
-  with Failures<F> = FailureList<F>.new(names.size + 1) {
-    cores.each(names.size + 1, thread => {
-      if names.get(thread) is some(name) {
-        keep_failure(hub, thread, () => machine(name))
-        stop(hub)  // If `machine` didn't serve, the others are waiting for it.
-        ended.wake_all()
-      } else {
-        keep_failure(hub, thread, () => {
-          if not hub.has_ended() { tasks.cancel_on_wake(ended, feed) }
-        })
-
-        hub.end_feed()
-        worker.wake_sleepers(hub, Threads {})
-      }
-
-      if hub.culprit() is not none { fail CancelTheOthers {} }
-    }) catch CancelTheOthers(_) {}
-
-    report = hub.close()
-    culprit = hub.culprit() else return report
-    fail Failures<F>.hand_over(culprit) else panic("a thread that fails keeps its failure")
-  }
-}
-
-// A thread fails with this to have `cores.each` cancel the others. None does so while a machine
-// that failed sooner is still tidying up, since that would cut its waits short.
-data CancelTheOthers {}
-
-// Calls the function that a thread is for, and tells the hub how it ended.
-fn keep_failure<E: Message, F: Copy>(hub: port Hub<E>, thread: Size, function: fn() fails F) {
-  var has_failed = false
-  function() catch e {
-    Failures<F>.keep(thread, e)
-    has_failed = true
-  }
-
-  if tasks.is_canceled() { hub.stop() }  // The function may have been cut short.
-  hub.end_thread(thread, has_failed)
+  if hub.has_ended() { hub.close() } else { runner.run(hub, feed, machine) }
 }
 
 // Runs one machine on this thread, and tells `watch` all that it does. Returns the innermost state
@@ -137,10 +95,7 @@ pub fn send<E: Message>(hub: port Hub<E>, to: Address<E>, event: E) fails Refusa
 }
 
 // Ends the run. Each machine first finishes the transition that it's in, and stays in its state.
-pub fn stop<E: Message>(hub: port Hub<E>) uses tasks, Clock {
-  hub.stop()
-  worker.wake_sleepers(hub, Threads {})
-}
+pub fn stop<E: Message>(hub: port Hub<E>) uses tasks, Clock { worker.stop(hub, Threads {}) }
 
 // Returns the time since the hub was made, by the clock that its timers use.
 pub fn elapsed<E: Message>(hub: port Hub<E>) -> Duration uses Clock {

@@ -275,6 +275,11 @@ internal fn send<E: Message, P: Platform>(hub: port Hub<E>, platform: P, to: Add
   if hub.post(to, event, platform.now()) { wake_sleepers(hub, platform) }
 }
 
+internal fn stop<E: Message, P: Platform>(hub: port Hub<E>, platform: P) {
+  hub.stop()
+  wake_sleepers(hub, platform)
+}
+
 internal fn wake_sleepers<E: Message, P: Platform>(hub: port Hub<E>, platform: P) {
   while hub.next_to_wake() is some(key) { platform.wake(key) }
 }
