@@ -66,7 +66,6 @@ These are the rules that neither SPEC.md nor README.md gives.
 - A machine that's stopped runs no exit actions, but it may still ask the guards of its deferred events.
 - A send that a stop drops has a note in the trace, and adds one to `dropped` whatever its address. A send
   from outside isn't counted.
-- An action's failure stops the run before `serve` fails. Any other failure stops it on leaving the function
-  that `run` was given.
+- A failure that isn't an action's only stops the run on leaving the function that `run` was given.
 - The failure that's in the lead cancels the other threads' waits once it's passed on. So a later failure
   doesn't cut a machine's tidying short.
