@@ -137,7 +137,7 @@ exit actions, then its own action, and then the entry actions. A row with no tar
 A `defer` row sets the event aside. After every transition, and before any timer or queued event, the
 machine *recalls* the events that it no longer defers, oldest first. A recalled event that the new state
 doesn't handle is ignored, even if the machine is only passing through that state on a 0s timer. **To keep
-the event for a later state, defer it in that one too.**
+the event for a later state, defer it in each state on the way.**
 
 ## Sending, queues and pools
 A send never waits. If a queue is full or the pool is empty, it fails with a `Refusal` and reaches nobody.
@@ -152,8 +152,8 @@ that pass one event back and forth need 3 slots in real time, and 2 in a simulat
 
 ## Timers
 An `after` row's timer counts from the end of the transition that enters its state. It fires once, unless
-the state is left first. An ordinary event that was sent before the timer was due is handled first, and so
-may cancel it. In a tie, the timer goes first.
+its guard says no or the state is left first. An ordinary event that was sent before the timer was due is
+handled first, and so may cancel it. In a tie, the timer goes first.
 
 On both clocks, a machine's 0s timers go before all of its queued events, however old or urgent, and
 before its longer timers, even overdue ones. So a state that polls with a 0s timer takes no queued event,
